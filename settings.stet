@@ -1,0 +1,31 @@
+// What a peer is told about the period and about how far it may move.
+
+pub data Settings {
+  // How often each peer takes a turn. It has to be the same for all of them.
+  period: Duration,
+
+  // The permitted range for the time from the start of one of this peer's turns to the start of
+  // its next. It has to include the period, and may differ from peer to peer.
+  shortest: Duration,
+  longest: Duration,
+}
+
+pub type BadSettings = not_positive | period_outside_range | no_room_to_move
+
+pub BadSettings is Shown {
+  fn text(self) -> Text {
+    match self {
+      :not_positive => "shortest has to be more than 0s"
+      :period_outside_range => "period has to be between shortest and longest"
+      :no_room_to_move => "longest has to be more than shortest, or the turn could never move"
+    }
+  }
+}
+
+// Says why these settings can't be used, or returns none if they can.
+pub fn Settings.problem(self) -> BadSettings? {
+  if @shortest <= 0s { return :not_positive }
+  if not (@shortest <= @period <= @longest) { return :period_outside_range }
+  if @shortest == @longest { return :no_room_to_move }
+  none
+}

@@ -1,0 +1,19 @@
+import turns { Peer, Settings, Turn }
+
+pub const minute = Settings { period: 60s, shortest: 45s, longest: 75s }
+
+// Tests give their times as offsets from an instant in the middle of the clock's range.
+pub fn at(offset: Duration) -> MonotonicTime {
+  MonotonicTime.distant_past() + 100_000_000h + offset
+}
+
+pub fn turn(start: Duration, duration: Duration = 0s) -> Turn {
+  Turn { start: at(start), duration }
+}
+
+// A peer that took a turn at 0s.
+pub fn started(id: u64, settings: Settings = minute, duration: Duration = 0s) -> Peer {
+  var peer = Peer.new(id, settings, at(0s))
+  peer.record_turn(turn(0s, duration))
+  peer
+}

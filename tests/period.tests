@@ -1,0 +1,32 @@
+import turns { Peer, Settings, Turn }
+import ./helpers { at, minute, started, turn }
+
+test "a peer that hears nobody takes its first turn when asked, and then one each period" {
+  var peer = Peer.new(1, minute, at(5s))
+  expect peer.next_start() == at(5s)
+  peer.record_turn(turn(5s, 2s))
+  expect peer.next_start() == at(65s)
+}
+
+test "after a late turn, the period counts from when it really started" {
+  var peer = started(1)
+  peer.record_turn(turn(500s))
+  expect peer.next_start() == at(560s)
+}
+
+test "settings that can't work are refused" {
+  expect Peer.new(1, Settings { ..minute, shortest: 0s }, at(0s)) fails :not_positive
+  expect Peer.new(1, Settings { ..minute, shortest: 61s }, at(0s)) fails :period_outside_range
+  expect Peer.new(1, Settings { ..minute, longest: 59s }, at(0s)) fails :period_outside_range
+  fixed = Settings { ..minute, shortest: 60s, longest: 60s }
+  expect Peer.new(1, fixed, at(0s)) fails :no_room_to_move
+}
+
+test "a turn that can't have happened is refused, and changes nothing" {
+  var peer = started(1)
+  expect peer.record_turn(turn(60s, -1us)) fails :negative_duration
+  expect peer.record_turn(turn(each(0s, -1s))) fails :out_of_order
+  at_the_end = Turn { start: MonotonicTime.distant_future() - 1s, duration: 0s }
+  expect peer.record_turn(at_the_end) fails :clock_exhausted
+  expect peer.next_start() == at(60s)
+}
