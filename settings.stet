@@ -29,3 +29,8 @@ pub fn Settings.problem(self) -> BadSettings? {
   if @shortest == @longest { return :no_room_to_move }
   none
 }
+
+// The shortest and longest intervals that a peer will plan. They stay within half a period of the
+// period even if the permitted range is wider, since any place can be reached that way.
+pub fn Settings.min_interval(self) -> Duration { max(@shortest, @period - @period / 2) }
+pub fn Settings.max_interval(self) -> Duration { min(@longest, @period + @period / 2) }

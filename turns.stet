@@ -8,7 +8,9 @@ pub module
 
 must only panic explicitly
 
+import ./neighbor { Neighbor, slot_of }
 import ./settings as config
+import ./spacing { Slot }
 
 pub type Settings = config.Settings
 pub type BadSettings = config.BadSettings
@@ -16,13 +18,14 @@ pub type BadSettings = config.BadSettings
 // One run of a peer's task. A task that takes no time to speak of has a duration of 0s.
 pub data Turn { start: MonotonicTime, duration: Duration }
 
-pub type BadTurn = negative_duration | out_of_order | clock_exhausted
+pub type BadTurn = negative_duration | out_of_order | in_the_future | clock_exhausted
 
 pub BadTurn is Shown {
   fn text(self) -> Text {
     match self {
       :negative_duration => "a turn can't have a negative duration"
       :out_of_order => "a peer's turn has to start after its last one did"
+      :in_the_future => "a turn can't be observed before it starts"
       :clock_exhausted => "the turn after this one could be later than the clock can count"
     }
   }
@@ -34,6 +37,7 @@ pub type Peer {
   pub readonly settings: Settings,
   pub readonly last_turn: Turn? = none,
   first_start: MonotonicTime,
+  neighbors: Map<u64, Neighbor> = Map(),
 }
   claim @settings.problem() is none
   claim if @last_turn is some(last) { last.duration >= 0s and has_time_after(last, @settings) }
@@ -52,19 +56,54 @@ pub fn Peer.record_turn(edit self, turn: Turn) fails BadTurn {
   if @last_turn is some(last) and turn.start <= last.start { fail :out_of_order }
   if not has_time_after(turn, @settings) { fail :clock_exhausted }
   @last_turn = turn
+  for _, edit other in @neighbors { other.begin_round() }
 }
 
-// Returns when this peer's next turn should start.
+// Reports a turn of the peer with the given id, as soon as you learn of it. Reports may be late,
+// repeated or out of order. An echo of this peer's own turn is ignored.
+pub fn Peer.observe(edit self, id: u64, turn: Turn, now: MonotonicTime) fails BadTurn {
+  claim fails == (turn.duration < 0s or turn.start > now)
+  claim if fails { identical(self, old self) }
+
+  if turn.duration < 0s { fail :negative_duration }
+  if turn.start > now { fail :in_the_future }
+  if id == @id { return }
+
+  edit other = @neighbors.get_or_insert(id, Neighbor { latest: turn })
+  other.hear(turn, @last_turn, @settings.period)
+}
+
+// Returns the ids of the other peers that this one makes room for.
+pub fn Peer.neighbor_ids(self) -> List<u64> { @neighbors.keys() }
+
+// Returns when this peer's next turn should start. An observation can change the answer, so ask
+// again after each one. If the time has already passed, take the turn at once.
 pub fn Peer.next_start(self) -> MonotonicTime {
   claim if @last_turn is some(last) {
     @settings.shortest <= result - last.start <= @settings.longest
   }
 
   last = @last_turn else return @first_start
-  last.start + @settings.period
+  last.start + interval_after(last, @slots(last), @settings)
+}
+
+// The neighbors' places in the round that began with our last turn.
+fn Peer.slots(self, last: Turn) -> List<Slot> {
+  claim result.all(slot => slot.phase < @settings.period)
+
+  @neighbors.filter_map((id, other) => slot_of(id, try other.nearest, last.start, @settings.period))
+}
+
+fn interval_after(last: Turn, slots: [Slot], settings: Settings) -> Duration {
+  require settings.problem() is none and last.duration >= 0s
+  require slots.all(slot => slot.phase < settings.period)
+
+  gap = spacing.gap_around(slots, settings.period) else return settings.period
+  wanted = settings.period + spacing.step_toward(gap.middle(last.duration))
+  wanted.clamp(settings.min_interval(), settings.max_interval())
 }
 
 // Times stop at the end of the clock's range, which would cut an interval short.
 fn has_time_after(turn: Turn, settings: Settings) -> Bool {
-  settings.period <= MonotonicTime.distant_future() - turn.start
+  settings.max_interval() <= MonotonicTime.distant_future() - turn.start
 }

@@ -17,3 +17,14 @@ pub fn started(id: u64, settings: Settings = minute, duration: Duration = 0s) ->
   peer.record_turn(turn(0s, duration))
   peer
 }
+
+// Reports a turn at the moment that it starts.
+pub fn hear(edit peer: Peer, id: u64, start: Duration, duration: Duration = 0s) {
+  peer.observe(id, turn(start, duration), at(start))
+}
+
+// The time from a peer's last turn to the next that it plans.
+pub fn interval(peer: Peer) -> Duration {
+  last = peer.last_turn else panic("the peer has taken a turn")
+  peer.next_start() - last.start
+}

@@ -1,0 +1,46 @@
+// Where a turn belongs between its neighbors. All times here are measured from the start of the
+// peer's own last turn.
+
+must only panic explicitly
+
+// A neighbor's place in the period: its turn starts this long after ours, and takes this long.
+pub data Slot { id: u64, phase: Duration, duration: Duration } where phase >= 0s and duration >= 0s
+
+// The turns on either side of ours. With only one neighbor, they're two turns of the same peer.
+pub data Gap { previous_start: Duration, previous_duration: Duration, next_start: Duration }
+  where previous_start <= 0s <= next_start and previous_duration >= 0s
+
+// Returns the gap between the nearest neighbors, or none if there are no neighbors.
+pub fn gap_around(slots: [Slot], period: Duration) -> Gap? {
+  require slots.all(slot => slot.phase < period)
+
+  // Of several turns that start together, the longest is the one to stay clear of.
+  previous = try slots.max_by(slot => (slot.phase, slot.duration))
+  next = try slots.min_by(slot => slot.phase)
+  Gap {
+    previous_start: previous.phase - period,
+    previous_duration: previous.duration,
+    next_start: next.phase,
+  }
+}
+
+// Returns where a task should start to leave as much idle time before it as after it.
+pub fn Gap.middle(self, duration: Duration) -> Duration {
+  require duration >= 0s
+
+  span = @next_start.micros() - @previous_start.micros()
+  busy = @previous_duration.micros() + duration.micros()
+  previous_room = if busy <= span {
+    @previous_duration.micros() + (span - busy) / 2
+  } else {
+    // The two tasks don't fit. Equal overlaps could push a short task past its neighbor, and the
+    // order would never stop changing, so they share the span in proportion to their durations.
+    span.mul_div(@previous_duration.micros(), busy, :floor) else never
+  }
+
+  @previous_start + previous_room * 1us
+}
+
+// Returns how far to move in one turn. The neighbors are moving too, so peers that went all the way
+// to the middle could overshoot each other back and forth forever.
+pub fn step_toward(middle: Duration) -> Duration { middle - middle / 4 }

@@ -1,0 +1,106 @@
+import turns { Peer, Settings }
+import ./helpers { at, hear, interval, minute, started, turn }
+
+test "a turn moves three quarters of the way to the middle of its nearest neighbors" {
+  var peer = started(1)
+  hear(edit peer, 2, -4s)
+  hear(edit peer, 3, 20s)
+  expect interval(peer) == 66s
+
+  hear(edit peer, 4, 30s)  // This one isn't nearest on either side.
+  expect interval(peer) == 66s
+}
+
+test "with one neighbor, a turn moves toward the opposite side of the period" {
+  var peer = started(1)
+  hear(edit peer, 2, 22s)
+  expect interval(peer) == 54s
+}
+
+test "a long task before ours pushes us later, and a long task of our own pulls us earlier" {
+  var after_long = started(1)
+  hear(edit after_long, 2, -20s, 8s)
+  hear(edit after_long, 3, 20s)
+  expect interval(after_long) == 63s
+
+  var long = started(1, duration: 8s)
+  hear(edit long, 2, -20s)
+  hear(edit long, 3, 20s)
+  expect interval(long) == 57s
+}
+
+test "tasks that don't fit share the gap in proportion to their durations" {
+  var peer = started(1, duration: 10s)
+  hear(edit peer, 2, -11s, 30s)
+  hear(edit peer, 3, 9s)
+  expect interval(peer) == 63s  // The middle is 15s into a gap of 20s.
+}
+
+test "of two neighbors that start together, the longer one counts" {
+  var peer = started(1)
+  (first, second) = each((8s, 1s), (1s, 8s))
+  hear(edit peer, 2, -20s, first)
+  hear(edit peer, 3, -20s, second)
+  hear(edit peer, 4, 20s)
+  expect interval(peer) == 63s
+}
+
+test "a move stops at the edge of the permitted range" {
+  var early = started(1), late = started(1)
+  hear(edit early, 2, 1s)
+  hear(edit late, 2, -1s)
+  expect interval(early) == 45s and interval(late) == 75s
+}
+
+test "a move is never more than half a period, however wide the range" {
+  var peer = started(1, Settings { ..minute, shortest: 1us, longest: 1000h })
+  hear(edit peer, 2, -1s, 500s)
+  expect interval(peer) == 90s
+}
+
+test "turns that were heard before our first one count" {
+  var peer = Peer.new(1, minute, at(0s))
+  hear(edit peer, 2, -38s)
+  expect peer.next_start() == at(0s)
+  peer.record_turn(turn(0s))
+  expect interval(peer) == 54s
+}
+
+test "a neighbor's turn of the next round waits for our own" {
+  var peer = started(1)
+  hear(edit peer, 2, -4s)
+  hear(edit peer, 3, 20s)
+  hear(edit peer, 2, 50s)
+  hear(edit peer, 4, 62s)
+  expect interval(peer) == 66s
+
+  peer.record_turn(turn(66s))
+  expect interval(peer) == 60s + 3750ms  // The gap is now from 62s to 80s.
+}
+
+test "a report that's old or repeated changes nothing, unless it corrects a duration" {
+  var peer = started(1)
+  hear(edit peer, 2, -22s)
+  expect interval(peer) == 66s
+  peer.observe(2, turn(each(-22s, -70s)), at(1s))
+  expect interval(peer) == 66s
+  peer.observe(2, turn(-22s, 8s), at(1s))
+  expect interval(peer) == 69s
+
+  peer.observe(2, turn(-70s), at(1s))
+  peer.record_turn(turn(60s))
+  expect interval(peer) == 69s
+}
+
+test "an echo of our own turn isn't a neighbor" {
+  var peer = started(1)
+  hear(edit peer, 1, 5ms)
+  expect peer.neighbor_ids().is_empty() and interval(peer) == 60s
+}
+
+test "a report that can't be true is refused" {
+  var peer = started(1)
+  expect peer.observe(2, turn(5s, -1us), at(5s)) fails :negative_duration
+  expect peer.observe(2, turn(5s + 1us), at(5s)) fails :in_the_future
+  expect peer.neighbor_ids().is_empty()
+}
