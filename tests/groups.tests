@@ -1,0 +1,58 @@
+import turns { Settings }
+import ./helpers { minute }
+import ./network { Conditions, Network }
+
+// Peers whose first turns are 10ms apart.
+fn bunched(count: Int, conditions: Conditions = Conditions {}) -> Network {
+  var network = Network.new(conditions)
+  for i in 0..count { network.join(u64(i), i * 10ms) }
+  network
+}
+
+test "a bunch of peers spreads evenly" {
+  count = each(2, 3, 4, 5, 8)
+  var network = bunched(count)
+  network.run(1h)
+  expect network.is_spread(60s / count)
+}
+
+test "longer tasks get more room, so that the idle time after each is the same" {
+  var network = Network.new(Conditions { reports_at_end: each(false, true) })
+  for i, duration in [30s, 1s, 9s, 0s] { network.join(u64(i), i * 10ms, duration) }
+  network.run(2h)
+  expect network.is_spread(5s)
+}
+
+test "tasks that don't fit each get a share of the period in proportion to their durations" {
+  var network = Network.new()
+  for i, duration in [60s, 2s, 58s] { network.join(u64(i), i * 10ms, duration) }
+  network.run(5h)
+
+  // Each gets half of what it needs, so the other half overlaps the next.
+  for i, idle in network.idle_times().sorted() { expect (idle - [-30s, -29s, -1s][i]).abs() <= 1ms }
+}
+
+test "peers spread even if their ranges are narrow or one-sided" {
+  (shortest, longest) = each((59s, 61s), (60s, 75s), (45s, 60s))
+  var network = Network.new()
+  for i in 0..5 {
+    network.join(u64(i), i * 10ms, 1s, Settings { ..minute, shortest, longest })
+  }
+
+  network.run(3h)
+  expect network.is_spread(11s)
+}
+
+test "peers spread even if a fifth of the observations are missed" {
+  var network = bunched(6, Conditions { loss_percent: 20 })
+  network.run(2h)
+  expect network.is_spread(10s)
+}
+
+test "the others make room for a peer that arrives" {
+  var network = bunched(4)
+  network.run(1h)
+  network.join(9, each(0s, 7s, 31s))
+  network.run(1h)
+  expect network.is_spread(12s)
+}

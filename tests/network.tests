@@ -1,0 +1,107 @@
+// Runs a group of peers in simulated time. It checks the permitted range at every turn.
+
+import random
+import turns { Peer, Settings, Turn }
+import ./helpers { at, minute }
+
+pub data Member {
+  peer: Peer,
+  duration: Duration,
+
+  // How far this member's clock is ahead of the network's.
+  skew: Duration,
+}
+
+// A turn that's on its way to the other members, in the network's time.
+data Report { id: u64, turn: Turn, arrives: MonotonicTime }
+
+pub type Network {
+  pub members: List<Member> = [],
+  pub readonly now: MonotonicTime,
+  reports: List<Report> = [],
+  conditions: Conditions,
+  rng: random.Rng,
+}
+
+pub data Conditions {
+  loss_percent: Int = 0,
+
+  // Listeners take every turn to have started this much later than it did.
+  latency: Duration = 0s,
+
+  // If this is set, listeners only learn of a turn when it ends.
+  reports_at_end: Bool = false,
+}
+
+pub fn Network.new(conditions: Conditions = Conditions {}, seed: u64 = 1) -> Network {
+  Network { now: at(0s), conditions, rng: random.new(seed) }
+}
+
+// Adds a member whose first turn is after the given delay.
+pub fn Network.join(
+  edit self,
+  id: u64,
+  delay: Duration,
+  duration: Duration = 0s,
+  settings: Settings = minute,
+) {
+  skew = @rng.below(1_000_000_000_000) * 1us
+  @members.push(Member { peer: Peer.new(id, settings, @now + delay + skew), duration, skew })
+}
+
+pub fn Network.run(edit self, time: Duration) {
+  end = @now + time
+  loop {
+    index = @members.find_min_by(member => member.due()) else break
+    due = max(@members[index].due(), @now)
+    arrives = @reports.first()?.arrives else MonotonicTime.distant_future()
+    if min(due, arrives) >= end { break }
+
+    // Turns go first, so that members that are due together all act before any hears the others.
+    @now = min(due, arrives)
+    if due <= arrives { @take_turn(index) } else { @deliver(@reports.remove(0)) }
+  }
+
+  @now = end
+}
+
+fn Member.due(self) -> MonotonicTime { @peer.next_start() - @skew }
+
+fn Network.take_turn(edit self, index: Int) {
+  edit member = @members[index]
+  turn = Turn { start: @now + member.skew, duration: member.duration }
+  if member.peer.last_turn is some(last) {
+    expect member.peer.settings.shortest <= turn.start - last.start <= member.peer.settings.longest
+  }
+
+  member.peer.record_turn(turn)
+  start = @now + @conditions.latency
+  arrives = if @conditions.reports_at_end { start + turn.duration } else { start }
+  @reports.push(Report { id: member.peer.id, turn: Turn { ..turn, start }, arrives })
+  @reports.sort_by(report => report.arrives)
+}
+
+fn Network.deliver(edit self, report: Report) {
+  for edit member in @members {
+    if @rng.below(100) < @conditions.loss_percent { continue }
+    turn = Turn { ..report.turn, start: report.turn.start + member.skew }
+    member.peer.observe(report.id, turn, @now + member.skew)
+  }
+}
+
+// The idle time after each member's last turn, in the order that they come around the period. It's
+// negative where turns overlap.
+pub fn Network.idle_times(self, period: Duration = 60s) -> List<Duration> {
+  var places = @members.map(member => {
+    last = member.peer.last_turn else panic("every member has taken a turn")
+    ((last.start - member.skew - at(0s)) % period, last.duration)
+  })
+
+  places.sort()
+  places.push((places[0].0 + period, 0s))
+  List.filled_by(@members.size, i => places[i + 1].0 - places[i].0 - places[i].1)
+}
+
+pub fn Network.is_spread(self, idle: Duration, within_error: Duration = 1ms) -> Bool {
+  @idle_times().all(each_idle => (each_idle - idle).abs() <= within_error)
+}
