@@ -8,9 +8,14 @@ pub data Settings {
   // its next. It has to include the period, and may differ from peer to peer.
   shortest: Duration,
   longest: Duration,
+
+  // Turns that start no further apart than this are tied. If you time other peers' turns by when
+  // their messages arrive, make it a little more than a message's delay. Otherwise two peers can
+  // each think that they went first, and move together. Keep it far below the spacing.
+  tie_window: Duration = 0s,
 }
 
-pub type BadSettings = not_positive | period_outside_range | no_room_to_move
+pub type BadSettings = not_positive | period_outside_range | no_room_to_move | bad_tie_window
 
 pub BadSettings is Shown {
   fn text(self) -> Text {
@@ -18,6 +23,7 @@ pub BadSettings is Shown {
       :not_positive => "shortest has to be more than 0s"
       :period_outside_range => "period has to be between shortest and longest"
       :no_room_to_move => "longest has to be more than shortest, or the turn could never move"
+      :bad_tie_window => "tie_window has to be at least 0s, and less than half the period"
     }
   }
 }
@@ -27,6 +33,7 @@ pub fn Settings.problem(self) -> BadSettings? {
   if @shortest <= 0s { return :not_positive }
   if not (@shortest <= @period <= @longest) { return :period_outside_range }
   if @shortest == @longest { return :no_room_to_move }
+  if @tie_window < 0s or @tie_window * 2 >= @period { return :bad_tie_window }
   none
 }
 
@@ -34,3 +41,8 @@ pub fn Settings.problem(self) -> BadSettings? {
 // period even if the permitted range is wider, since any place can be reached that way.
 pub fn Settings.min_interval(self) -> Duration { max(@shortest, @period - @period / 2) }
 pub fn Settings.max_interval(self) -> Duration { min(@longest, @period + @period / 2) }
+
+// Whether there's a different interval, to the microsecond, for each of so many tied peers.
+pub spec fn Settings.can_separate(self, count: Int) -> Bool {
+  count <= @max_interval().micros() - @min_interval().micros() + 1
+}

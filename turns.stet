@@ -11,6 +11,7 @@ must only panic explicitly
 import ./neighbor { Neighbor, slot_of }
 import ./settings as config
 import ./spacing { Slot }
+import ./tie
 
 pub type Settings = config.Settings
 pub type BadSettings = config.BadSettings
@@ -84,23 +85,41 @@ pub fn Peer.next_start(self) -> MonotonicTime {
   }
 
   last = @last_turn else return @first_start
-  last.start + interval_after(last, @slots(last), @settings)
+  last.start + @interval_after(last)
+}
+
+// Returns the ids of the peers that took our last turn together, in order and including our own.
+pub fn Peer.tied_ids(self) -> List<u64> {
+  claim result.has(@id)
+
+  var ids = @slots().filter(slot => tie.is_tied(slot, @settings)).map(slot => slot.id)
+  ids.push(@id)
+  ids.sort()
+  ids
+}
+
+fn Peer.interval_after(self, last: Turn) -> Duration {
+  require last.duration >= 0s
+
+  apart = @slots().filter(slot => not tie.is_tied(slot, @settings))
+  gap = spacing.gap_around(apart, @settings.period)
+  tied = @tied_ids()
+  if tied.size > 1 {
+    rank = tied.find(@id) else never
+    return tie.interval(@id, rank, tied.size, gap, @settings)
+  }
+
+  middle = gap?.middle(last.duration) else return @settings.period
+  wanted = @settings.period + spacing.step_toward(middle)
+  wanted.clamp(@settings.min_interval(), @settings.max_interval())
 }
 
 // The neighbors' places in the round that began with our last turn.
-fn Peer.slots(self, last: Turn) -> List<Slot> {
+fn Peer.slots(self) -> List<Slot> {
   claim result.all(slot => slot.phase < @settings.period)
 
+  last = @last_turn else return []
   @neighbors.filter_map((id, other) => slot_of(id, try other.nearest, last.start, @settings.period))
-}
-
-fn interval_after(last: Turn, slots: [Slot], settings: Settings) -> Duration {
-  require settings.problem() is none and last.duration >= 0s
-  require slots.all(slot => slot.phase < settings.period)
-
-  gap = spacing.gap_around(slots, settings.period) else return settings.period
-  wanted = settings.period + spacing.step_toward(gap.middle(last.duration))
-  wanted.clamp(settings.min_interval(), settings.max_interval())
 }
 
 // Times stop at the end of the clock's range, which would cut an interval short.

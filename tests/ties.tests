@@ -1,0 +1,95 @@
+import turns { Peer, Settings }
+import ./helpers { at, hear, interval, minute, started, turn }
+import ./network { Conditions, Network }
+
+// A peer that took a turn at 0s, and heard the given peers do so too.
+fn tied(id: u64, heard: [u64], settings: Settings = minute) -> Peer {
+  var peer = started(id, settings)
+  for other in heard { hear(edit peer, other, 0s) }
+  peer
+}
+
+test "tied peers divide the permitted range in order of their ids" {
+  ids: List<u64> = [u64.max_value(), 0, 70, 5, 6]
+  for rank, id in ids.sorted() {
+    peer = tied(id, ids)
+    expect peer.tied_ids() == ids.sorted()
+    expect (interval(peer) - (48s + rank * 6s)).abs() <= 6s / 16 + 5us
+  }
+}
+
+test "tied peers go no more than halfway to their other neighbors" {
+  for (id, middle) in [(1, 59500ms), (2, 62500ms)] {
+    var peer = tied(u64(id), [1, 2])
+    hear(edit peer, 8, -4s)
+    hear(edit peer, 9, 8s)
+    expect (interval(peer) - middle).abs() <= 3s / 16 + 2us
+  }
+}
+
+test "a tie counts if it's heard before our own turn is recorded" {
+  var peer = Peer.new(1, minute, at(0s))
+  hear(edit peer, 2, 0s)
+  peer.record_turn(turn(0s))
+  expect interval(peer) == interval(tied(1, [2]))
+}
+
+test "a tied peer's next turn doesn't change our move" {
+  var peer = tied(2, [1])
+  planned = peer.next_start()
+  hear(edit peer, 1, interval(tied(1, [2])))
+  expect peer.next_start() == planned
+}
+
+test "turns are tied up to the edge of the window, on both sides" {
+  var peer = started(1, Settings { ..minute, tie_window: 10ms })
+  for i, start in [-10ms - 1us, -10ms, 10ms, 10ms + 1us] { hear(edit peer, u64(2 + i), start) }
+  expect peer.tied_ids() == [1, 3, 4]
+}
+
+test "a range with one microsecond for each peer is enough" {
+  narrow = Settings { ..minute, shortest: 60s - 1us, longest: 60s + 2us }
+  ids: List<u64> = [1, 2, 3, 4]
+  offsets = ids.map(id => interval(tied(id, ids, narrow)) - 60s)
+  expect offsets.sorted() == [-1us, 0us, 1us, 2us]
+}
+
+test "peers that missed different parts of a tie still move differently" {
+  ids: List<u64> = [1, 2, 3, 4, 5]
+  var moves = Map<Duration, u64>()
+  for id in ids {
+    for subset in 0..32 {
+      heard = ids.filter(other => other != id and ((subset >> Int(other - 1)) & 1) == 1)
+      if heard.is_empty() { continue }
+      expect moves.get_or_insert(interval(tied(id, heard)), id) == id
+    }
+  }
+}
+
+test "peers that all start at the same instant spread evenly" {
+  count = each(2, 3, 4, 10)
+  var network = Network.new()
+  for id in 0..count { network.join(u64(id), 0s) }
+  network.run(90m)
+  expect network.is_spread(60s / count)
+}
+
+test "more peers than the range has microseconds come apart over several turns" {
+  var network = Network.new()
+  for id in 0..5 {
+    network.join(u64(id), 0s, 0s, Settings { ..minute, shortest: 60s, longest: 60s + 1us })
+  }
+
+  network.run(30m)
+  expect network.idle_times().all(idle => idle > 0s)
+}
+
+test "a window breaks a tie that each peer hears late" {
+  count = each(2, 6)
+  settings = Settings { ..minute, tie_window: 30ms }
+  stagger = each(0s, 1ms, 25ms)
+  var network = Network.new(Conditions { latency: 20ms })
+  for id in 0..count { network.join(u64(id), id * stagger, 0s, settings) }
+  network.run(1h)
+  expect network.is_spread(60s / count, 20ms)
+}
