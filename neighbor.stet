@@ -8,6 +8,9 @@ import ./turns { Turn }
 pub data Neighbor {
   latest: Turn,
 
+  // The last time that it's known to have been there.
+  last_present: MonotonicTime,
+
   // The turn that's nearest to our own last one, which is what our next is planned from. If the
   // plan followed `latest`, it would keep changing up to the moment that it was due. This is none
   // if the neighbor arrived too late to count in this round.

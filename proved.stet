@@ -1,6 +1,6 @@
 // Rules that involve several peers or several calls. This file is only here for its proofs.
 
-import ./turns { Peer }
+import ./turns { Peer, Turn }
 
 // Nothing else has to agree: not their ranges, their durations or their other neighbors.
 pub proof fn tied_peers_move_differently(a: Peer, b: Peer) {
@@ -10,4 +10,43 @@ pub proof fn tied_peers_move_differently(a: Peer, b: Peer) {
   claim if a.last_turn is some(a_last) and b.last_turn is some(b_last) {
     a.next_start() - a_last.start != b.next_start() - b_last.start
   }
+}
+
+// Something that can happen to a peer, short of being told to forget a neighbor.
+pub type Event = own_turn(Turn) | report(u64, Turn, MonotonicTime)
+
+// We hear one of a neighbor's turns, miss the next, and wait for the one after. The neighbor stays,
+// whatever else happens, until a whole period after that one has started.
+pub fn miss_one_turn(
+  edit peer: Peer,
+  id: u64,
+  heard: Turn,
+  missed: MonotonicTime,
+  awaited: MonotonicTime,
+  events: [Event],
+) {
+  require id != peer.id and heard.duration >= 0s
+  proved require is_on_time(heard.start, missed, peer) and is_on_time(missed, awaited, peer)
+  proved require every event in events {
+    if event is :own_turn(turn) { turn.start - awaited <= peer.settings.period }
+  }
+
+  claim succeeds and peer.neighbor_ids().has(id)
+
+  peer.observe(id, heard, heard.start)
+  for event in events {
+    invariant peer.settings == old peer.settings
+    invariant peer.last_present(id) is some(time) and time >= heard.start
+
+    match event {
+      :own_turn(turn) => peer.record_turn(turn) catch _ {}
+      :report(other, turn, now) => peer.observe(other, turn, now) catch _ {}
+    }
+  }
+}
+
+// Whether a neighbor's interval is one that our range permits, or that any peer might plan.
+spec fn is_on_time(start: MonotonicTime, next: MonotonicTime, peer: Peer) -> Bool {
+  next - start <= peer.settings.longest
+    or 2 * (next - start).micros() <= 3 * peer.settings.period.micros()
 }

@@ -13,9 +13,18 @@ pub data Settings {
   // their messages arrive, make it a little more than a message's delay. Otherwise two peers can
   // each think that they went first, and move together. Keep it far below the spacing.
   tie_window: Duration = 0s,
+
+  // How many of a neighbor's turns in a row can be missed without removing it. Raise this if many
+  // observations are lost. A neighbor that has really left then keeps its room for longer.
+  misses_allowed: Int = 1,
 }
 
-pub type BadSettings = not_positive | period_outside_range | no_room_to_move | bad_tie_window
+pub type BadSettings =
+  | not_positive
+  | period_outside_range
+  | no_room_to_move
+  | bad_tie_window
+  | no_misses_allowed
 
 pub BadSettings is Shown {
   fn text(self) -> Text {
@@ -24,6 +33,7 @@ pub BadSettings is Shown {
       :period_outside_range => "period has to be between shortest and longest"
       :no_room_to_move => "longest has to be more than shortest, or the turn could never move"
       :bad_tie_window => "tie_window has to be at least 0s, and less than half the period"
+      :no_misses_allowed => "misses_allowed has to be at least 1"
     }
   }
 }
@@ -34,6 +44,7 @@ pub fn Settings.problem(self) -> BadSettings? {
   if not (@shortest <= @period <= @longest) { return :period_outside_range }
   if @shortest == @longest { return :no_room_to_move }
   if @tie_window < 0s or @tie_window * 2 >= @period { return :bad_tie_window }
+  if @misses_allowed < 1 { return :no_misses_allowed }
   none
 }
 
@@ -41,6 +52,14 @@ pub fn Settings.problem(self) -> BadSettings? {
 // period even if the permitted range is wider, since any place can be reached that way.
 pub fn Settings.min_interval(self) -> Duration { max(@shortest, @period - @period / 2) }
 pub fn Settings.max_interval(self) -> Duration { min(@longest, @period + @period / 2) }
+
+// How long a neighbor can go unheard before it's taken to have left. That's time for the turns that
+// may be missed and the one after them, and a period more for that one's report to arrive.
+pub fn Settings.silence_limit(self) -> Duration {
+  // A neighbor may have a wider range than ours, but never plans more than a period and a half.
+  slowest = max(@longest, @period + @period / 2)
+  slowest * @misses_allowed + slowest + @period
+}
 
 // Whether there's a different interval, to the microsecond, for each of so many tied peers.
 pub spec fn Settings.can_separate(self, count: Int) -> Bool {

@@ -50,13 +50,27 @@ pub fn Peer.new(id: u64, settings: Settings, first_start: MonotonicTime) -> Peer
 }
 
 // Records a turn that this peer took. Give the time that it really started, even if that was late.
+// This is when neighbors that have been silent for too long are removed.
 pub fn Peer.record_turn(edit self, turn: Turn) fails BadTurn {
   claim if succeeds { @last_turn == turn } else { identical(self, old self) }
+  claim if succeeds {
+    every id: u64 {
+      @neighbors.has(id)
+        == ((old self).last_present(id) is some(time)
+          and turn.start - time <= @settings.silence_limit())
+    }
+  }
+
+  claim every id: u64 {
+    not @neighbors.has(id) or @last_present(id) == (old self).last_present(id)
+  }
 
   if turn.duration < 0s { fail :negative_duration }
   if @last_turn is some(last) and turn.start <= last.start { fail :out_of_order }
   if not has_time_after(turn, @settings) { fail :clock_exhausted }
   @last_turn = turn
+  limit = @settings.silence_limit()
+  @neighbors.retain((_, other) => turn.start - other.last_present <= limit)
   for _, edit other in @neighbors { other.begin_round() }
 }
 
@@ -66,13 +80,33 @@ pub fn Peer.observe(edit self, id: u64, turn: Turn, now: MonotonicTime) fails Ba
   claim fails == (turn.duration < 0s or turn.start > now)
   claim if fails { identical(self, old self) }
 
+  // No report removes a neighbor, or brings its removal closer.
+  claim every known: u64 {
+    if (old self).last_present(known) is some(before) {
+      @last_present(known) is some(after) and after >= before
+    }
+  }
+
   if turn.duration < 0s { fail :negative_duration }
   if turn.start > now { fail :in_the_future }
   if id == @id { return }
 
-  edit other = @neighbors.get_or_insert(id, Neighbor { latest: turn })
+  // Presence goes by the turn and not by its report, or a log that still lists a departed peer's
+  // last turn would keep that peer here forever.
+  present = min(turn.start + turn.duration, now)
+  if now - present > @settings.silence_limit() { return }
+
+  edit other = @neighbors.get_or_insert(id, Neighbor { latest: turn, last_present: present })
+  other.last_present = max(other.last_present, present)
   other.hear(turn, @last_turn, @settings.period)
 }
+
+// Removes a neighbor at once, for when you know that it has left.
+pub fn Peer.forget(edit self, id: u64) { _ = @neighbors.swap_remove(id) }
+
+// Returns the last time that a neighbor is known to have been there, or none if it isn't a
+// neighbor.
+pub fn Peer.last_present(self, id: u64) -> MonotonicTime? { @neighbors.get(id)?.last_present }
 
 // Returns the ids of the other peers that this one makes room for.
 pub fn Peer.neighbor_ids(self) -> List<u64> { @neighbors.keys() }
@@ -82,6 +116,11 @@ pub fn Peer.neighbor_ids(self) -> List<u64> { @neighbors.keys() }
 pub fn Peer.next_start(self) -> MonotonicTime {
   claim if @last_turn is some(last) {
     @settings.shortest <= result - last.start <= @settings.longest
+  }
+
+  // The neighbors rely on this to tell a slow peer from one that has left.
+  claim if @last_turn is some(last) {
+    2 * (result - last.start).micros() <= 3 * @settings.period.micros()
   }
 
   last = @last_turn else return @first_start

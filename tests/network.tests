@@ -49,6 +49,9 @@ pub fn Network.join(
   @members.push(Member { peer: Peer.new(id, settings, @now + delay + skew), duration, skew })
 }
 
+// Removes a member without telling the others.
+pub fn Network.leave(edit self, id: u64) { @members.retain(member => member.peer.id != id) }
+
 pub fn Network.run(edit self, time: Duration) {
   end = @now + time
   loop {

@@ -22,6 +22,7 @@ test "settings that can't work are refused" {
   expect Peer.new(1, fixed, at(0s)) fails :no_room_to_move
   blurred = Settings { ..minute, tie_window: each(-1us, 30s) }
   expect Peer.new(1, blurred, at(0s)) fails :bad_tie_window
+  expect Peer.new(1, Settings { ..minute, misses_allowed: 0 }, at(0s)) fails :no_misses_allowed
 }
 
 test "a turn that can't have happened is refused, and changes nothing" {

@@ -1,0 +1,62 @@
+import turns { Settings }
+import ./helpers { at, hear, interval, minute, started, turn }
+import ./network { Network }
+
+test "a neighbor whose turn was missed keeps its place" {
+  var peer = started(1)
+  hear(edit peer, 2, 22s)
+  peer.record_turn(turn(60s))
+  peer.record_turn(turn(120s))
+  expect peer.neighbor_ids() == [2] and interval(peer) == 54s
+}
+
+test "a silent neighbor is removed at our first turn after the limit" {
+  (settings, limit) = each(
+    (minute, 240s),
+    (Settings { ..minute, misses_allowed: 3 }, 420s),
+    (Settings { ..minute, longest: 100s }, 260s),
+  )
+
+  var peer = started(1, settings)
+  hear(edit peer, 2, 10s)
+  peer.record_turn(turn(10s + limit))
+  expect peer.neighbor_ids() == [2]
+  peer.record_turn(turn(10s + limit + 1us))
+  expect peer.neighbor_ids().is_empty() and interval(peer) == 60s
+}
+
+test "silence counts from the end of a turn, but not from an end that's still to come" {
+  var peer = started(1)
+  peer.observe(2, turn(10s, 300s), at(320s))
+  peer.observe(3, turn(10s, 1000h), at(320s))
+  expect peer.last_present(2) == at(310s) and peer.last_present(3) == at(320s)
+}
+
+test "repeating a departed peer's last turn neither keeps it nor brings it back" {
+  var peer = started(1)
+  for round in 1..10 {
+    peer.record_turn(turn(round * 60s))
+    peer.observe(2, turn(10s), at(round * 60s))
+    expect peer.neighbor_ids().has(2) == (round <= 4)
+  }
+}
+
+test "a neighbor that's forgotten loses its room at once, and can come back" {
+  var peer = started(1)
+  hear(edit peer, 2, 22s)
+  peer.forget(2)
+  peer.forget(3)
+  expect peer.neighbor_ids().is_empty() and interval(peer) == 60s
+  hear(edit peer, 2, 26s)
+  expect peer.neighbor_ids() == [2] and interval(peer) == 57s
+}
+
+test "the others close the gap that a peer leaves" {
+  var network = Network.new()
+  for id in 0..5 { network.join(u64(id), id * 12s) }
+  network.run(10m)
+  network.leave(2)
+  network.run(1h)
+  expect network.is_spread(15s)
+  expect network.members.all(member => member.peer.neighbor_ids().size == 3)
+}
