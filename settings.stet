@@ -17,6 +17,10 @@ pub data Settings {
   // How many of a neighbor's turns in a row can be missed without removing it. Raise this if many
   // observations are lost. A neighbor that has really left then keeps its room for longer.
   misses_allowed: Int = 1,
+
+  // How far a gap may be from even in a spacing that counts as settled, as a percentage of the
+  // period divided by the number of peers.
+  tolerance_percent: Int = 2,
 }
 
 pub type BadSettings =
@@ -25,6 +29,7 @@ pub type BadSettings =
   | no_room_to_move
   | bad_tie_window
   | no_misses_allowed
+  | bad_tolerance
 
 pub BadSettings is Shown {
   fn text(self) -> Text {
@@ -34,6 +39,7 @@ pub BadSettings is Shown {
       :no_room_to_move => "longest has to be more than shortest, or the turn could never move"
       :bad_tie_window => "tie_window has to be at least 0s, and less than half the period"
       :no_misses_allowed => "misses_allowed has to be at least 1"
+      :bad_tolerance => "tolerance_percent has to be from 1 to 100"
     }
   }
 }
@@ -45,6 +51,7 @@ pub fn Settings.problem(self) -> BadSettings? {
   if @shortest == @longest { return :no_room_to_move }
   if @tie_window < 0s or @tie_window * 2 >= @period { return :bad_tie_window }
   if @misses_allowed < 1 { return :no_misses_allowed }
+  if not (1 <= @tolerance_percent <= 100) { return :bad_tolerance }
   none
 }
 
@@ -59,6 +66,14 @@ pub fn Settings.silence_limit(self) -> Duration {
   // A neighbor may have a wider range than ours, but never plans more than a period and a half.
   slowest = max(@longest, @period + @period / 2)
   slowest * @misses_allowed + slowest + @period
+}
+
+// How far a gap may be from even, when there are so many peers.
+pub fn Settings.tolerance(self, peer_count: Int) -> Duration {
+  require @problem() is none and peer_count >= 1
+
+  micros = (@period / peer_count).micros().mul_div(@tolerance_percent, 100, :floor) else never
+  micros * 1us
 }
 
 // Whether there's a different interval, to the microsecond, for each of so many tied peers.

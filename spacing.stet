@@ -12,7 +12,7 @@ pub data Gap { previous_start: Duration, previous_duration: Duration, next_start
 
 // Returns the gap between the nearest neighbors, or none if there are no neighbors.
 pub fn gap_around(slots: [Slot], period: Duration) -> Gap? {
-  require slots.all(slot => slot.phase < period)
+  proved require slots.all(slot => slot.phase < period)
 
   // Of several turns that start together, the longest is the one to stay clear of.
   previous = try slots.max_by(slot => (slot.phase, slot.duration))

@@ -8,6 +8,7 @@ pub module
 
 must only panic explicitly
 
+import ./evenness
 import ./neighbor { Neighbor, slot_of }
 import ./settings as config
 import ./spacing { Slot }
@@ -32,6 +33,11 @@ pub BadTurn is Shown {
   }
 }
 
+pub type Status =
+  | settling  // The gaps are uneven, or it's too soon to tell.
+  | settled   // There's the same idle time after every turn, to within the tolerance.
+  | overfull  // The tasks add up to more than the period, so some have to overlap.
+
 // One peer's view of the period.
 pub type Peer {
   pub readonly id: u64,
@@ -39,6 +45,11 @@ pub type Peer {
   pub readonly last_turn: Turn? = none,
   first_start: MonotonicTime,
   neighbors: Map<u64, Neighbor> = Map(),
+
+  // Our first turn, or the last at which we removed a neighbor. We need to listen for a whole
+  // period after it to know who's there. If we were suspended, they may all have been removed by
+  // mistake.
+  listening_since: MonotonicTime,
 }
   claim @settings.problem() is none
   claim if @last_turn is some(last) { last.duration >= 0s and has_time_after(last, @settings) }
@@ -46,7 +57,7 @@ pub type Peer {
 // Makes a peer whose first turn is due at first_start. No other peer may have the same id.
 pub fn Peer.new(id: u64, settings: Settings, first_start: MonotonicTime) -> Peer fails BadSettings {
   if settings.problem() is some(problem) { fail problem }
-  Peer { id, settings, first_start }
+  Peer { id, settings, first_start, listening_since: first_start }
 }
 
 // Records a turn that this peer took. Give the time that it really started, even if that was late.
@@ -68,9 +79,13 @@ pub fn Peer.record_turn(edit self, turn: Turn) fails BadTurn {
   if turn.duration < 0s { fail :negative_duration }
   if @last_turn is some(last) and turn.start <= last.start { fail :out_of_order }
   if not has_time_after(turn, @settings) { fail :clock_exhausted }
-  @last_turn = turn
+
+  known = @neighbors.size
   limit = @settings.silence_limit()
   @neighbors.retain((_, other) => turn.start - other.last_present <= limit)
+  if @last_turn is none or @neighbors.size < known { @listening_since = turn.start }
+
+  @last_turn = turn
   for _, edit other in @neighbors { other.begin_round() }
 }
 
@@ -135,6 +150,31 @@ pub fn Peer.tied_ids(self) -> List<u64> {
   ids.push(@id)
   ids.sort()
   ids
+}
+
+// Says how the spacing stands, going by the latest turn that's known of each peer.
+pub fn Peer.status(self) -> Status {
+  claim (result == :overfull) == (@micros_needed() > @settings.period.micros())
+
+  period = @settings.period
+  var durations = @neighbors.map((_, other) => other.latest.duration)
+  if @last_turn is some(own) { durations.push(own.duration) }
+  spare = evenness.spare_time(durations, period) else return :overfull
+
+  last = @last_turn else return :settling
+  if last.start - @listening_since < period { return :settling }
+
+  var slots = @neighbors.map((id, other) => slot_of(id, other.latest, last.start, period))
+  slots.push(Slot { id: @id, phase: 0s, duration: last.duration })
+  idle = spare / slots.size
+  tolerance = @settings.tolerance(slots.size)
+  if evenness.is_even(slots, period, idle, tolerance) { :settled } else { :settling }
+}
+
+// The total of every peer's latest duration, including our own.
+pub spec fn Peer.micros_needed(self) -> Int {
+  @neighbors.values().sum(other => other.latest.duration.micros())
+    + (@last_turn?.duration else 0s).micros()
 }
 
 fn Peer.interval_after(self, last: Turn) -> Duration {

@@ -23,6 +23,8 @@ test "settings that can't work are refused" {
   blurred = Settings { ..minute, tie_window: each(-1us, 30s) }
   expect Peer.new(1, blurred, at(0s)) fails :bad_tie_window
   expect Peer.new(1, Settings { ..minute, misses_allowed: 0 }, at(0s)) fails :no_misses_allowed
+  loose = Settings { ..minute, tolerance_percent: each(0, 101) }
+  expect Peer.new(1, loose, at(0s)) fails :bad_tolerance
 }
 
 test "a turn that can't have happened is refused, and changes nothing" {
