@@ -14,6 +14,15 @@ pub data Gap { previous_start: Duration, previous_duration: Duration, next_start
 pub fn gap_around(slots: [Slot], period: Duration) -> Gap? {
   proved require slots.all(slot => slot.phase < period)
 
+  claim (result is none) == slots.is_empty()
+  claim if result is some(gap) {
+    slots.all(slot => gap.next_start <= slot.phase <= gap.previous_start + period)
+      and slots.any(slot => slot.phase == gap.next_start)
+      and slots.any(
+        slot => slot.phase - period == gap.previous_start and slot.duration == gap.previous_duration
+      )
+  }
+
   // Of several turns that start together, the longest is the one to stay clear of.
   previous = try slots.max_by(slot => (slot.phase, slot.duration))
   next = try slots.min_by(slot => slot.phase)
@@ -28,6 +37,11 @@ pub fn gap_around(slots: [Slot], period: Duration) -> Gap? {
 pub fn Gap.middle(self, duration: Duration) -> Duration {
   require duration >= 0s
 
+  spec idle_before = result.micros() - @previous_start.micros() - @previous_duration.micros()
+  spec idle_after = @next_start.micros() - result.micros() - duration.micros()
+  claim @previous_start <= result <= @next_start
+  claim if idle_before + idle_after >= 0 { 0 <= idle_after - idle_before <= 1 }
+
   span = @next_start.micros() - @previous_start.micros()
   busy = @previous_duration.micros() + duration.micros()
   previous_room = if busy <= span {
@@ -38,7 +52,7 @@ pub fn Gap.middle(self, duration: Duration) -> Duration {
     span.mul_div(@previous_duration.micros(), busy, :floor) else never
   }
 
-  @previous_start + previous_room * 1us
+  (@previous_start.micros() + previous_room) * 1us
 }
 
 // Returns how far to move in one turn. The neighbors are moving too, so peers that went all the way

@@ -63,6 +63,10 @@ pub fn Peer.new(id: u64, settings: Settings, first_start: MonotonicTime) -> Peer
 // Records a turn that this peer took. Give the time that it really started, even if that was late.
 // This is when neighbors that have been silent for too long are removed.
 pub fn Peer.record_turn(edit self, turn: Turn) fails BadTurn {
+  claim fails
+    == (turn.duration < 0s
+      or (old @last_turn is some(last) and turn.start <= last.start)
+      or not has_time_after(turn, @settings))
   claim if succeeds { @last_turn == turn } else { identical(self, old self) }
   claim if succeeds {
     every id: u64 {
@@ -180,6 +184,18 @@ pub spec fn Peer.micros_needed(self) -> Int {
 fn Peer.interval_after(self, last: Turn) -> Duration {
   require last.duration >= 0s
 
+  spec move = result - @settings.period
+
+  // With no tie, it moves toward the middle and not past it. Only the range can keep it still.
+  claim if @tied_ids().size == 1 and spacing.gap_around(@slots(), @settings.period) is some(gap) {
+    is_step_toward(gap.middle(last.duration), move, @settings)
+  }
+
+  // Nor does it jump over any neighbor, in either direction.
+  claim if @tied_ids().size == 1 {
+    @slots().all(slot => slot.phase - @settings.period <= move <= slot.phase)
+  }
+
   apart = @slots().filter(slot => not tie.is_tied(slot, @settings))
   gap = spacing.gap_around(apart, @settings.period)
   tied = @tied_ids()
@@ -191,6 +207,16 @@ fn Peer.interval_after(self, last: Turn) -> Duration {
   middle = gap?.middle(last.duration) else return @settings.period
   wanted = @settings.period + spacing.step_toward(middle)
   wanted.clamp(@settings.min_interval(), @settings.max_interval())
+}
+
+spec fn is_step_toward(middle: Duration, move: Duration, settings: Settings) -> Bool {
+  if middle > 0s and settings.longest > settings.period {
+    0s < move <= middle
+  } else if middle < 0s and settings.shortest < settings.period {
+    middle <= move < 0s
+  } else {
+    move == 0s
+  }
 }
 
 // The neighbors' places in the round that began with our last turn.
