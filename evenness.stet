@@ -35,6 +35,14 @@ pub fn is_even(
 ) -> Bool {
   proved require slots.all(slot => slot.phase < period)
 
+  // In an even spacing, no turn runs into another by more than the tolerance, even around the end
+  // of the period.
+  claim if result and idle >= 0s {
+    every a in old slots {
+      every b in old slots { overlap_micros(a, b, period) <= tolerance.micros() }
+    }
+  }
+
   slots.sort_by(slot => (slot.phase, slot.duration))
   for i, slot in slots {
     to_next = if i + 1 < slots.size {
@@ -47,4 +55,10 @@ pub fn is_even(
   }
 
   true
+}
+
+// How far a's turn runs past the next start of b's.
+pub spec fn overlap_micros(a: Slot, b: Slot, period: Duration) -> Int {
+  b_start = b.phase.micros() + if b.phase > a.phase { 0 } else { period.micros() }
+  a.phase.micros() + a.duration.micros() - b_start
 }

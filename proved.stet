@@ -12,6 +12,27 @@ pub proof fn tied_peers_move_differently(a: Peer, b: Peer) {
   }
 }
 
+// The same rule from the start, for two peers that know of nobody else. Any valid range will do.
+pub fn tie_two(edit a: Peer, edit b: Peer, a_turn: Turn, b_turn: Turn) {
+  proved require a.id != b.id and a_turn.start == b_turn.start
+  proved require a.neighbor_ids().is_empty() and b.neighbor_ids().is_empty()
+
+  claim if succeeds { a.next_start() != b.next_start() }
+
+  a.record_turn(a_turn)
+  b.record_turn(b_turn)
+  a.observe(b.id, b_turn, b_turn.start)
+  b.observe(a.id, a_turn, a_turn.start)
+
+  spec pair = [min(a.id, b.id), max(a.id, b.id)]
+  prove a.neighbor_ids().size == 1 and b.neighbor_ids().size == 1
+  prove a.tied_ids().has(b.id) and b.tied_ids().has(a.id)
+  prove a.tied_ids().size == 2 and b.tied_ids().size == 2
+  prove a.tied_ids() == pair
+  prove b.tied_ids() == pair
+  proof tied_peers_move_differently(a, b)
+}
+
 // Something that can happen to a peer, short of being told to forget a neighbor.
 pub type Event = own_turn(Turn) | report(u64, Turn, MonotonicTime)
 

@@ -36,7 +36,7 @@ pub BadSettings is Shown {
     match self {
       :not_positive => "shortest has to be more than 0s"
       :period_outside_range => "period has to be between shortest and longest"
-      :no_room_to_move => "longest has to be more than shortest, or the turn could never move"
+      :no_room_to_move => "a turn can't move unless longest > shortest and period > 1us"
       :bad_tie_window => "tie_window has to be at least 0s, and less than half the period"
       :no_misses_allowed => "misses_allowed has to be at least 1"
       :bad_tolerance => "tolerance_percent has to be from 1 to 100"
@@ -48,7 +48,7 @@ pub BadSettings is Shown {
 pub fn Settings.problem(self) -> BadSettings? {
   if @shortest <= 0s { return :not_positive }
   if not (@shortest <= @period <= @longest) { return :period_outside_range }
-  if @shortest == @longest { return :no_room_to_move }
+  if @min_interval() == @max_interval() { return :no_room_to_move }
   if @tie_window < 0s or @tie_window * 2 >= @period { return :bad_tie_window }
   if @misses_allowed < 1 { return :no_misses_allowed }
   if not (1 <= @tolerance_percent <= 100) { return :bad_tolerance }

@@ -106,6 +106,18 @@ pub fn Peer.observe(edit self, id: u64, turn: Turn, now: MonotonicTime) fails Ba
     }
   }
 
+  // A tie that's reported in time is noticed, and no later report hides it.
+  claim if succeeds
+      and id != @id
+      and @last_turn?.start == turn.start
+      and now - turn.start <= @settings.silence_limit() {
+    @heard_exact_tie(id)
+  }
+
+  claim every known: u64 {
+    if (old self).heard_exact_tie(known) { @heard_exact_tie(known) }
+  }
+
   if turn.duration < 0s { fail :negative_duration }
   if turn.start > now { fail :in_the_future }
   if id == @id { return }
@@ -148,12 +160,22 @@ pub fn Peer.next_start(self) -> MonotonicTime {
 
 // Returns the ids of the peers that took our last turn together, in order and including our own.
 pub fn Peer.tied_ids(self) -> List<u64> {
-  claim result.has(@id)
+  claim result.has(@id) and result.is_sorted() and result.size <= @neighbors.size + 1
+  claim every id: u64 {
+    if @heard_exact_tie(id) { result.has(id) }
+  }
 
   var ids = @slots().filter(slot => tie.is_tied(slot, @settings)).map(slot => slot.id)
   ids.push(@id)
   ids.sort()
   ids
+}
+
+// Whether we know of a turn of this neighbor's that started at the same instant as our last.
+pub spec fn Peer.heard_exact_tie(self, id: u64) -> Bool {
+  @last_turn is some(last)
+    and @neighbors.get(id)?.nearest is some(turn)
+    and turn.start == last.start
 }
 
 // Says how the spacing stands, going by the latest turn that's known of each peer.

@@ -20,6 +20,8 @@ test "settings that can't work are refused" {
   expect Peer.new(1, Settings { ..minute, longest: 59s }, at(0s)) fails :period_outside_range
   fixed = Settings { ..minute, shortest: 60s, longest: 60s }
   expect Peer.new(1, fixed, at(0s)) fails :no_room_to_move
+  tiny = Settings { period: 1us, shortest: 1us, longest: 2us }
+  expect Peer.new(1, tiny, at(0s)) fails :no_room_to_move
   blurred = Settings { ..minute, tie_window: each(-1us, 30s) }
   expect Peer.new(1, blurred, at(0s)) fails :bad_tie_window
   expect Peer.new(1, Settings { ..minute, misses_allowed: 0 }, at(0s)) fails :no_misses_allowed
