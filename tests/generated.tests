@@ -1,0 +1,104 @@
+import turns { Peer, Settings, Turn }
+import ./helpers { at, hear, interval, minute, started, turn }
+import ./network { Conditions, Network }
+
+type Seconds = Int where 0 <= it <= 59
+type Phase = Int where 1 <= it <= 59
+
+// The spec's rule in whole seconds, found by walking outward from our own turn.
+fn model_middle(others: [(Phase, Seconds)], duration: Int) -> F64 {
+  var ahead = 1, behind = 59
+  while not others.any(other => other.0 == ahead) { ahead += 1 }
+  while not others.any(other => other.0 == behind) { behind -= 1 }
+
+  var longest = 0
+  for (phase, length) in others {
+    if phase == behind and length > longest { longest = length }
+  }
+
+  previous = F64(behind - 60)
+  previous_end = previous + F64(longest)
+  latest_start = F64(ahead - duration)
+  if previous_end <= latest_start { return (previous_end + latest_start) / 2.0 }
+  previous + (F64(ahead) - previous) * F64(longest) / F64(longest + duration)
+}
+
+test "a move agrees with a plain model" (
+  others: List<(Phase, Seconds)>,
+  duration: Seconds,
+  periods_ago: Bool,
+) {
+  var peer = started(0, duration: duration * 1s)
+  for i, (phase, length) in others {
+    hear(edit peer, u64(i + 1), phase * 1s - if periods_ago { 120s } else { 0s }, length * 1s)
+  }
+
+  move = if others.is_empty() { 0.0 } else { 0.75 * model_middle(others, duration) }
+  expect (interval(peer).float_seconds() - 60.0 - move.clamp(-15.0, 15.0)).abs() < 0.000_003
+}
+
+type Id = Int where 1 <= it <= 3
+type Delay = Int where 0 <= it <= 300
+type Step = wait(Delay) | take_turn(Seconds) | hear(Id, Delay, Seconds) | forget(Id)
+
+test "neighbors and overfullness agree with a plain list of reports" (steps: List<Step>) {
+  var peer = Peer.new(0, minute, at(0s)), now = 0s, own = 0s
+  var reports = List<(u64, Turn, Duration)>()  // The last part is when the peer was last there.
+  for step in steps {
+    match step {
+      :wait(seconds) => now += seconds * 1s
+      :take_turn(seconds) => {
+        now += 1s
+        own = seconds * 1s
+        peer.record_turn(turn(now, own))
+        recent = reports.filter(report => now - report.2 <= 240s).map(report => report.0)
+        reports.retain(report => recent.has(report.0))
+      }
+      :hear(id, ago, seconds) => {
+        start = now - ago * 1s
+        heard = turn(start, seconds * 1s)
+        peer.observe(u64(id), heard, at(now))
+        there = min(start + heard.duration, now)
+        if now - there <= 240s { reports.push((u64(id), heard, there)) }
+      }
+      :forget(id) => {
+        peer.forget(u64(id))
+        reports.retain(report => report.0 != u64(id))
+      }
+    }
+
+    var durations = Map<u64, Duration>(), needed = own
+    for (id, heard, _) in reports.sorted_by(report => report.1.start) {
+      durations[id] = heard.duration
+    }
+
+    for _, duration in durations { needed += duration }
+    expect peer.neighbor_ids().sorted() == durations.keys().sorted()
+    expect (peer.status() == :overfull) == (needed > 60s)
+  }
+}
+
+// Few enough starts that many of them tie, and tasks that leave at least a tenth of the period.
+type Start = Int where 0 <= it <= 5
+type Length = Int where 0 <= it <= 9
+type Group = List<(Start, Length)> where 1 <= it.size <= 6
+
+test "any group settles, and then no turns overlap" (
+  group: Group,
+  seed: u64,
+  is_lossy: Bool,
+  reports_at_end: Bool,
+) {
+  var network =
+    Network.new(Conditions { loss_percent: if is_lossy { 10 } else { 0 }, reports_at_end }, seed)
+  settings = Settings { ..minute, misses_allowed: 8 }
+  var spare = 60s
+  for i, (start, length) in group {
+    network.join(seed +% u64(i), start * 3s, length * 1s, settings)
+    spare -= length * 1s
+  }
+
+  network.run(2h)
+  expect network.members.all(member => member.peer.status() == :settled)
+  expect network.is_spread(spare / group.size)
+}
