@@ -60,6 +60,10 @@ pub fn Settings.problem(self) -> BadSettings? {
 pub fn Settings.min_interval(self) -> Duration { max(@shortest, @period - @period / 2) }
 pub fn Settings.max_interval(self) -> Duration { min(@longest, @period + @period / 2) }
 
+// How close a peer may move to a neighbor's start. Each of the two can misjudge the other's time by
+// up to a window, and they still mustn't seem tied.
+pub fn Settings.clearance(self) -> Duration { @tie_window * 3 + 1us }
+
 // How long a neighbor can go unheard before it's taken to have left. That's time for the turns that
 // may be missed and the one after them, and a period more for that one's report to arrive.
 pub fn Settings.silence_limit(self) -> Duration {

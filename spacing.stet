@@ -57,4 +57,10 @@ pub fn Gap.middle(self, duration: Duration) -> Duration {
 
 // Returns how far to move in one turn. The neighbors are moving too, so peers that went all the way
 // to the middle could overshoot each other back and forth forever.
-pub fn step_toward(middle: Duration) -> Duration { middle - middle / 4 }
+pub fn Gap.step_toward(self, middle: Duration, clearance: Duration) -> Duration {
+  // A short task in a full period belongs right beside its neighbor, but if it got there they'd tie
+  // and jump apart. So each takes at most half of the room that's left before the clearance.
+  earliest = min((@previous_start + clearance) / 2, 0s)
+  latest = max((@next_start - clearance) / 2, 0s)
+  (middle - middle / 4).clamp(earliest, latest)
+}

@@ -11,7 +11,7 @@ must only panic explicitly
 import ./evenness
 import ./neighbor { Neighbor, slot_of }
 import ./settings as config
-import ./spacing { Slot }
+import ./spacing { Gap, Slot }
 import ./tie
 
 pub type Settings = config.Settings
@@ -208,14 +208,14 @@ fn Peer.interval_after(self, last: Turn) -> Duration {
 
   spec move = result - @settings.period
 
-  // With no tie, it moves toward the middle and not past it. Only the range can keep it still.
+  // With no tie, it moves toward the middle and not past it.
   claim if @tied_ids().size == 1 and spacing.gap_around(@slots(), @settings.period) is some(gap) {
-    is_step_toward(gap.middle(last.duration), move, @settings)
+    is_step_toward(gap, gap.middle(last.duration), move, @settings)
   }
 
-  // Nor does it jump over any neighbor, in either direction.
+  // Nor does it go as much as halfway to any neighbor, so two that approach can't meet.
   claim if @tied_ids().size == 1 {
-    @slots().all(slot => slot.phase - @settings.period <= move <= slot.phase)
+    @slots().all(slot => slot.phase - @settings.period < move * 2 < slot.phase)
   }
 
   apart = @slots().filter(slot => not tie.is_tied(slot, @settings))
@@ -226,15 +226,18 @@ fn Peer.interval_after(self, last: Turn) -> Duration {
     return tie.interval(@id, rank, tied.size, gap, @settings)
   }
 
-  middle = gap?.middle(last.duration) else return @settings.period
-  wanted = @settings.period + spacing.step_toward(middle)
+  around = gap else return @settings.period
+  wanted =
+    @settings.period + around.step_toward(around.middle(last.duration), @settings.clearance())
   wanted.clamp(@settings.min_interval(), @settings.max_interval())
 }
 
-spec fn is_step_toward(middle: Duration, move: Duration, settings: Settings) -> Bool {
-  if middle > 0s and settings.longest > settings.period {
+// A peer only stays still if it's at the middle, or its range or a close neighbor is in the way.
+spec fn is_step_toward(gap: Gap, middle: Duration, move: Duration, settings: Settings) -> Bool {
+  close = settings.tie_window * 3 + 2us
+  if middle > 0s and settings.longest > settings.period and gap.next_start > close {
     0s < move <= middle
-  } else if middle < 0s and settings.shortest < settings.period {
+  } else if middle < 0s and settings.shortest < settings.period and gap.previous_start < -close {
     middle <= move < 0s
   } else {
     move == 0s

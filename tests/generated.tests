@@ -33,7 +33,8 @@ test "a move agrees with a plain model" (
     hear(edit peer, u64(i + 1), phase * 1s - if periods_ago { 120s } else { 0s }, length * 1s)
   }
 
-  move = if others.is_empty() { 0.0 } else { 0.75 * model_middle(others, duration) }
+  var move = if others.is_empty() { 0.0 } else { 0.75 * model_middle(others, duration) }
+  for (phase, _) in others { move = move.clamp(F64(phase - 60) / 2.0, F64(phase) / 2.0) }
   expect (interval(peer).float_seconds() - 60.0 - move.clamp(-15.0, 15.0)).abs() < 0.000_003
 }
 

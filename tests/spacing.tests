@@ -52,10 +52,10 @@ test "a move stops at the edge of the permitted range" {
   expect interval(early) == 45s and interval(late) == 75s
 }
 
-test "a move is never more than half a period, however wide the range" {
+test "a move stops short of halfway to the next neighbor, however wide the range" {
   var peer = started(1, Settings { ..minute, shortest: 1us, longest: 1000h })
   hear(edit peer, 2, -1s, 500s)
-  expect interval(peer) == 90s
+  expect interval(peer) == 60s + 59s / 2 - 1us
 }
 
 test "turns that were heard before our first one count" {

@@ -93,3 +93,22 @@ test "a window breaks a tie that each peer hears late" {
   network.run(1h)
   expect network.is_spread(60s / count, 20ms)
 }
+
+// In a full period, the middle of an instant task's gap is the start of the next turn.
+test "a squeezed task isn't pushed into a tie, which would scatter the group again" {
+  (tie_window, latency) = each((0s, 0s), (30ms, 20ms))
+  long = each(30s, 40s)
+  var network = Network.new(Conditions { latency })
+  for id, duration in [long, 0s, long, 0s] {
+    network.join(u64(id), id * 15s, duration, Settings { ..minute, tie_window })
+  }
+
+  network.run(1h)
+  for _ in 0..60 {
+    network.run(1m)
+    for member in network.members {
+      expect (interval(member.peer) - 60s).abs() <= 50ms
+      expect member.peer.status() == if long == 30s { :settled } else { :overfull }
+    }
+  }
+}
