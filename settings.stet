@@ -57,12 +57,12 @@ pub fn Settings.problem(self) -> BadSettings? {
 
 // The shortest and longest intervals that a peer will plan. They stay within half a period of the
 // period even if the permitted range is wider, since any place can be reached that way.
-pub fn Settings.min_interval(self) -> Duration { max(@shortest, @period - @period / 2) }
-pub fn Settings.max_interval(self) -> Duration { min(@longest, @period + @period / 2) }
+internal fn Settings.min_interval(self) -> Duration { max(@shortest, @period - @period / 2) }
+internal fn Settings.max_interval(self) -> Duration { min(@longest, @period + @period / 2) }
 
 // How close a peer may move to a neighbor's start. Each of the two can misjudge the other's time by
 // up to a window, and they still mustn't seem tied.
-pub fn Settings.clearance(self) -> Duration { @tie_window * 3 + 1us }
+internal fn Settings.clearance(self) -> Duration { @tie_window * 3 + 1us }
 
 // How long a neighbor can go unheard before it's taken to have left. That's time for the turns that
 // may be missed and the one after them, and a period more for that one's report to arrive.
@@ -73,7 +73,7 @@ pub fn Settings.silence_limit(self) -> Duration {
 }
 
 // How far a gap may be from even, when there are so many peers.
-pub fn Settings.tolerance(self, peer_count: Int) -> Duration {
+internal fn Settings.tolerance(self, peer_count: Int) -> Duration {
   require @problem() is none and peer_count >= 1
 
   micros = (@period / peer_count).micros().mul_div(@tolerance_percent, 100, :floor) else never
