@@ -1,8 +1,6 @@
 // Judges the whole period. A peer's own two gaps aren't enough: in a large group, every peer can be
 // near the middle of its neighbors while one side of the period is still much more crowded.
 
-must only panic explicitly
-
 import ./spacing { Slot }
 
 // Returns the part of the period that no task needs, or none if the tasks don't fit.

@@ -1,7 +1,5 @@
 // What a peer remembers of another.
 
-must only panic explicitly
-
 import ./spacing { Slot }
 import ./turns { Turn }
 

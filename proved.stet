@@ -42,11 +42,13 @@ pub fn miss_one_turn(
   edit peer: Peer,
   id: u64,
   heard: Turn,
+  heard_at: MonotonicTime,
   missed: MonotonicTime,
   awaited: MonotonicTime,
   events: [Event],
 ) {
   require id != peer.id and heard.duration >= 0s
+  require 0s <= heard_at - heard.start <= peer.settings.period
   proved require is_on_time(heard.start, missed, peer) and is_on_time(missed, awaited, peer)
   proved require every event in events {
     if event is :own_turn(turn) { turn.start - awaited <= peer.settings.period }
@@ -54,7 +56,7 @@ pub fn miss_one_turn(
 
   claim succeeds and peer.neighbor_ids().has(id)
 
-  peer.observe(id, heard, heard.start)
+  peer.observe(id, heard, heard_at)
   for event in events {
     invariant peer.settings == old peer.settings
     invariant peer.last_present(id) is some(time) and time >= heard.start

@@ -1,8 +1,6 @@
 // Where a turn belongs between its neighbors. All times here are measured from the start of the
 // peer's own last turn.
 
-must only panic explicitly
-
 // A neighbor's place in the period: its turn starts this long after ours, and takes this long.
 pub data Slot { id: u64, phase: Duration, duration: Duration } where phase >= 0s and duration >= 0s
 

@@ -1,8 +1,6 @@
 // How peers that took a turn together get apart. They all see the same gap, so they'd all move to
 // the same middle. Instead they divide the time around them into shares, in order of their ids.
 
-must only panic explicitly
-
 import ./settings { Settings }
 import ./spacing { Gap, Slot }
 

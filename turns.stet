@@ -6,7 +6,7 @@
 
 pub module
 
-must only panic explicitly
+must not panic
 
 import ./evenness
 import ./neighbor { Neighbor, slot_of }
