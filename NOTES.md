@@ -6,9 +6,25 @@
 - **Does everyone hear everyone?** We assume so, apart from missed observations. Peers that each hear a different part of a network still move apart, but may never report that they've settled.
 
 ## Rules that must always hold
-1. The time from my last turn to my next is never outside my permitted range, whatever I hear.
+1. My next turn is never planned outside my permitted range of the last, whatever I hear.
 2. One missed observation never removes a neighbor.
 3. Peers that took a turn at the same instant never make the same move.
 4. Unless I'm tied, my turn moves toward the middle of the gap between my nearest neighbors, and never past it.
 5. A neighbor that has left doesn't keep its room forever.
 6. I'm told that the period is overfull exactly when the tasks can't fit in it, and that the spacing has settled only when it's even.
+
+## Other rules
+- A move covers three quarters of the way to the middle, unless the range or a neighbor is in the way. It's never more than half a period, however wide the range.
+- A peer moves no closer to a neighbor's start than three tie windows and a microsecond.
+- If a task and the one before it don't fit in the gap, they share it in proportion to their durations.
+- A task is expected to take as long as it did last time. A second report of a turn corrects its duration.
+- A plan goes by each neighbor's turn that's nearest to our own last one. A turn that starts a period or more after ours counts from our next.
+- A neighbor whose turn was missed is taken to be at the same place in the period, for ties too.
+- Tied peers divide the time around them in order of their ids, lowest first, going up to halfway to their other neighbors. Durations count again from the next turn.
+- The silence limit is one period, plus `misses_allowed + 1` times the greater of `longest` and a period and a half. That's usually four periods. It counts from the end of the last turn that was heard, or from its report if that's earlier, and a report that's already past it is ignored.
+- The status isn't `:settled` until a period after the first turn, or after a silent neighbor is removed. Then a peer that's alone is settled.
+- A period that's exactly full isn't overfull, so settled turns may overlap by up to the tolerance.
+- A turn of our own that was early or late is accepted, and the next is planned from it.
+- A report with our own id is ignored as an echo.
+- These are refused, and change nothing: a negative duration, a report of a turn that hasn't started, a turn of our own that doesn't start after the last, and one too near the end of the clock's range.
+- Settings are refused unless `0s < shortest <= period <= longest`, with some room to move.

@@ -1,2 +1,62 @@
 # turns
-A Stet package that lets independent peers spread their repeating tasks evenly around a shared period.
+A Stet package that lets independent peers spread their repeating tasks evenly around a shared period, with no coordinator. Each peer reports the turns that it hears, and the package moves its next turn toward the middle of the gap between its nearest neighbors. They end up with the same idle time after every turn, so longer tasks get more room.
+
+It reads no clock and sends nothing. Each peer uses its own monotonic clock, and the clocks needn't agree.
+
+## Use it
+Add it with `stet add PATH-TO-THIS-FOLDER local/turns`.
+
+```stet
+import local/turns { Peer, Settings, Turn }
+
+fn main() {
+  start = Clock.monotonic()
+  settings = Settings { period: 60s, shortest: 50s, longest: 70s, tie_window: 20ms }
+  var peer = Peer.new(7, settings, first_start: start)
+
+  // We ran our task for 2s, and then heard peer 9 start one that takes as long.
+  peer.record_turn(Turn { start, duration: 2s })
+  peer.observe(9, Turn { start: start + 22s, duration: 2s }, now: start + 22s)
+
+  Console.print("{peer.next_start() - start} {peer.status().name}")  // 54s settling
+}
+```
+
+In your own loop, wait for `next_start()` or for news of another peer, whichever comes first. If it's time, run your task, announce it and call `record_turn`. If it's news, call `observe`. Then ask for `next_start()` again, since it may have changed.
+
+| Call | What it does |
+|-|-|
+| `Peer.new(id, settings, first_start)` | Makes a peer. Its id is a u64 that no other peer has. |
+| `next_start()` | Says when to take the next turn. If that has passed, take it now. |
+| `record_turn(turn)` | Records a turn of your own, and removes neighbors that have been silent too long. |
+| `observe(id, turn, now)` | Reports another peer's turn. Reports may be late, repeated or out of order. |
+| `status()` | Returns `:settling`, `:settled`, or `:overfull` if the tasks add up to more than the period. |
+| `forget(id)` | Removes a neighbor that you know has left. |
+| `neighbor_ids()`, `last_present(id)`, `tied_ids()` | Say who's there, when they last were, and who shared your last turn. |
+
+| Setting | Default | Meaning |
+|-|-|-|
+| `period` | | How often each peer takes a turn. It's the same for all of them. |
+| `shortest`, `longest` | | This peer's permitted time from one start to the next. A plan can be right at either edge, so leave room for your timer to be late. |
+| `tie_window` | 0s | Starts this close together are a tie. If you time turns by when messages arrive, set it a little above their delay, or tied peers won't notice. |
+| `misses_allowed` | 1 | How many of a neighbor's turns in a row you can miss and still keep it. |
+| `tolerance_percent` | 2 | How far a gap may be from even and count as settled, as a percentage of the period divided by the number of peers. |
+
+Settling takes longer with the square of the group's size. From one bunch, with a range of 45s to 75s, 5 peers took 8 periods, 10 took about 30, 20 about 125 and 40 about 500. `next_start` and `status` look at every neighbor, which took under 0.1s with a million.
+
+[demo/main.stet](demo/main.stet) is a whole program to start from. It draws peers that tie, spread out, overfill the period and recover. Build it with `stet build demo/main.stet -o tmp/demo`, and run `tmp/demo`. [NOTES.md](NOTES.md) has the finer rules.
+
+## What's proved
+- The next turn is always planned within the permitted range of the last, whatever was observed. Taking it on time is up to you.
+- One missed observation never removes a neighbor. That holds if its turns are no further apart than your `longest` or a period and a half, which is the most that any peer plans, and you hear of the other turns within a period of their starts.
+- A neighbor that has been silent beyond the limit is removed at your next turn. That the limit is usually four periods is only tested.
+- Peers that agree on who was tied never plan the same interval, even with different ranges, durations and neighbors. Each needs a microsecond of range, within half a period of the period, for every peer in the tie. An exact tie that's reported after your own turn, and within the silence limit, is always noticed.
+- A peer that isn't tied moves toward the middle of its gap and never past it, and goes less than halfway to any neighbor's start. If both tasks fit, that middle leaves equal idle time on each side. Choosing which of a neighbor's turns to go by, and placing it in the period, is only tested.
+- The status is `:overfull` exactly when the latest known durations add up to more than the period.
+- No call on a peer panics.
+
+## What's only tested
+- That groups do spread evenly and settle, in simulations with arrivals, departures, ties, lost and late reports, and clocks that disagree.
+- That `:settled` is reported when the gaps are even, and only then.
+- That peers which missed different parts of a tie still move differently. That's very likely, but not certain.
+- Noticing a tie that's inexact, or that's reported before your own turn is recorded.
