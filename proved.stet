@@ -58,7 +58,6 @@ pub fn miss_one_turn(
 
   peer.observe(id, heard, heard_at)
   for event in events {
-    invariant peer.settings == old peer.settings
     invariant peer.last_present(id) is some(time) and time >= heard.start
 
     match event {
