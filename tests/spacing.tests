@@ -78,6 +78,16 @@ test "a neighbor's turn of the next round waits for our own" {
   expect interval(peer) == 60s + 3750ms  // The gap is now from 62s to 80s.
 }
 
+test "the next round begins exactly a period after our turn" {
+  var inside = started(1), outside = started(1)
+  hear(edit inside, 2, 60s - 1us)
+  expect interval(inside) == 75s
+
+  // If this one counted, it would look like a tie with our last turn.
+  hear(edit outside, 2, 60s)
+  expect outside.tied_ids() == [1] and interval(outside) == 60s
+}
+
 test "a report that's old or repeated changes nothing, unless it corrects a duration" {
   var peer = started(1)
   hear(edit peer, 2, -22s)

@@ -1,5 +1,5 @@
 import turns { Peer, Settings }
-import ./helpers { at, hear, minute, started, turn }
+import ./helpers { at, hear, interval, minute, started, turn }
 import ./network { Network }
 
 // A peer that took turns at 0s and 60s, and heard turns with these starts and durations in between.
@@ -18,6 +18,14 @@ test "a peer that's alone has settled once it has listened for a period" {
   var peer = Peer.new(1, minute, at(-500s))
   expect peer.status() == :settling
   peer.record_turn(turn(0s))
+  expect peer.status() == :settling
+  peer.record_turn(turn(60s))
+  expect peer.status() == :settled
+}
+
+test "listening takes a whole period, to the microsecond" {
+  var peer = started(1)
+  peer.record_turn(turn(60s - 1us))
   expect peer.status() == :settling
   peer.record_turn(turn(60s))
   expect peer.status() == :settled
@@ -49,10 +57,24 @@ test "an arrival unsettles the spacing at once, and a missed observation doesn't
   expect peer.status() == :settling
 }
 
+test "the status goes by a neighbor's latest turn, even while the plan goes by an earlier one" {
+  var was_even = after_a_period([(30s, 0s)])
+  hear(edit was_even, 1, 100s)
+  expect was_even.status() == :settling and interval(was_even) == 60s
+
+  var was_uneven = after_a_period([(38s, 0s)])
+  hear(edit was_uneven, 1, 90s)
+  expect was_uneven.status() == :settled and interval(was_uneven) == 66s
+}
+
 test "a peer that wakes from a long sleep listens again before it says that it's alone" {
   var peer = after_a_period([(30s, 0s)])
   peer.record_turn(turn(1h))
   expect peer.neighbor_ids().is_empty() and peer.status() == :settling
+  peer.record_turn(turn(1h + 60s - 1us))
+  expect peer.status() == :settling
+  peer.record_turn(turn(1h + 60s))
+  expect peer.status() == :settled
 }
 
 test "a period that's exactly full isn't overfull" {
