@@ -44,8 +44,20 @@ pub BadSettings is Shown {
   }
 }
 
+// The settings that a peer accepts.
+pub spec fn Settings.is_valid(self) -> Bool {
+  0s < @shortest <= @period <= @longest
+    and @shortest < @longest
+    and @period > 1us
+    and 0 <= 2 * @tie_window.micros() < @period.micros()
+    and @misses_allowed >= 1
+    and 1 <= @tolerance_percent <= 100
+}
+
 // Says why these settings can't be used, or returns none if they can.
 pub fn Settings.problem(self) -> BadSettings? {
+  claim (result is none) == @is_valid()
+
   if @shortest <= 0s { return :not_positive }
   if not (@shortest <= @period <= @longest) { return :period_outside_range }
   if @min_interval() == @max_interval() { return :no_room_to_move }

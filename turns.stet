@@ -56,6 +56,14 @@ pub type Peer {
 
 // Makes a peer whose first turn is due at first_start. No other peer may have the same id.
 pub fn Peer.new(id: u64, settings: Settings, first_start: MonotonicTime) -> Peer fails BadSettings {
+  claim succeeds == settings.is_valid()
+  claim if succeeds { result.id == id and result.settings == settings }
+  claim if succeeds {
+    result.last_turn is none and result.next_start() == first_start
+  }
+
+  claim if succeeds { result.neighbor_ids().is_empty() }
+
   if settings.problem() is some(problem) { fail problem }
   Peer { id, settings, first_start, listening_since: first_start }
 }
@@ -133,14 +141,27 @@ pub fn Peer.observe(edit self, id: u64, turn: Turn, now: MonotonicTime) fails Ba
 }
 
 // Removes a neighbor at once, for when you know that it has left.
-pub fn Peer.forget(edit self, id: u64) { _ = @neighbors.swap_remove(id) }
+pub fn Peer.forget(edit self, id: u64) {
+  claim not @neighbors.has(id)
+  claim every other: u64 {
+    other == id or @neighbors.get(other) == (old @neighbors).get(other)
+  }
+
+  claim identical(self, Peer { ..old self, neighbors: @neighbors })
+
+  _ = @neighbors.swap_remove(id)
+}
 
 // Returns the last time that a neighbor is known to have been there, or none if it isn't a
 // neighbor.
 pub fn Peer.last_present(self, id: u64) -> MonotonicTime? { @neighbors.get(id)?.last_present }
 
 // Returns the ids of the other peers that this one makes room for.
-pub fn Peer.neighbor_ids(self) -> List<u64> { @neighbors.keys() }
+pub fn Peer.neighbor_ids(self) -> List<u64> {
+  claim every id: u64 { result.has(id) == @neighbors.has(id) }
+
+  @neighbors.keys()
+}
 
 // Returns when this peer's next turn should start. An observation can change the answer, so ask
 // again after each one. If the time has already passed, take the turn at once.
