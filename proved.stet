@@ -36,6 +36,14 @@ pub fn tie_two(edit a: Peer, edit b: Peer, a_turn: Turn, b_turn: Turn) {
 // Something that can happen to a peer, short of being told to forget a neighbor.
 pub type Event = own_turn(Turn) | report(u64, Turn, MonotonicTime)
 
+// The caller carries on after a call that's refused.
+fn apply(edit peer: Peer, event: Event) {
+  match event {
+    :own_turn(turn) => peer.record_turn(turn) catch _ {}
+    :report(id, turn, now) => peer.observe(id, turn, now) catch _ {}
+  }
+}
+
 // We hear one of a neighbor's turns, miss the next, and wait for the one after. The neighbor stays,
 // whatever else happens, until a whole period after that one has started.
 pub fn miss_one_turn(
@@ -60,10 +68,7 @@ pub fn miss_one_turn(
   for event in events {
     invariant peer.last_present(id) is some(time) and time >= heard.start
 
-    match event {
-      :own_turn(turn) => peer.record_turn(turn) catch _ {}
-      :report(other, turn, now) => peer.observe(other, turn, now) catch _ {}
-    }
+    apply(edit peer, event)
   }
 }
 
@@ -71,4 +76,30 @@ pub fn miss_one_turn(
 spec fn is_on_time(start: MonotonicTime, next: MonotonicTime, peer: Peer) -> Bool {
   next - start <= peer.settings.longest
     or 2 * (next - start).micros() <= 3 * peer.settings.period.micros()
+}
+
+// A neighbor leaves, though its old turns may still be reported. Whatever else happens, it's gone
+// after any turn of ours that's beyond the silence limit.
+pub fn outlast_departure(
+  edit peer: Peer,
+  id: u64,
+  left_at: MonotonicTime,
+  events: [Event],
+  last: Turn,
+) {
+  proved require (peer.last_present(id) else left_at) <= left_at
+  proved require last.start - left_at > peer.settings.silence_limit()
+  proved require every event in events {
+    if event is :report(other, turn, _) and other == id { turn.start + turn.duration <= left_at }
+  }
+
+  claim if succeeds { not peer.neighbor_ids().has(id) }
+
+  for event in events {
+    invariant (peer.last_present(id) else left_at) <= left_at
+
+    apply(edit peer, event)
+  }
+
+  peer.record_turn(last)
 }

@@ -114,6 +114,20 @@ pub fn Peer.observe(edit self, id: u64, turn: Turn, now: MonotonicTime) fails Ba
     }
   }
 
+  // Nor does one put off a removal by more than the turn that it reports, or affect anyone else.
+  spec there_until = min(turn.start + turn.duration, now)
+  claim if succeeds and id != @id and now - there_until <= @settings.silence_limit() {
+    @last_present(id) == max(there_until, (old self).last_present(id) else there_until)
+  } else {
+    identical(self, old self)
+  }
+
+  claim every known: u64 {
+    known == id or @neighbors.get(known) == (old @neighbors).get(known)
+  }
+
+  claim identical(self, Peer { ..old self, neighbors: @neighbors })
+
   // A tie that's reported in time is noticed, and no later report hides it.
   claim if succeeds
       and id != @id
