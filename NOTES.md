@@ -18,7 +18,8 @@
 - A peer moves no closer to a neighbor's start than three tie windows and a microsecond.
 - If a task and the one before it don't fit in the gap, they share it in proportion to their durations.
 - A task is expected to take as long as it did last time. A second report of a turn corrects its duration.
-- A plan goes by each neighbor's turn that's nearest to our own last one. A turn that starts a period or more after ours counts from our next.
+- A plan goes by each neighbor's turn that's nearest to our own last one, or the later of two that are equally near. A turn that starts a period or more after ours counts from our next.
+- Of a neighbor's turns that were reported before our own was recorded, only the latest two count. That's enough if ours is recorded less than a period after it started.
 - A neighbor whose turn was missed is taken to be at the same place in the period, for ties too.
 - Tied peers divide the time around them in order of their ids, lowest first, going up to halfway to their other neighbors. Durations count again from the next turn.
 - The silence limit is one period, plus `misses_allowed + 1` times the greater of `longest` and a period and a half. That's usually four periods. It counts from the end of the last turn that was heard, or from its report if that's earlier, and a report that's already past it is ignored.

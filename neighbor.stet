@@ -6,6 +6,10 @@ import ./turns { Turn }
 pub data Neighbor {
   latest: Turn,
 
+  // The turn before the latest. A turn of ours may not be recorded until its task has ended, and a
+  // neighbor that tied with it can go again meanwhile. It can't go twice in less than a period.
+  previous: Turn? = none,
+
   // The last time that it's known to have been there.
   last_present: MonotonicTime,
 
@@ -13,24 +17,41 @@ pub data Neighbor {
   // plan followed `latest`, it would keep changing up to the moment that it was due. This is none
   // if the neighbor arrived too late to count in this round.
   nearest: Turn? = none,
-} where latest.duration >= 0s and (nearest?.duration else 0s) >= 0s
+}
+  where latest.duration >= 0s
+    and (previous?.duration else 0s) >= 0s
+    and (nearest?.duration else 0s) >= 0s
 
 // Takes in a report, which may be repeated or out of order. A second report of a turn replaces the
 // first, so that a duration can be corrected.
 pub fn Neighbor.hear(edit self, turn: Turn, own_turn: Turn?, period: Duration) {
   require turn.duration >= 0s
 
-  if turn.start >= @latest.start { @latest = turn }
+  if turn.start >= @latest.start {
+    if turn.start > @latest.start { @previous = @latest }
+    @latest = turn
+  } else if turn.start >= (@previous?.start else turn.start) {
+    @previous = turn
+  }
 
-  own = own_turn else return
-  offset = turn.start - own.start
-  if offset >= period { return }
-  if @nearest is some(nearest) and (nearest.start - own.start).abs() < offset.abs() { return }
-  @nearest = turn
+  if own_turn is some(own) { @nearest = nearer(@nearest, turn, own.start, period) }
 }
 
-// Called when we've taken a turn of our own.
-pub fn Neighbor.begin_round(edit self) { @nearest = @latest }
+// Called when we've taken a turn of our own, which started at origin.
+pub fn Neighbor.begin_round(edit self, origin: MonotonicTime, period: Duration) {
+  earlier = if @previous is some(turn) { nearer(none, turn, origin, period) } else { none }
+  @nearest = nearer(earlier, @latest, origin, period)
+}
+
+// Returns which of two turns to plan by, in the round that begins at origin. If they're equally
+// near, it's the later one, so that the order of their reports doesn't matter.
+fn nearer(best: Turn?, turn: Turn, origin: MonotonicTime, period: Duration) -> Turn? {
+  if turn.start - origin >= period { return best }
+  other = best else return turn
+
+  gain = (other.start - origin).abs() - (turn.start - origin).abs()
+  if gain > 0s or (gain == 0s and turn.start >= other.start) { turn } else { other }
+}
 
 // Places a turn in the period that begins at origin. A turn from an earlier period stands in for
 // one that we missed, or that's still to come.

@@ -98,7 +98,7 @@ pub fn Peer.record_turn(edit self, turn: Turn) fails BadTurn {
   if @last_turn is none or @neighbors.size < known { @listening_since = turn.start }
 
   @last_turn = turn
-  for _, edit other in @neighbors { other.begin_round() }
+  for _, edit other in @neighbors { other.begin_round(turn.start, @settings.period) }
 }
 
 // Reports a turn of the peer with the given id, as soon as you learn of it. Reports may be late,

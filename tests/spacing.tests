@@ -88,6 +88,19 @@ test "the next round begins exactly a period after our turn" {
   expect outside.tied_ids() == [1] and interval(outside) == 60s
 }
 
+test "a turn of the next round waits, even if it's heard before our own is recorded" {
+  var peer = Peer.new(1, minute, at(0s))
+  hear(edit peer, 2, each(60s, 62s))
+  peer.record_turn(turn(0s, 63s))
+  expect peer.tied_ids() == [1] and interval(peer) == 60s
+}
+
+test "of two turns that are equally near ours, the later counts, in any order of reports" {
+  var peer = started(1)
+  for start in each([-26s, 26s, -26s], [26s, -26s, 26s]) { peer.observe(2, turn(start), at(30s)) }
+  expect interval(peer) == 57s
+}
+
 test "a report that's old or repeated changes nothing, unless it corrects a duration" {
   var peer = started(1)
   hear(edit peer, 2, -22s)

@@ -34,6 +34,16 @@ test "a tie counts if it's heard before our own turn is recorded" {
   expect interval(peer) == interval(tied(1, [2]))
 }
 
+test "a tie counts even if the other peer goes again before our long task has been recorded" {
+  var peer = Peer.new(2, minute, at(0s))
+  for start in each([0s, 52s, 52s], [52s, 0s, -60s], [-60s, 52s, 0s]) {
+    peer.observe(1, turn(start), at(55s))
+  }
+
+  peer.record_turn(turn(0s, 55s))
+  expect peer.tied_ids() == [1, 2] and interval(peer) == interval(tied(2, [1]))
+}
+
 test "a tied peer's next turn doesn't change our move" {
   var peer = tied(2, [1])
   planned = peer.next_start()
