@@ -1,7 +1,7 @@
 // What a peer remembers of another.
 
 import ./spacing { Slot }
-import ./turns { Turn }
+import ./turns { Settings, Turn, start_together }
 
 pub data Neighbor {
   latest: Turn,
@@ -22,6 +22,12 @@ pub data Neighbor {
     and (previous?.duration else 0s) >= 0s
     and (nearest?.duration else 0s) >= 0s
 
+// Whether either of its last two turns started together with ours.
+pub spec fn Neighbor.has_turn_with(self, own: Turn, settings: Settings) -> Bool {
+  start_together(own, @latest, settings)
+    or (@previous is some(turn) and start_together(own, turn, settings))
+}
+
 // Takes in a report, which may be repeated or out of order. A second report of a turn replaces the
 // first, so that a duration can be corrected.
 pub fn Neighbor.hear(edit self, turn: Turn, own_turn: Turn?, period: Duration) {
@@ -39,8 +45,26 @@ pub fn Neighbor.hear(edit self, turn: Turn, own_turn: Turn?, period: Duration) {
 
 // Called when we've taken a turn of our own, which started at origin.
 pub fn Neighbor.begin_round(edit self, origin: MonotonicTime, period: Duration) {
+  claim identical(self, Neighbor { ..old self, nearest: @nearest })
+  claim @nearest is none or @nearest == @latest or @nearest == @previous
+  claim if @nearest is some(turn) { turn.start - origin < period }
+  claim is_as_near(@nearest, @latest, origin, period)
+  claim if @previous is some(turn) { is_as_near(@nearest, turn, origin, period) }
+
   earlier = if @previous is some(turn) { nearer(none, turn, origin, period) } else { none }
   @nearest = nearer(earlier, @latest, origin, period)
+}
+
+// Whether the chosen turn is at least as near to origin as another, if that one counts in the
+// round.
+pub spec fn is_as_near(
+  chosen: Turn?,
+  other: Turn,
+  origin: MonotonicTime,
+  period: Duration,
+) -> Bool {
+  other.start - origin >= period
+    or (chosen is some(turn) and (turn.start - origin).abs() <= (other.start - origin).abs())
 }
 
 // Returns which of two turns to plan by, in the round that begins at origin. If they're equally

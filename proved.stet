@@ -1,6 +1,6 @@
 // Rules that involve several peers or several calls. This file is only here for its proofs.
 
-import ./turns { Peer, Turn }
+import ./turns { Peer, Turn, start_together }
 
 // Nothing else has to agree: not their ranges, their durations or their other neighbors.
 pub proof fn tied_peers_move_differently(a: Peer, b: Peer) {
@@ -31,6 +31,47 @@ pub fn tie_two(edit a: Peer, edit b: Peer, a_turn: Turn, b_turn: Turn) {
   prove a.tied_ids() == pair
   prove b.tied_ids() == pair
   proof tied_peers_move_differently(a, b)
+}
+
+pub data Report { id: u64, turn: Turn, now: MonotonicTime }
+
+// We hear of a tie while our task runs, among other reports, and only then record our turn. The tie
+// is noticed, even if that neighbor has gone again, at `next`.
+pub fn tie_before_recording(
+  edit peer: Peer,
+  own: Turn,
+  tie: Report,
+  next: MonotonicTime,
+  reports: [Report],
+) {
+  require tie.id != peer.id and tie.turn.duration >= 0s
+  require 0s <= tie.now - tie.turn.start <= peer.settings.silence_limit()
+  proved require start_together(own, tie.turn, peer.settings)
+  proved require (peer.latest_turn(tie.id) else tie.turn).start <= tie.turn.start
+  proved require reports.has(tie)
+  proved require every report in reports {
+    if report.id == tie.id {
+      report.turn.start <= tie.turn.start or report.turn.start == next
+    }
+  }
+
+  claim if succeeds { peer.tied_ids().has(tie.id) }
+
+  for i, report in reports {
+    invariant (peer.previous_turn(tie.id) else tie.turn).start <= tie.turn.start
+    invariant if peer.latest_turn(tie.id) is some(latest) {
+      latest.start <= tie.turn.start or latest.start == next
+    }
+
+    invariant if reports[..i].has(tie) {
+      peer.latest_turn(tie.id)?.start == tie.turn.start
+        or peer.previous_turn(tie.id)?.start == tie.turn.start
+    }
+
+    peer.observe(report.id, report.turn, report.now) catch _ {}
+  }
+
+  peer.record_turn(own)
 }
 
 // Something that can happen to a peer, short of being told to forget a neighbor.

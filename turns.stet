@@ -53,6 +53,11 @@ pub type Peer {
 }
   claim @settings.problem() is none
   claim if @last_turn is some(last) { last.duration >= 0s and has_time_after(last, @settings) }
+  claim not @neighbors.has(@id)
+  claim every _, other in @neighbors { other.latest.start <= other.last_present }
+  claim every _, other in @neighbors {
+    if other.previous is some(turn) { turn.start < other.latest.start }
+  }
 
 // Makes a peer whose first turn is due at first_start. No other peer may have the same id.
 pub fn Peer.new(id: u64, settings: Settings, first_start: MonotonicTime) -> Peer fails BadSettings {
@@ -86,6 +91,15 @@ pub fn Peer.record_turn(edit self, turn: Turn) fails BadTurn {
 
   claim every id: u64 {
     not @neighbors.has(id) or @last_present(id) == (old self).last_present(id)
+  }
+
+  // A tie that has already been reported is noticed now.
+  claim if succeeds {
+    every id: u64 {
+      if (old @neighbors).get(id) is some(other) and other.has_turn_with(turn, @settings) {
+        @heard_tie(id)
+      }
+    }
   }
 
   if turn.duration < 0s { fail :negative_duration }
@@ -131,13 +145,14 @@ pub fn Peer.observe(edit self, id: u64, turn: Turn, now: MonotonicTime) fails Ba
   // A tie that's reported in time is noticed, and no later report hides it.
   claim if succeeds
       and id != @id
-      and @last_turn?.start == turn.start
+      and @last_turn is some(last)
+      and start_together(last, turn, @settings)
       and now - turn.start <= @settings.silence_limit() {
-    @heard_exact_tie(id)
+    @heard_tie(id)
   }
 
   claim every known: u64 {
-    if (old self).heard_exact_tie(known) { @heard_exact_tie(known) }
+    if (old self).heard_tie(known) { @heard_tie(known) }
   }
 
   if turn.duration < 0s { fail :negative_duration }
@@ -197,7 +212,7 @@ pub fn Peer.next_start(self) -> MonotonicTime {
 pub fn Peer.tied_ids(self) -> List<u64> {
   claim result.has(@id) and result.is_sorted() and result.size <= @neighbors.size + 1
   claim every id: u64 {
-    if @heard_exact_tie(id) { result.has(id) }
+    if @heard_tie(id) { result.has(id) }
   }
 
   var ids = @slots().filter(slot => tie.is_tied(slot, @settings)).map(slot => slot.id)
@@ -206,11 +221,19 @@ pub fn Peer.tied_ids(self) -> List<u64> {
   ids
 }
 
-// Whether we know of a turn of this neighbor's that started at the same instant as our last.
-pub spec fn Peer.heard_exact_tie(self, id: u64) -> Bool {
+// The latest turn that's known of a neighbor, and the one before it.
+pub spec fn Peer.latest_turn(self, id: u64) -> Turn? { @neighbors.get(id)?.latest }
+pub spec fn Peer.previous_turn(self, id: u64) -> Turn? { @neighbors.get(id)?.previous }
+
+// Whether we know of a turn of this neighbor's that started together with our last.
+pub spec fn Peer.heard_tie(self, id: u64) -> Bool {
   @last_turn is some(last)
     and @neighbors.get(id)?.nearest is some(turn)
-    and turn.start == last.start
+    and start_together(last, turn, @settings)
+}
+
+pub spec fn start_together(a: Turn, b: Turn, settings: Settings) -> Bool {
+  (a.start - b.start).abs() <= settings.tie_window
 }
 
 // Says how the spacing stands, going by the latest turn that's known of each peer.
