@@ -43,28 +43,58 @@ pub fn Neighbor.hear(edit self, turn: Turn, own_turn: Turn?, period: Duration) {
   if own_turn is some(own) { @nearest = nearer(@nearest, turn, own.start, period) }
 }
 
+// Whether this is what we should know of a neighbor after a report, given what we knew before.
+pub spec fn Neighbor.has_taken_in(
+  self,
+  turn: Turn,
+  before: Neighbor?,
+  own_turn: Turn?,
+  period: Duration,
+) -> Bool {
+  has_last_two = match before {
+    none => @latest == turn and @previous is none
+    some(known) if turn.start > known.latest.start => @latest == turn and @previous == known.latest
+    some(known) if turn.start == known.latest.start =>
+      @latest == turn and @previous == known.previous
+    some(known) => {
+      kept = known.previous else turn
+      @latest == known.latest and @previous == if kept.start > turn.start { kept } else { turn }
+    }
+  }
+
+  if not has_last_two { return false }
+  own = own_turn else return @nearest == before?.nearest
+  is_nearest_of(@nearest, before?.nearest, turn, own.start, period)
+}
+
 // Called when we've taken a turn of our own, which started at origin.
 pub fn Neighbor.begin_round(edit self, origin: MonotonicTime, period: Duration) {
   claim identical(self, Neighbor { ..old self, nearest: @nearest })
-  claim @nearest is none or @nearest == @latest or @nearest == @previous
-  claim if @nearest is some(turn) { turn.start - origin < period }
-  claim is_as_near(@nearest, @latest, origin, period)
-  claim if @previous is some(turn) { is_as_near(@nearest, turn, origin, period) }
+  claim is_nearest_of(@nearest, @previous, @latest, origin, period)
 
   earlier = if @previous is some(turn) { nearer(none, turn, origin, period) } else { none }
   @nearest = nearer(earlier, @latest, origin, period)
 }
 
-// Whether the chosen turn is at least as near to origin as another, if that one counts in the
-// round.
-pub spec fn is_as_near(
+// Whether `chosen` is the nearer to origin of two turns, leaving out any that's too late to count.
+pub spec fn is_nearest_of(
   chosen: Turn?,
-  other: Turn,
+  a: Turn?,
+  b: Turn,
   origin: MonotonicTime,
   period: Duration,
 ) -> Bool {
-  other.start - origin >= period
-    or (chosen is some(turn) and (turn.start - origin).abs() <= (other.start - origin).abs())
+  b_counts = b.start - origin < period
+  if a is some(first) and first.start - origin < period {
+    to_a = (first.start - origin).abs()
+    to_b = (b.start - origin).abs()
+    a_wins = not b_counts or to_a < to_b or (to_a == to_b and first.start > b.start)
+    chosen == if a_wins { first } else { b }
+  } else if b_counts {
+    chosen == b
+  } else {
+    chosen is none
+  }
 }
 
 // Returns which of two turns to plan by, in the round that begins at origin. If they're equally

@@ -9,7 +9,7 @@ pub module
 must not panic
 
 import ./evenness
-import ./neighbor { Neighbor, slot_of }
+import ./neighbor { Neighbor, is_nearest_of, slot_of }
 import ./settings as config
 import ./spacing { Gap, Slot }
 import ./tie
@@ -58,6 +58,11 @@ pub type Peer {
   claim every _, other in @neighbors {
     if other.previous is some(turn) { turn.start < other.latest.start }
   }
+  claim every _, other in @neighbors {
+    if other.nearest is some(turn) {
+      @last_turn is some(last) and turn.start - last.start < @settings.period
+    }
+  }
 
 // Makes a peer whose first turn is due at first_start. No other peer may have the same id.
 pub fn Peer.new(id: u64, settings: Settings, first_start: MonotonicTime) -> Peer fails BadSettings {
@@ -91,6 +96,19 @@ pub fn Peer.record_turn(edit self, turn: Turn) fails BadTurn {
 
   claim every id: u64 {
     not @neighbors.has(id) or @last_present(id) == (old self).last_present(id)
+  }
+
+  // The new round is planned from the nearer of each neighbor's last two turns.
+  claim if succeeds {
+    every id: u64 {
+      if @neighbors.get(id) is some(other) {
+        other.latest == (old self).latest_turn(id)
+          and other.previous == (old self).previous_turn(id)
+          and is_nearest_of(
+            other.nearest, other.previous, other.latest, turn.start, @settings.period,
+          )
+      }
+    }
   }
 
   // A tie that has already been reported is noticed now.
@@ -128,10 +146,13 @@ pub fn Peer.observe(edit self, id: u64, turn: Turn, now: MonotonicTime) fails Ba
     }
   }
 
-  // Nor does one put off a removal by more than the turn that it reports, or affect anyone else.
+  // A report that's in time updates that neighbor, and nothing else. It only shows that the
+  // neighbor was there until that turn ended.
   spec there_until = min(turn.start + turn.duration, now)
   claim if succeeds and id != @id and now - there_until <= @settings.silence_limit() {
     @last_present(id) == max(there_until, (old self).last_present(id) else there_until)
+      and @neighbors.get(id) is some(other)
+      and other.has_taken_in(turn, (old @neighbors).get(id), @last_turn, @settings.period)
   } else {
     identical(self, old self)
   }
