@@ -112,6 +112,10 @@ fn nearer(best: Turn?, turn: Turn, origin: MonotonicTime, period: Duration) -> T
 pub fn slot_of(id: u64, turn: Turn, origin: MonotonicTime, period: Duration) -> Slot {
   require period > 0s and turn.duration >= 0s
 
+  // The turn is only moved by whole periods.
+  claim result.id == id and result.duration == turn.duration and result.phase < period
+  claim ((turn.start - origin).micros() - result.phase.micros()) % period.micros() == 0
+
   phase = (turn.start - origin).micros().floor_mod(period.micros()) * 1us
   Slot { id, phase, duration: turn.duration }
 }

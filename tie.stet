@@ -5,6 +5,11 @@ import ./settings { Settings }
 import ./spacing { Gap, Slot }
 
 pub fn is_tied(slot: Slot, settings: Settings) -> Bool {
+  // The slot's turn comes both after ours and, a period earlier, before it.
+  claim if settings.is_valid() and slot.phase < settings.period {
+    result == (min(slot.phase, settings.period - slot.phase) <= settings.tie_window)
+  }
+
   slot.phase <= settings.tie_window or slot.phase >= settings.period - settings.tie_window
 }
 

@@ -232,6 +232,11 @@ pub fn Peer.next_start(self) -> MonotonicTime {
 // Returns the ids of the peers that took our last turn together, in order and including our own.
 pub fn Peer.tied_ids(self) -> List<u64> {
   claim result.has(@id) and result.is_sorted() and result.size <= @neighbors.size + 1
+  claim result.all_distinct(id => id)
+  claim every id: u64 {
+    result.has(id) == (id == @id or (@slot(id) is some(slot) and tie.is_tied(slot, @settings)))
+  }
+
   claim every id: u64 {
     if @heard_tie(id) { result.has(id) }
   }
@@ -305,6 +310,9 @@ fn Peer.interval_after(self, last: Turn) -> Duration {
     return tie.interval(@id, rank, tied.size, gap, @settings)
   }
 
+  prove tied == [@id]
+  prove @slots().all(slot => not tie.is_tied(slot, @settings))
+  prove identical(apart, @slots())
   around = gap else return @settings.period
   wanted =
     @settings.period + around.step_toward(around.middle(last.duration), @settings.clearance())
@@ -326,9 +334,20 @@ spec fn is_step_toward(gap: Gap, middle: Duration, move: Duration, settings: Set
 // The neighbors' places in the round that began with our last turn.
 fn Peer.slots(self) -> List<Slot> {
   claim result.all(slot => slot.phase < @settings.period)
+  claim result.all(slot => @slot(slot.id) == slot)
+  claim every id: u64 {
+    if @slot(id) is some(slot) { result.has(slot) }
+  }
+
+  claim result.all_distinct(slot => slot.id)
 
   last = @last_turn else return []
   @neighbors.filter_map((id, other) => slot_of(id, try other.nearest, last.start, @settings.period))
+}
+
+// A neighbor's place in this round, or none if it doesn't count in it.
+spec fn Peer.slot(self, id: u64) -> Slot? {
+  slot_of(id, try @neighbors.get(id)?.nearest, (try @last_turn).start, @settings.period)
 }
 
 // Times stop at the end of the clock's range, which would cut an interval short.
