@@ -1,5 +1,6 @@
 // Rules that involve several peers or several calls. This file is only here for its proofs.
 
+import ./spacing { gap_around }
 import ./turns { Peer, Turn, start_together }
 
 // Nothing else has to agree: not their ranges, their durations or their other neighbors.
@@ -72,6 +73,45 @@ pub fn tie_before_recording(
   }
 
   peer.record_turn(own)
+}
+
+// The rule for a move, in nothing but a caller's own terms. A peer hears one turn before its own
+// and one after, and the three don't overlap. It moves toward the side that has more idle time, and
+// that side doesn't end up with less than the other, apart from a microsecond of rounding.
+pub fn move_between_two(edit peer: Peer, earlier: Report, own: Turn, later: Report) {
+  proved require peer.neighbor_ids().is_empty()
+  proved require earlier.id != peer.id and later.id != peer.id and earlier.id != later.id
+  proved require own.start - earlier.turn.start > peer.settings.tie_window
+  proved require later.turn.start - own.start > peer.settings.tie_window
+  proved require later.turn.start - earlier.turn.start < peer.settings.period
+  proved require earlier.now - earlier.turn.start <= peer.settings.period
+  proved require later.now - later.turn.start <= peer.settings.period
+
+  spec idle_before = (own.start - earlier.turn.start).micros() - earlier.turn.duration.micros()
+  spec idle_after = (later.turn.start - own.start).micros() - own.duration.micros()
+  spec excess = idle_after - idle_before
+  claim if succeeds and idle_before >= 0 and idle_after >= 0 {
+    min(excess - 1, 0)
+      <= 2 * (peer.next_start() - own.start - peer.settings.period).micros()
+      <= max(excess, 0)
+  }
+
+  peer.observe(earlier.id, earlier.turn, earlier.now)
+  peer.record_turn(own)
+  peer.observe(later.id, later.turn, later.now)
+
+  spec period = peer.settings.period
+  prove peer.slot(later.id)?.phase == later.turn.start - own.start
+  prove peer.slot(earlier.id)?.phase == earlier.turn.start - own.start + period
+  prove peer.slot(earlier.id)?.duration == earlier.turn.duration
+  prove every id: u64 { id == earlier.id or id == later.id or peer.slot(id) is none }
+  prove every id in peer.tied_ids() { id == peer.id }
+  prove peer.tied_ids().size == 1
+  prove every slot in peer.slots() { slot == peer.slot(earlier.id) or slot == peer.slot(later.id) }
+  spec gap = gap_around(peer.slots(), period)
+  prove gap?.next_start == later.turn.start - own.start
+  prove gap?.previous_start == earlier.turn.start - own.start
+  prove gap?.previous_duration == earlier.turn.duration
 }
 
 // Something that can happen to a peer, short of being told to forget a neighbor.

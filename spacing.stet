@@ -22,6 +22,12 @@ pub fn gap_around(slots: [Slot], period: Duration) -> Gap? {
   }
 
   // Of several turns that start together, the longest is the one to stay clear of.
+  claim if result is some(gap) {
+    every slot in slots {
+      if slot.phase - period == gap.previous_start { slot.duration <= gap.previous_duration }
+    }
+  }
+
   previous = try slots.max_by(slot => (slot.phase, slot.duration))
   next = try slots.min_by(slot => slot.phase)
   Gap {
@@ -39,6 +45,15 @@ pub fn Gap.middle(self, duration: Duration) -> Duration {
   spec idle_after = @next_start.micros() - result.micros() - duration.micros()
   claim @previous_start <= result <= @next_start
   claim if idle_before + idle_after >= 0 { 0 <= idle_after - idle_before <= 1 }
+
+  // If the tasks don't fit, their rooms are in proportion to their durations, to a microsecond.
+  spec room_before = result.micros() - @previous_start.micros()
+  spec room_after = @next_start.micros() - result.micros()
+  claim if idle_before + idle_after < 0 {
+    0
+      <= room_after * @previous_duration.micros() - room_before * duration.micros()
+      < @previous_duration.micros() + duration.micros()
+  }
 
   span = @next_start.micros() - @previous_start.micros()
   busy = @previous_duration.micros() + duration.micros()

@@ -225,6 +225,10 @@ pub fn Peer.next_start(self) -> MonotonicTime {
     2 * (result - last.start).micros() <= 3 * @settings.period.micros()
   }
 
+  claim if @last_turn is some(last) and @tied_ids().size == 1 {
+    @is_untied_move(last, result - last.start - @settings.period)
+  }
+
   last = @last_turn else return @first_start
   last.start + @interval_after(last)
 }
@@ -290,17 +294,7 @@ pub spec fn Peer.micros_needed(self) -> Int {
 fn Peer.interval_after(self, last: Turn) -> Duration {
   require last.duration >= 0s
 
-  spec move = result - @settings.period
-
-  // With no tie, it moves toward the middle and not past it.
-  claim if @tied_ids().size == 1 and spacing.gap_around(@slots(), @settings.period) is some(gap) {
-    is_step_toward(gap, gap.middle(last.duration), move, @settings)
-  }
-
-  // Nor does it go as much as halfway to any neighbor, so two that approach can't meet.
-  claim if @tied_ids().size == 1 {
-    @slots().all(slot => slot.phase - @settings.period < move * 2 < slot.phase)
-  }
+  claim if @tied_ids().size == 1 { @is_untied_move(last, result - @settings.period) }
 
   apart = @slots().filter(slot => not tie.is_tied(slot, @settings))
   gap = spacing.gap_around(apart, @settings.period)
@@ -319,6 +313,16 @@ fn Peer.interval_after(self, last: Turn) -> Duration {
   wanted.clamp(@settings.min_interval(), @settings.max_interval())
 }
 
+// Whether a move is toward the middle of our gap and not past it, or is 0s if we're alone. Nor may
+// it go as much as halfway to any neighbor, so two that approach can't meet.
+spec fn Peer.is_untied_move(self, last: Turn, move: Duration) -> Bool {
+  require last.duration >= 0s
+
+  gap = spacing.gap_around(@slots(), @settings.period) else return move == 0s
+  is_step_toward(gap, gap.middle(last.duration), move, @settings)
+    and @slots().all(slot => slot.phase - @settings.period < move * 2 < slot.phase)
+}
+
 // A peer only stays still if it's at the middle, or its range or a close neighbor is in the way.
 spec fn is_step_toward(gap: Gap, middle: Duration, move: Duration, settings: Settings) -> Bool {
   close = settings.tie_window * 3 + 2us
@@ -332,7 +336,7 @@ spec fn is_step_toward(gap: Gap, middle: Duration, move: Duration, settings: Set
 }
 
 // The neighbors' places in the round that began with our last turn.
-fn Peer.slots(self) -> List<Slot> {
+internal fn Peer.slots(self) -> List<Slot> {
   claim result.all(slot => slot.phase < @settings.period)
   claim result.all(slot => @slot(slot.id) == slot)
   claim every id: u64 {
@@ -346,7 +350,7 @@ fn Peer.slots(self) -> List<Slot> {
 }
 
 // A neighbor's place in this round, or none if it doesn't count in it.
-spec fn Peer.slot(self, id: u64) -> Slot? {
+internal spec fn Peer.slot(self, id: u64) -> Slot? {
   slot_of(id, try @neighbors.get(id)?.nearest, (try @last_turn).start, @settings.period)
 }
 
