@@ -94,6 +94,8 @@ pub fn Settings.silence_limit(self) -> Duration {
 internal fn Settings.tolerance(self, peer_count: Int) -> Duration {
   require @problem() is none and peer_count >= 1
 
+  claim result.micros() == @period.micros() / peer_count * @tolerance_percent / 100
+
   micros = (@period / peer_count).micros().mul_div(@tolerance_percent, 100, :floor) else never
   micros * 1us
 }

@@ -98,6 +98,15 @@ pub fn Peer.record_turn(edit self, turn: Turn) fails BadTurn {
     not @neighbors.has(id) or @last_present(id) == (old self).last_present(id)
   }
 
+  // Listening starts again at our first turn, and whenever a neighbor is removed.
+  claim if succeeds {
+    if old @last_turn is none or @neighbors.size != old @neighbors.size {
+      @listening_since == turn.start
+    } else {
+      @listening_since == old @listening_since
+    }
+  }
+
   // The new round is planned from the nearer of each neighbor's last two turns.
   claim if succeeds {
     every id: u64 {
@@ -269,6 +278,7 @@ pub spec fn start_together(a: Turn, b: Turn, settings: Settings) -> Bool {
 // Says how the spacing stands, going by the latest turn that's known of each peer.
 pub fn Peer.status(self) -> Status {
   claim (result == :overfull) == (@micros_needed() > @settings.period.micros())
+  claim (result == :settled) == (result != :overfull and @has_listened() and @is_evenly_spaced())
 
   period = @settings.period
   var durations = @neighbors.map((_, other) => other.latest.duration)
@@ -282,7 +292,32 @@ pub fn Peer.status(self) -> Status {
   slots.push(Slot { id: @id, phase: 0s, duration: last.duration })
   idle = spare / slots.size
   tolerance = @settings.tolerance(slots.size)
+  prove identical(slots, @latest_slots())
+  prove slots.size == @neighbors.size + 1
+  prove idle.micros() == (period.micros() - @micros_needed()) / slots.size
   if evenness.is_even(slots, period, idle, tolerance) { :settled } else { :settling }
+}
+
+// Whether we've listened for long enough to know who's there.
+pub spec fn Peer.has_listened(self) -> Bool {
+  @last_turn is some(last) and last.start - @listening_since >= @settings.period
+}
+
+// Whether every peer's latest turn, including our own, is followed by an equal share of the time
+// that no task needs, to within the tolerance.
+pub spec fn Peer.is_evenly_spaced(self) -> Bool {
+  count = @neighbors.size + 1
+  period = @settings.period.micros()
+  share = (period - @micros_needed()) / count
+  tolerance = period / count * @settings.tolerance_percent / 100
+  evenness.has_even_gaps(@latest_slots(), @settings.period, share, tolerance)
+}
+
+spec fn Peer.latest_slots(self) -> [Slot] {
+  last = @last_turn else return []
+  @neighbors.entry_list()
+      .map(entry => slot_of(entry.key, entry.value.latest, last.start, @settings.period))
+    + [Slot { id: @id, phase: 0s, duration: last.duration }]
 }
 
 // The total of every peer's latest duration, including our own.
