@@ -114,6 +114,18 @@ pub fn move_between_two(edit peer: Peer, earlier: Report, own: Turn, later: Repo
   prove gap?.previous_duration == earlier.turn.duration
 }
 
+// What a caller counts on when it's told that the spacing has settled, by the clock and not by
+// places in the period: its task and a neighbor's don't run into each other by more than the
+// tolerance.
+pub proof fn settled_turns_stay_apart(peer: Peer, id: u64, own: Turn, other: Turn) {
+  require peer.status() == :settled and peer.last_turn == own and peer.latest_turn(id) == other
+
+  spec lead = (other.start - own.start).micros()
+  spec tolerance = peer.settings.tolerance(peer.neighbor_ids().size + 1).micros()
+  claim if lead > 0 { own.duration.micros() - lead <= tolerance }
+  claim if lead < 0 { other.duration.micros() + lead <= tolerance }
+}
+
 // Something that can happen to a peer, short of being told to forget a neighbor.
 pub type Event = own_turn(Turn) | report(u64, Turn, MonotonicTime)
 
