@@ -89,9 +89,10 @@ test "any group settles, and then no turns overlap" (
   seed: u64,
   is_lossy: Bool,
   reports_at_end: Bool,
+  records_at_end: Bool,
 ) {
-  var network =
-    Network.new(Conditions { loss_percent: if is_lossy { 10 } else { 0 }, reports_at_end }, seed)
+  loss_percent = if is_lossy { 10 } else { 0 }
+  var network = Network.new(Conditions { loss_percent, reports_at_end, records_at_end }, seed)
   settings = Settings { ..minute, misses_allowed: 8 }
   var spare = 60s
   for i, (start, length) in group {

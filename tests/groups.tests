@@ -23,6 +23,26 @@ test "longer tasks get more room, so that the idle time after each is the same" 
   expect network.is_spread(5s)
 }
 
+test "a group takes the same turns whether they're recorded as they start or as they end" {
+  durations = each([55s, 1s, 1s], [1s, 55s, 1s], [1s, 1s, 55s], [20s, 20s, 10s])
+  stagger = each(0s, 3s)
+  var at_start = Network.new(), at_end = Network.new(Conditions { records_at_end: true })
+  for i, duration in durations {
+    // A task has to end before its next turn can be due.
+    settings = Settings { ..minute, shortest: max(45s, duration + 1s) }
+    at_start.join(u64(i), i * stagger, duration, settings)
+    at_end.join(u64(i), i * stagger, duration, settings)
+  }
+
+  for _ in 0..60 {
+    at_start.run(30s)
+    at_end.run(30s)
+    for i, member in at_end.members {
+      expect (member.running else member.peer.last_turn) == at_start.members[i].peer.last_turn
+    }
+  }
+}
+
 test "tasks that don't fit each get a share of the period in proportion to their durations" {
   var network = Network.new()
   for i, duration in [60s, 2s, 58s] { network.join(u64(i), i * 10ms, duration) }

@@ -10,6 +10,9 @@ pub data Member {
 
   // How far this member's clock is ahead of the network's.
   skew: Duration,
+
+  // A turn that has started but hasn't been recorded, in the member's own time.
+  running: Turn? = none,
 }
 
 // A turn that's on its way to the other members, in the network's time.
@@ -31,6 +34,9 @@ pub data Conditions {
 
   // If this is set, listeners only learn of a turn when it ends.
   reports_at_end: Bool = false,
+
+  // If this is set, members only record a turn of their own when it ends.
+  records_at_end: Bool = false,
 }
 
 pub fn Network.new(conditions: Conditions = Conditions {}, seed: u64 = 1) -> Network {
@@ -62,13 +68,22 @@ pub fn Network.run(edit self, time: Duration) {
 
     // Turns go first, so that members that are due together all act before any hears the others.
     @now = min(due, arrives)
-    if due <= arrives { @take_turn(index) } else { @deliver(@reports.remove(0)) }
+    if due > arrives {
+      @deliver(@reports.remove(0))
+    } else if @members[index].running.take() is some(turn) {
+      @members[index].peer.record_turn(turn)
+    } else {
+      @take_turn(index)
+    }
   }
 
   @now = end
 }
 
-fn Member.due(self) -> MonotonicTime { @peer.next_start() - @skew }
+fn Member.due(self) -> MonotonicTime {
+  time = if @running is some(turn) { turn.start + turn.duration } else { @peer.next_start() }
+  time - @skew
+}
 
 fn Network.take_turn(edit self, index: Int) {
   edit member = @members[index]
@@ -77,7 +92,7 @@ fn Network.take_turn(edit self, index: Int) {
     expect member.peer.settings.shortest <= turn.start - last.start <= member.peer.settings.longest
   }
 
-  member.peer.record_turn(turn)
+  if @conditions.records_at_end { member.running = turn } else { member.peer.record_turn(turn) }
   start = @now + @conditions.latency
   arrives = if @conditions.reports_at_end { start + turn.duration } else { start }
   @reports.push(Report { id: member.peer.id, turn: Turn { ..turn, start }, arrives })
