@@ -1,27 +1,10 @@
 import turns { Peer, Settings, Turn }
 import ./helpers { at, hear, interval, minute, started, turn }
+import ./model { model_interval }
 import ./network { Conditions, Network }
 
 type Seconds = Int where 0 <= it <= 59
 type Phase = Int where 1 <= it <= 59
-
-// The spec's rule in whole seconds, found by walking outward from our own turn.
-fn model_middle(others: [(Phase, Seconds)], duration: Int) -> F64 {
-  var ahead = 1, behind = 59
-  while not others.any(other => other.0 == ahead) { ahead += 1 }
-  while not others.any(other => other.0 == behind) { behind -= 1 }
-
-  var longest = 0
-  for (phase, length) in others {
-    if phase == behind and length > longest { longest = length }
-  }
-
-  previous = F64(behind - 60)
-  previous_end = previous + F64(longest)
-  latest_start = F64(ahead - duration)
-  if previous_end <= latest_start { return (previous_end + latest_start) / 2.0 }
-  previous + (F64(ahead) - previous) * F64(longest) / F64(longest + duration)
-}
 
 test "a move agrees with a plain model" (
   others: List<(Phase, Seconds)>,
@@ -33,9 +16,8 @@ test "a move agrees with a plain model" (
     hear(edit peer, u64(i + 1), phase * 1s - if periods_ago { 120s } else { 0s }, length * 1s)
   }
 
-  var move = if others.is_empty() { 0.0 } else { 0.75 * model_middle(others, duration) }
-  for (phase, _) in others { move = move.clamp(F64(phase - 60) / 2.0, F64(phase) / 2.0) }
-  expect (interval(peer).float_seconds() - 60.0 - move.clamp(-15.0, 15.0)).abs() < 0.000_003
+  planned = model_interval(others.map(other => (Int(other.0), Int(other.1))), duration)
+  expect (interval(peer).float_seconds() - planned).abs() < 0.000_003
 }
 
 type Id = Int where 1 <= it <= 3

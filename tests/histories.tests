@@ -1,0 +1,125 @@
+// Compares a peer with a model that keeps a plain list of reports. Times are whole seconds on a
+// coarse grid, so that ties, even spacings and the edges of a round come up often.
+
+import turns { Peer, Settings, Status }
+import ./helpers { at, interval, minute, turn }
+import ./model { model_interval }
+
+data Heard { id: u64, start: Int, length: Int }
+
+type Model {
+  own: Heard? = none,
+  reports: List<Heard> = [],
+  present: Map<u64, Int> = Map(),
+  listening_since: Int = 0,
+}
+
+fn Model.hear(edit self, heard: Heard, now: Int) {
+  there = min(heard.start + heard.length, now)
+  if now - there > 240 { return }
+
+  @present[heard.id] = max(@present.get(heard.id) else there, there)
+  @reports.retain(other => other.id != heard.id or other.start != heard.start)
+  @reports.push(heard)
+}
+
+fn Model.forget(edit self, id: u64) {
+  @present.retain((other, _) => other != id)
+  @reports.retain(heard => heard.id != id)
+}
+
+fn Model.take_turn(edit self, own: Heard) {
+  silent = @present.keys().filter(id => own.start - @present[id] > 240)
+  for id in silent { @forget(id) }
+  if @own is none or not silent.is_empty() { @listening_since = own.start }
+
+  @own = own
+  @reports = @reports.filter(heard => @turns_after(heard) < 2)
+}
+
+fn Model.turns_after(self, heard: Heard) -> Int {
+  @reports.count(other => other.id == heard.id and other.start > heard.start)
+}
+
+// Each neighbor's turn that the plan goes by, with its start counted from ours within a period.
+fn Model.places(self, own: Heard) -> List<Heard> {
+  @present.keys().sorted().filter_map(id => {
+    in_round = @reports.filter(heard => heard.id == id and heard.start < own.start + 60)
+    nearest = try in_round.min_by(heard => ((heard.start - own.start).abs(), -heard.start))
+    Heard { ..nearest, start: (nearest.start - own.start).floor_mod(60) }
+  })
+}
+
+fn Model.status(self, tolerance_percent: Int) -> Status {
+  var latest = @reports.filter(heard => @turns_after(heard) == 0)
+  if @own is some(own) { latest.push(own) }
+  spare = 60 - latest.sum(heard => heard.length)
+  if spare < 0 { return :overfull }
+
+  own = @own else return :settling
+  if own.start < @listening_since + 60 { return :settling }
+
+  var ring = latest.map(heard => (heard.start.floor_mod(60), heard.length)).sorted()
+  ring.push((ring[0].0 + 60, 0))
+  for i in 0..latest.size {
+    idle = ring[i + 1].0 - ring[i].0 - ring[i].1
+    if 100 * (idle * latest.size - spare).abs() > 60 * tolerance_percent { return :settling }
+  }
+
+  :settled
+}
+
+type Id = u64 where 1 <= it <= 3
+type Tens = Int where 0 <= it <= 9
+type Length = Int where 0 <= it <= 2
+type Percent = Int where 1 <= it <= 100
+
+// A turn started so many tens of seconds ago, and takes so many.
+type Call = record(Tens, Length) | observe(Id, Tens, Length) | forget(Id)
+
+test "ties, plans and the status agree with a plain model after any history" (
+  steps: List<(Tens, Call)>,
+  tolerance_percent: Percent,
+  has_window: Bool,
+) {
+  window = if has_window { 10 } else { 0 }
+  var peer = Peer.new(0, Settings { ..minute, tie_window: window * 1s, tolerance_percent }, at(0s))
+  var model = Model {}, now = 0
+  for (wait, call) in steps {
+    now += 10 * wait
+    match call {
+      :record(ago, length) => {
+        own = Heard { id: 0, start: now - 10 * ago, length: 10 * length }
+        taken = turn(own.start * 1s, own.length * 1s)
+        if model.own is some(last) and own.start <= last.start {
+          expect peer.record_turn(taken) fails :out_of_order
+        } else {
+          peer.record_turn(taken)
+          model.take_turn(own)
+        }
+      }
+      :observe(id, ago, length) => {
+        heard = Heard { id, start: now - 10 * ago, length: 10 * length }
+        peer.observe(id, turn(heard.start * 1s, heard.length * 1s), at(now * 1s))
+        model.hear(heard, now)
+      }
+      :forget(id) => {
+        peer.forget(id)
+        model.forget(id)
+      }
+    }
+
+    expect peer.status() == model.status(tolerance_percent)
+
+    own = model.own else continue
+    places = model.places(own)
+    tied = places.filter(place => min(place.start, 60 - place.start) <= window)
+    expect peer.tied_ids()[0] == 0 and peer.tied_ids()[1..] == tied.map(place => place.id)
+
+    // The model of a move has no window to stay clear of.
+    if tied.is_empty() and not has_window {
+      planned = model_interval(places.map(place => (place.start, place.length)), own.length)
+      expect (interval(peer).float_seconds() - planned).abs() < 0.000_003
+    }
+  }
+}

@@ -1,0 +1,26 @@
+// A plain model of an untied move, for the settings `minute`. It shares no code with the package.
+
+// The seconds from our last turn to our next, given each neighbor's phase and duration.
+pub fn model_interval(others: [(Int, Int)], duration: Int) -> F64 {
+  var move = if others.is_empty() { 0.0 } else { 0.75 * model_middle(others, duration) }
+  for (phase, _) in others { move = move.clamp(F64(phase - 60) / 2.0, F64(phase) / 2.0) }
+  60.0 + move.clamp(-15.0, 15.0)
+}
+
+// The spec's rule in whole seconds, found by walking outward from our own turn.
+fn model_middle(others: [(Int, Int)], duration: Int) -> F64 {
+  var ahead = 1, behind = 59
+  while not others.any(other => other.0 == ahead) { ahead += 1 }
+  while not others.any(other => other.0 == behind) { behind -= 1 }
+
+  var longest = 0
+  for (phase, length) in others {
+    if phase == behind and length > longest { longest = length }
+  }
+
+  previous = F64(behind - 60)
+  previous_end = previous + F64(longest)
+  latest_start = F64(ahead - duration)
+  if previous_end <= latest_start { return (previous_end + latest_start) / 2.0 }
+  previous + (F64(ahead) - previous) * F64(longest) / F64(longest + duration)
+}
