@@ -102,5 +102,7 @@ internal fn Settings.tolerance(self, peer_count: Int) -> Duration {
 
 // Whether there's a different interval, to the microsecond, for each of so many tied peers.
 pub spec fn Settings.can_separate(self, count: Int) -> Bool {
-  count <= @max_interval().micros() - @min_interval().micros() + 1
+  earlier = min(@period - @shortest, @period / 2)
+  later = min(@longest - @period, @period / 2)
+  count <= earlier.micros() + later.micros() + 1
 }

@@ -229,9 +229,10 @@ pub fn Peer.next_start(self) -> MonotonicTime {
     @settings.shortest <= result - last.start <= @settings.longest
   }
 
-  // The neighbors rely on this to tell a slow peer from one that has left.
+  // No move is over half a period. The neighbors rely on that to tell a slow peer from one that has
+  // left.
   claim if @last_turn is some(last) {
-    2 * (result - last.start).micros() <= 3 * @settings.period.micros()
+    @settings.period.micros() <= 2 * (result - last.start).micros() <= 3 * @settings.period.micros()
   }
 
   claim if @last_turn is some(last) and @tied_ids().size == 1 {

@@ -37,3 +37,12 @@ test "a turn that can't have happened is refused, and changes nothing" {
   expect peer.record_turn(at_the_end) fails :clock_exhausted
   expect peer.next_start() == at(60s)
 }
+
+test "a turn is accepted as long as the clock has room for any interval that could be planned" {
+  (longest, room) = each((75s, 75s), (1000h, 90s))
+  var peer = started(1, Settings { ..minute, longest })
+  start = MonotonicTime.distant_future() - room
+  expect peer.record_turn(Turn { start: start + 1us, duration: 0s }) fails :clock_exhausted
+  peer.record_turn(Turn { start, duration: 0s })
+  expect peer.next_start() == start + 60s
+}

@@ -58,6 +58,19 @@ test "a move stops short of halfway to the next neighbor, however wide the range
   expect interval(peer) == 60s + 59s / 2 - 1us
 }
 
+test "a move takes half of the room that's left before three tie windows and a microsecond" {
+  settings = Settings { ..minute, tie_window: 1s }
+  var pushed = started(1, settings)
+  hear(edit pushed, 2, -20s, 30s)
+  hear(edit pushed, 3, 7s)
+  expect interval(pushed) == 62s - 1us
+
+  var pulled = started(1, settings, 30s)
+  hear(edit pulled, 2, -7s)
+  hear(edit pulled, 3, 20s)
+  expect interval(pulled) == 58s + 1us
+}
+
 test "turns that were heard before our first one count" {
   var peer = Peer.new(1, minute, at(0s))
   hear(edit peer, 2, -38s)

@@ -18,6 +18,14 @@ test "tied peers divide the permitted range in order of their ids" {
   }
 }
 
+test "tied peers divide one whole period, however wide the range" {
+  wide = Settings { ..minute, shortest: 1us, longest: 1000h }
+  ids = List.filled_by(30, i => u64(i))
+  for rank, id in ids {
+    expect (interval(tied(id, ids, wide)) - (31s + rank * 2s)).abs() <= 2s / 16 + 30us
+  }
+}
+
 test "tied peers go no more than halfway to their other neighbors" {
   for (id, middle) in [(1, 59500ms), (2, 62500ms)] {
     var peer = tied(u64(id), [1, 2])
