@@ -3,6 +3,7 @@
 ## Open questions
 - **What if tied peers don't hear the same thing?** SPEC.md says that they never make the same move. A peer can only break a tie that it knows of, so we promise this for peers that heard the same set of tied turns. Radios that are deaf while they send have to learn of a tie some other way.
 - **What if keeping the range conflicts with spreading out?** The range wins, even over breaking a tie. That only matters when more peers tie than the range has microseconds.
+- **What if `longest` is huge?** Rules 2 and 5 then pull apart, and rule 2 wins: a neighbor may be as slow as we may be, so the silence limit grows with `longest`. With a `longest` that means "no limit", only `forget` removes a neighbor. Should the limit stop at the period and a half that any peer plans?
 - **Does everyone hear everyone?** We assume so, apart from missed observations. Peers that each hear a different part of a network still move apart, but may never report that they've settled.
 
 ## Rules that must always hold
@@ -23,9 +24,10 @@
 - A neighbor whose turn was missed is taken to be at the same place in the period, for ties too.
 - Tied peers divide the time around them in order of their ids, lowest first, going up to halfway to their other neighbors. Durations count again from the next turn.
 - The silence limit is one period, plus `misses_allowed + 1` times the greater of `longest` and a period and a half. That's usually four periods. It counts from the end of the last turn that was heard, or from its report if that's earlier, and a report that's already past it is ignored.
+- The status goes by each neighbor's latest turn, even while the plan goes by an earlier one. Of turns that start together, the shorter counts as going first.
 - The status isn't `:settled` until a period after the first turn, or after a silent neighbor is removed. Then a peer that's alone is settled.
 - A period that's exactly full isn't overfull, so settled turns may overlap by up to the tolerance.
 - A turn of our own that was early or late is accepted, and the next is planned from it.
 - A report with our own id is ignored as an echo.
 - These are refused, and change nothing: a negative duration, a report of a turn that hasn't started, a turn of our own that doesn't start after the last, and one too near the end of the clock's range.
-- Settings are refused unless `0s < shortest <= period <= longest`, with some room to move.
+- Settings are refused unless `0s < shortest <= period <= longest`, `shortest < longest`, `period > 1us`, `tie_window` is at least 0s and less than half the period, `misses_allowed >= 1`, and `tolerance_percent` is from 1 to 100.

@@ -37,7 +37,7 @@ In your own loop, wait for `next_start()` or for news of another peer, whichever
 | Setting | Default | Meaning |
 |-|-|-|
 | `period` | | How often each peer takes a turn. It's the same for all of them. |
-| `shortest`, `longest` | | This peer's permitted time from one start to the next. A plan can be right at either edge, so leave room for your timer to be late. |
+| `shortest`, `longest` | | This peer's permitted time from one start to the next. A plan can be right at either edge, so leave room for your timer to be late. A `longest` over a period and a half also keeps departed neighbors for longer. |
 | `tie_window` | 0s | Starts this close together are a tie. If you time turns by when messages arrive, set it a little above their delay, or tied peers won't notice. |
 | `misses_allowed` | 1 | How many of a neighbor's turns in a row you can miss and still keep it. |
 | `tolerance_percent` | 2 | How far a gap may be from even and count as settled, as a percentage of the period divided by the number of peers. |
@@ -47,16 +47,21 @@ Settling takes longer with the square of the group's size. From one bunch, with 
 [demo/main.stet](demo/main.stet) is a whole program to start from. It draws peers that tie, spread out, overfill the period and recover. Build it with `stet build demo/main.stet -o tmp/demo`, and run `tmp/demo`. [NOTES.md](NOTES.md) has the finer rules.
 
 ## What's proved
-- The next turn is always planned within the permitted range of the last, whatever was observed. Taking it on time is up to you.
-- One missed observation never removes a neighbor. That holds if its turns are no further apart than your `longest` or a period and a half, which is the most that any peer plans, and you hear of the other turns within a period of their starts.
-- A neighbor that has been silent beyond the limit is removed at your next turn. That the limit is usually four periods is only tested.
-- Peers that agree on who was tied never plan the same interval, even with different ranges, durations and neighbors. Each needs a microsecond of range, within half a period of the period, for every peer in the tie. An exact tie that's reported after your own turn, and within the silence limit, is always noticed.
-- A peer that isn't tied moves toward the middle of its gap and never past it, and goes less than halfway to any neighbor's start. If both tasks fit, that middle leaves equal idle time on each side. Choosing which of a neighbor's turns to go by, and placing it in the period, is only tested.
-- The status is `:overfull` exactly when the latest known durations add up to more than the period.
-- No call on a peer panics.
+The proofs are about what a peer has been told. Reporting turns truly, and taking your own on time, is up to you.
+
+- **Range.** The next turn is always planned within the permitted range of the last, whatever was observed. It never moves by more than half a period.
+- **Misses.** One missed observation never removes a neighbor. That holds if its turns are no further apart than your `longest` or a period and a half, which is the most that any peer plans, and you hear of the other turns within a period of their starts.
+- **Departures.** A neighbor is removed at your first turn after the silence limit, and repeating its old turns can't put that off. The limit is exactly the one in NOTES.md, usually four periods, up to the 36,000 years that a Duration holds. `forget` removes the neighbor that it's given, and changes nothing else.
+- **Noticing a tie.** A tie, exact or within `tie_window`, is noticed if it's reported within the silence limit. The report may come before you record your own turn, as long as no more than one later turn of that neighbor's does too. A neighbor only counts as tied if its place in the period is within the window of yours.
+- **Breaking a tie.** Peers that agree on who was tied never plan the same interval, even with different ranges, durations and neighbors. Each needs a microsecond of range, within half a period of the period, for every peer in the tie.
+- **Moving.** For a peer that isn't tied, `next_start` moves toward the middle of the gap between its nearest neighbors and never past it, and goes less than halfway to any neighbor's start. It only stays still if it's alone or at the middle, or its range or a very close neighbor is in the way. The middle leaves equal idle time on each side, or shares the gap in proportion if the tasks don't fit. The proof includes which of a neighbor's turns the plan goes by, and its place in the period.
+- **Overfull.** The status is `:overfull` exactly when the latest known durations add up to more than the period.
+- **Settled.** Otherwise it's `:settled` exactly when you've listened for a period, and every peer's latest known turn is followed by an equal share of the idle time, within the tolerance. Your last task and a neighbor's latest then overlap by no more than the tolerance, if they started at different times.
+- **Refusals.** `Peer.new` accepts exactly the settings that NOTES.md allows. A turn or a report that's refused changes nothing, and no call on a peer panics.
 
 ## What's only tested
-- That groups do spread evenly and settle, in simulations with arrivals, departures, ties, lost and late reports, and clocks that disagree.
-- That `:settled` is reported when the gaps are even, and only then.
+- That groups do spread evenly and settle, in simulations with arrivals, departures, ties, lost and late reports, turns that are recorded as they end, and clocks that disagree.
+- How far a move goes: three quarters of the way to the middle, and no closer to a neighbor than three tie windows.
+- Where tied peers go: in order of their ids, and no more than halfway to their other neighbors.
 - That peers which missed different parts of a tie still move differently. That's very likely, but not certain.
-- Noticing a tie that's inexact, or that's reported before your own turn is recorded.
+- Which reason a refusal gives, and just where the clock's range ends.
