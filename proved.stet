@@ -100,6 +100,7 @@ pub fn move_between_two(edit peer: Peer, earlier: Report, own: Turn, later: Repo
   peer.record_turn(own)
   peer.observe(later.id, later.turn, later.now)
 
+  // Those are its only two slots, neither is tied, and so they're the ends of its gap.
   spec period = peer.settings.period
   prove peer.slot(later.id)?.phase == later.turn.start - own.start
   prove peer.slot(earlier.id)?.phase == earlier.turn.start - own.start + period

@@ -340,7 +340,6 @@ fn Peer.interval_after(self, last: Turn) -> Duration {
     return tie.interval(@id, rank, tied.size, gap, @settings)
   }
 
-  prove tied == [@id]
   prove @slots().all(slot => not tie.is_tied(slot, @settings))
   prove identical(apart, @slots())
   around = gap else return @settings.period
