@@ -92,6 +92,18 @@ test "peers that all start at the same instant spread evenly" {
   expect network.is_spread(60s / count)
 }
 
+test "a tie is broken even if a task is still running for much of the permitted range" {
+  (durations, longest) = each(([1s, 58s], 61s), ([58s, 58s], 60s), ([70s, 70s], 75s))
+  var network = Network.new(Conditions { reports_at_end: true, records_at_end: true })
+  for id, duration in durations {
+    network.join(u64(id), 0s, duration, Settings { ..minute, longest })
+  }
+
+  // This is long enough for each to finish its second turn, and to hear of the other's.
+  network.run(longest + durations[1] + 1s)
+  expect network.members.all(member => member.peer.tied_ids().size == 1)
+}
+
 test "more peers than the range has microseconds come apart over several turns" {
   var network = Network.new()
   for id in 0..5 {
