@@ -13,6 +13,20 @@ pub proof fn tied_peers_move_differently(a: Peer, b: Peer) {
   }
 }
 
+// A peer may be held up until its own task ends, or hear of the tie only when the other's does. If
+// its plan has passed by then, it goes at once. They still don't make the same move.
+pub proof fn held_up_peers_move_differently(a: Peer, b: Peer, a_held: Duration, b_held: Duration) {
+  require a.id != b.id and a.tied_ids() == b.tied_ids()
+
+  claim if a.last_turn is some(a_last)
+      and b.last_turn is some(b_last)
+      and a.settings.can_separate_after(a_last.duration, a.tied_ids().size)
+      and b.settings.can_separate_after(b_last.duration, b.tied_ids().size)
+      and max(a_held, b_held) <= max(a_last.duration, b_last.duration) {
+    max(a.next_start() - a_last.start, a_held) != max(b.next_start() - b_last.start, b_held)
+  }
+}
+
 // The same rule from the start, for two peers that know of nobody else. Any valid range will do.
 pub fn tie_two(edit a: Peer, edit b: Peer, a_turn: Turn, b_turn: Turn) {
   proved require a.id != b.id and a_turn.start == b_turn.start

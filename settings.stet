@@ -106,3 +106,9 @@ pub spec fn Settings.can_separate(self, count: Int) -> Bool {
   later = min(@longest - @period, @period / 2)
   count <= earlier.micros() + later.micros() + 1
 }
+
+// Whether there are still enough, among the intervals that are longer than a task.
+pub spec fn Settings.can_separate_after(self, task_time: Duration, count: Int) -> Bool {
+  @can_separate(count)
+    and task_time.micros() + count <= min(@longest.micros(), 3 * @period.micros() / 2)
+}
