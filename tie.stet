@@ -14,22 +14,41 @@ pub fn is_tied(slot: Slot, settings: Settings) -> Bool {
 }
 
 // Returns the interval for the peer that has the given rank among `count` tied peers. The gap is
-// between the nearest neighbors that aren't in the tie.
-pub fn interval(id: u64, rank: Size, count: Size, gap: Gap?, settings: Settings) -> Duration {
+// between the nearest neighbors that aren't in the tie, and task_time is how long this peer took.
+pub fn interval(
+  id: u64,
+  rank: Size,
+  count: Size,
+  gap: Gap?,
+  task_time: Duration,
+  settings: Settings,
+) -> Duration {
   require rank < count and settings.problem() is none
 
   claim settings.min_interval() <= result <= settings.max_interval()
   claim if settings.can_separate(count) { result.micros() % count == rank }
+  claim if settings.can_separate_after(task_time, count) { result > task_time }
 
   // The tie takes only the nearer half of each side, since the neighbors may be tied too. It's cut
   // to the permitted range before it's divided, or several peers would stop at the range's edge.
   period = settings.period
-  low = max(period + (gap?.previous_start else -period) / 2, settings.min_interval())
-  high = min(period + (gap?.next_start else period) / 2, settings.max_interval())
+  earliest = earliest_interval(task_time, count, settings)
+  low = max(period + (gap?.previous_start else -period) / 2, earliest)
+
+  // A task that fills the period runs into every neighbor, wherever it starts.
+  ahead = if earliest > period { period } else { gap?.next_start else period }
+  high = min(period + ahead / 2, settings.max_interval())
 
   share = (high - low).micros() / count
   wanted = low.micros() + share * rank + place_in_share(id, share)
-  marked_with_rank(wanted, rank, count, settings)
+  marked_with_rank(wanted, rank, count, earliest, settings.max_interval())
+}
+
+// Peers that are due while a task is still running would all go when it ends, and tie again. So a
+// peer plans for after its own task, if that leaves an interval for each of them.
+fn earliest_interval(task_time: Duration, count: Size, settings: Settings) -> Duration {
+  has_room = (settings.max_interval() - task_time).micros() >= count
+  if has_room { max(settings.min_interval(), task_time + 1us) } else { settings.min_interval() }
 }
 
 // Returns a place near the middle of a share. Peers that missed different parts of a tie can choose
@@ -46,17 +65,21 @@ fn place_in_share(id: u64, share: Int) -> Int {
 // Tied peers may have different ranges or see different gaps, and then different shares can
 // overlap. So this adjusts an interval, by less than `count` microseconds, until dividing it by
 // `count` leaves the peer's rank. No other rank can give the same interval.
-fn marked_with_rank(wanted: Int, rank: Size, count: Size, settings: Settings) -> Duration {
-  require rank < count and settings.problem() is none
-  require settings.min_interval().micros() <= wanted <= settings.max_interval().micros()
+fn marked_with_rank(
+  wanted: Int,
+  rank: Size,
+  count: Size,
+  earliest: Duration,
+  latest: Duration,
+) -> Duration {
+  require rank < count and 0 < earliest.micros() <= wanted <= latest.micros()
 
-  claim settings.min_interval() <= result <= settings.max_interval()
-  claim if settings.can_separate(count) { result.micros() % count == rank }
+  claim earliest <= result <= latest
+  claim if count <= latest.micros() - earliest.micros() + 1 { result.micros() % count == rank }
 
   // If the range has fewer microseconds than there are peers, some have to tie again.
-  lowest = settings.min_interval().micros()
-  cycle = min(count, settings.max_interval().micros() - lowest + 1)
+  cycle = min(count, latest.micros() - earliest.micros() + 1)
   below = wanted - (wanted - rank).floor_mod(cycle)
-  marked = if below >= lowest { below } else { below + cycle }
+  marked = if below >= earliest.micros() { below } else { below + cycle }
   marked * 1us
 }

@@ -337,7 +337,7 @@ fn Peer.interval_after(self, last: Turn) -> Duration {
   tied = @tied_ids()
   if tied.size > 1 {
     rank = tied.find(@id) else never
-    return tie.interval(@id, rank, tied.size, gap, @settings)
+    return tie.interval(@id, rank, tied.size, gap, last.duration, @settings)
   }
 
   prove @slots().all(slot => not tie.is_tied(slot, @settings))

@@ -3,8 +3,8 @@ import ./helpers { at, hear, interval, minute, started, turn }
 import ./network { Conditions, Network }
 
 // A peer that took a turn at 0s, and heard the given peers do so too.
-fn tied(id: u64, heard: [u64], settings: Settings = minute) -> Peer {
-  var peer = started(id, settings)
+fn tied(id: u64, heard: [u64], settings: Settings = minute, duration: Duration = 0s) -> Peer {
+  var peer = started(id, settings, duration)
   for other in heard { hear(edit peer, other, 0s) }
   peer
 }
@@ -35,6 +35,15 @@ test "tied peers go no more than halfway to their other neighbors" {
   }
 }
 
+test "tied peers divide the part of the range that's after their tasks, or all of it if none is" {
+  (duration, low) = each((55s, 55s), (67s, 67s), (75s, 45s))
+  share = (75s - low) / 2
+  for rank in 0..2 {
+    planned = interval(tied(u64(rank), [0, 1], minute, duration))
+    expect (planned - (low + share * rank + share / 2)).abs() <= share / 16 + 2us
+  }
+}
+
 test "a tie counts if it's heard before our own turn is recorded" {
   var peer = Peer.new(1, minute, at(0s))
   hear(edit peer, 2, 0s)
@@ -49,7 +58,7 @@ test "a tie counts even if the other peer goes again before our long task has be
   }
 
   peer.record_turn(turn(0s, 55s))
-  expect peer.tied_ids() == [1, 2] and interval(peer) == interval(tied(2, [1]))
+  expect peer.tied_ids() == [1, 2] and interval(peer) == interval(tied(2, [1], duration: 55s))
 }
 
 test "a tied peer's next turn doesn't change our move" {
@@ -94,7 +103,9 @@ test "peers that all start at the same instant spread evenly" {
 
 test "a tie is broken even if a task is still running for much of the permitted range" {
   (durations, longest) = each(([1s, 58s], 61s), ([58s, 58s], 60s), ([70s, 70s], 75s))
-  var network = Network.new(Conditions { reports_at_end: true, records_at_end: true })
+
+  // The news has to come within a period, or they'd go again before they knew of each other.
+  var network = Network.new(Conditions { reports_at_end: durations[1] < 60s, records_at_end: true })
   for id, duration in durations {
     network.join(u64(id), 0s, duration, Settings { ..minute, longest })
   }
