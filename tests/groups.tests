@@ -63,6 +63,23 @@ test "peers spread even if their ranges are narrow or one-sided" {
   expect network.is_spread(11s)
 }
 
+test "two peers with a wide range don't keep passing each other" {
+  wide = Settings { ..minute, shortest: 30s, longest: 90s }
+  var network = Network.new()
+  network.join(1, 3s, 0s, wide)
+  network.join(2, 0s, 15s, wide)
+  network.run(2h)
+  expect network.is_spread(22500ms)
+}
+
+test "two peers that announce their turns as they end don't keep passing each other" {
+  var network = Network.new(Conditions { reports_at_end: true, records_at_end: true })
+  network.join(1, 9s, 1s)
+  network.join(2, 0s, 56s)
+  network.run(2h)
+  expect network.is_spread(1500ms)
+}
+
 test "peers spread even if a fifth of the observations are missed" {
   var network = bunched(6, Conditions { loss_percent: 20 })
   network.run(2h)
