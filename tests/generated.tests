@@ -86,3 +86,39 @@ test "any group settles, and then no turns overlap" (
   expect network.members.all(member => member.peer.status() == :settled)
   expect network.is_spread(spare / group.size)
 }
+
+// How far a peer's range goes to one side of the period.
+table Reach | time: Duration {
+  narrow    | 1s
+  medium    | 15s
+  wide      | 30s
+  widest    | 59s
+}
+
+// The lengths are cut to what's left of the period, so one task often takes nearly all of it.
+data Joiner { start: Seconds, length: Seconds, earlier: Reach, later: Reach }
+type Joiners = List<Joiner> where 2 <= it.size <= 4
+
+test "any few peers that fit spread evenly, whatever their ranges and however full the period" (
+  joiners: Joiners,
+  reports_at_end: Bool,
+  records_at_end: Bool,
+) {
+  var network = Network.new(Conditions { reports_at_end, records_at_end })
+  var spare = 60s
+  for id, joiner in joiners {
+    settings = Settings {
+      period: 60s,
+      shortest: 60s - joiner.earlier.time,
+      longest: 60s + joiner.later.time,
+    }
+
+    duration = min(joiner.length * 1s, spare)
+    network.join(u64(id), joiner.start * 1s, duration, settings)
+    spare -= duration
+  }
+
+  network.run(4h)
+  expect network.members.all(member => member.peer.status() == :settled)
+  expect network.is_spread(spare / joiners.size)
+}
