@@ -15,8 +15,8 @@
 6. I'm told that the period is overfull exactly when the tasks can't fit in it, and that the spacing has settled only when it's even.
 
 ## Other rules
-- A move covers three quarters of the way to the middle, unless the range or a neighbor is in the way. It's never more than half a period, however wide the range.
-- A peer moves no closer to a neighbor's start than three tie windows and a microsecond.
+- A move covers three quarters of the way to the middle, unless the range or a neighbor is in the way. It goes less than a quarter of the way to any neighbor's start, however wide the range.
+- A peer that isn't tied moves no closer to a neighbor's start than three tie windows and a microsecond.
 - If a task and the one before it don't fit in the gap, they share it in proportion to their durations.
 - A task is expected to take as long as it did last time. A second report of a turn corrects its duration.
 - A plan goes by each neighbor's turn that's nearest to our own last one, or the later of two that are equally near. A turn that starts a period or more after ours counts from our next.

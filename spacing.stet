@@ -72,8 +72,10 @@ pub fn Gap.middle(self, duration: Duration) -> Duration {
 // to the middle could overshoot each other back and forth forever.
 pub fn Gap.step_toward(self, middle: Duration, clearance: Duration) -> Duration {
   // A short task in a full period belongs right beside its neighbor, but if it got there they'd tie
-  // and jump apart. So each takes at most half of the room that's left before the clearance.
-  earliest = min((@previous_start + clearance) / 2, 0s)
-  latest = max((@next_start - clearance) / 2, 0s)
+  // and jump apart. So each takes at most a quarter of the room that's left before the clearance.
+  // Half would be too much: the neighbor may have moved since the turn that we heard, and then two
+  // peers can pass each other again and again.
+  earliest = min((@previous_start + clearance) / 4, 0s)
+  latest = max((@next_start - clearance) / 4, 0s)
   (middle - middle / 4).clamp(earliest, latest)
 }

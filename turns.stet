@@ -349,18 +349,18 @@ fn Peer.interval_after(self, last: Turn) -> Duration {
 }
 
 // Whether a move is toward the middle of our gap and not past it, or is 0s if we're alone. Nor may
-// it go as much as halfway to any neighbor, so two that approach can't meet.
+// it go as much as a quarter of the way to any neighbor, which may be coming toward us.
 spec fn Peer.is_untied_move(self, last: Turn, move: Duration) -> Bool {
   require last.duration >= 0s
 
   gap = spacing.gap_around(@slots(), @settings.period) else return move == 0s
   is_step_toward(gap, gap.middle(last.duration), move, @settings)
-    and @slots().all(slot => slot.phase - @settings.period < move * 2 < slot.phase)
+    and @slots().all(slot => slot.phase - @settings.period < move * 4 < slot.phase)
 }
 
 // A peer only stays still if it's at the middle, or its range or a close neighbor is in the way.
 spec fn is_step_toward(gap: Gap, middle: Duration, move: Duration, settings: Settings) -> Bool {
-  close = settings.tie_window * 3 + 2us
+  close = settings.tie_window * 3 + 4us
   if middle > 0s and settings.longest > settings.period and gap.next_start > close {
     0s < move <= middle
   } else if middle < 0s and settings.shortest < settings.period and gap.previous_start < -close {

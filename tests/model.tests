@@ -3,7 +3,7 @@
 // The seconds from our last turn to our next, given each neighbor's phase and duration.
 pub fn model_interval(others: [(Int, Int)], duration: Int) -> F64 {
   var move = if others.is_empty() { 0.0 } else { 0.75 * model_middle(others, duration) }
-  for (phase, _) in others { move = move.clamp(F64(phase - 60) / 2.0, F64(phase) / 2.0) }
+  for (phase, _) in others { move = move.clamp(F64(phase - 60) / 4.0, F64(phase) / 4.0) }
   60.0 + move.clamp(-15.0, 15.0)
 }
 

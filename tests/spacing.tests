@@ -3,12 +3,12 @@ import ./helpers { at, hear, interval, minute, started, turn }
 
 test "a turn moves three quarters of the way to the middle of its nearest neighbors" {
   var peer = started(1)
-  hear(edit peer, 2, -4s)
+  hear(edit peer, 2, -12s)
   hear(edit peer, 3, 20s)
-  expect interval(peer) == 66s
+  expect interval(peer) == 63s
 
   hear(edit peer, 4, 30s)  // This one isn't nearest on either side.
-  expect interval(peer) == 66s
+  expect interval(peer) == 63s
 }
 
 test "with one neighbor, a turn moves toward the opposite side of the period" {
@@ -31,9 +31,9 @@ test "a long task before ours pushes us later, and a long task of our own pulls 
 
 test "tasks that don't fit share the gap in proportion to their durations" {
   var peer = started(1, duration: 10s)
-  hear(edit peer, 2, -11s, 30s)
-  hear(edit peer, 3, 9s)
-  expect interval(peer) == 63s  // The middle is 15s into a gap of 20s.
+  hear(edit peer, 2, -14s, 30s)
+  hear(edit peer, 3, 6s)
+  expect interval(peer) == 60s + 750ms  // The middle is 15s into a gap of 20s.
 }
 
 test "of two neighbors that start together, the longer one counts" {
@@ -46,29 +46,30 @@ test "of two neighbors that start together, the longer one counts" {
 }
 
 test "a move stops at the edge of the permitted range" {
-  var early = started(1), late = started(1)
+  narrow = Settings { ..minute, shortest: 50s, longest: 70s }
+  var early = started(1, narrow), late = started(1, narrow)
   hear(edit early, 2, 1s)
   hear(edit late, 2, -1s)
-  expect interval(early) == 45s and interval(late) == 75s
+  expect interval(early) == 50s and interval(late) == 70s
 }
 
-test "a move stops short of halfway to the next neighbor, however wide the range" {
+test "a move stops short of a quarter of the way to the next neighbor, however wide the range" {
   var peer = started(1, Settings { ..minute, shortest: 1us, longest: 1000h })
   hear(edit peer, 2, -1s, 500s)
-  expect interval(peer) == 60s + 59s / 2 - 1us
+  expect interval(peer) == 60s + 59s / 4 - 1us
 }
 
-test "a move takes half of the room that's left before three tie windows and a microsecond" {
+test "a move takes a quarter of the room that's left before three tie windows and a microsecond" {
   settings = Settings { ..minute, tie_window: 1s }
   var pushed = started(1, settings)
   hear(edit pushed, 2, -20s, 30s)
   hear(edit pushed, 3, 7s)
-  expect interval(pushed) == 62s - 1us
+  expect interval(pushed) == 61s - 1us
 
   var pulled = started(1, settings, 30s)
   hear(edit pulled, 2, -7s)
   hear(edit pulled, 3, 20s)
-  expect interval(pulled) == 58s + 1us
+  expect interval(pulled) == 59s + 1us
 }
 
 test "turns that were heard before our first one count" {
@@ -81,20 +82,20 @@ test "turns that were heard before our first one count" {
 
 test "a neighbor's turn of the next round waits for our own" {
   var peer = started(1)
-  hear(edit peer, 2, -4s)
+  hear(edit peer, 2, -12s)
   hear(edit peer, 3, 20s)
   hear(edit peer, 2, 50s)
   hear(edit peer, 4, 62s)
-  expect interval(peer) == 66s
+  expect interval(peer) == 63s
 
-  peer.record_turn(turn(66s))
-  expect interval(peer) == 60s + 3750ms  // The gap is now from 62s to 80s.
+  peer.record_turn(turn(68s))
+  expect interval(peer) == 60s + 2250ms  // The gap is now from 62s to 80s.
 }
 
 test "the next round begins exactly a period after our turn" {
   var inside = started(1), outside = started(1)
   hear(edit inside, 2, 60s - 1us)
-  expect interval(inside) == 75s
+  expect interval(inside) == 75s - 1us
 
   // If this one counted, it would look like a tie with our last turn.
   hear(edit outside, 2, 60s)
