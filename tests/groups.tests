@@ -80,6 +80,14 @@ test "two peers that announce their turns as they end don't keep passing each ot
   expect network.is_spread(1500ms)
 }
 
+test "a task that nearly fills the period doesn't keep tying with one that waits to hear of it" {
+  var network = Network.new(Conditions { reports_at_end: true, records_at_end: true })
+  network.join(0, 0s, 1s, Settings { ..minute, shortest: 59s })
+  network.join(1, 0s, 58s)
+  network.run(2h)
+  expect network.is_spread(500ms)
+}
+
 test "peers spread even if a fifth of the observations are missed" {
   var network = bunched(6, Conditions { loss_percent: 20 })
   network.run(2h)

@@ -53,6 +53,13 @@ test "a move stops at the edge of the permitted range" {
   expect interval(early) == 50s and interval(late) == 70s
 }
 
+test "a move stops just after the end of our own task, unless that fills the period" {
+  (duration, planned) = each((55s, 55s + 1us), (60s - 2us, 60s - 1us), (60s - 1us, 50s))
+  var peer = started(1, Settings { ..minute, shortest: 50s }, duration)
+  hear(edit peer, 2, 5s)
+  expect interval(peer) == planned
+}
+
 test "a move stops short of a quarter of the way to the next neighbor, however wide the range" {
   var peer = started(1, Settings { ..minute, shortest: 1us, longest: 1000h })
   hear(edit peer, 2, -1s, 500s)
