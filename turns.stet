@@ -239,6 +239,13 @@ pub fn Peer.next_start(self) -> MonotonicTime {
     @is_untied_move(last, result - last.start - @settings.period)
   }
 
+  // A task that's shorter than the period, by over a microsecond for each peer in a tie, is never
+  // due again before it has ended.
+  claim if @last_turn is some(last)
+      and last.duration.micros() + @tied_ids().size < @settings.period.micros() {
+    result - last.start > last.duration
+  }
+
   last = @last_turn else return @first_start
   last.start + @interval_after(last)
 }
