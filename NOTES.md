@@ -16,6 +16,7 @@
 
 ## Other rules
 - A move covers three quarters of the way to the middle, unless the range or a neighbor is in the way. It goes less than a quarter of the way to any neighbor's start, however wide the range.
+- A move stops a microsecond after the end of our own task. A task that fills the period, to within a microsecond, may be due again before it has ended.
 - A peer that isn't tied moves no closer to a neighbor's start than three tie windows and a microsecond.
 - If a task and the one before it don't fit in the gap, they share it in proportion to their durations.
 - A task is expected to take as long as it did last time. A second report of a turn corrects its duration.

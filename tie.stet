@@ -27,7 +27,7 @@ pub fn interval(
 
   claim settings.min_interval() <= result <= settings.max_interval()
   claim if settings.can_separate(count) { result.micros() % count == rank }
-  claim if settings.can_separate_after(task_time, count) { result > task_time }
+  claim if task_time.micros() + count <= settings.max_interval().micros() { result > task_time }
 
   // The tie takes only the nearer half of each side, since the neighbors may be tied too. It's cut
   // to the permitted range before it's divided, or several peers would stop at the range's edge.

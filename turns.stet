@@ -338,6 +338,9 @@ fn Peer.interval_after(self, last: Turn) -> Duration {
   require last.duration >= 0s
 
   claim if @tied_ids().size == 1 { @is_untied_move(last, result - @settings.period) }
+  claim if last.duration.micros() + @tied_ids().size < @settings.period.micros() {
+    result > last.duration
+  }
 
   apart = @slots().filter(slot => not tie.is_tied(slot, @settings))
   gap = spacing.gap_around(apart, @settings.period)
@@ -352,7 +355,11 @@ fn Peer.interval_after(self, last: Turn) -> Duration {
   around = gap else return @settings.period
   wanted =
     @settings.period + around.step_toward(around.middle(last.duration), @settings.clearance())
-  wanted.clamp(@settings.min_interval(), @settings.max_interval())
+
+  // Wait for our own task to end, unless it's so long that we could then never move earlier.
+  free = last.duration + 1us
+  possible = if free < @settings.period { max(wanted, free) } else { wanted }
+  possible.clamp(@settings.min_interval(), @settings.max_interval())
 }
 
 // Whether a move is toward the middle of our gap and not past it, or is 0s if we're alone. Nor may

@@ -4,7 +4,7 @@
 pub fn model_interval(others: [(Int, Int)], duration: Int) -> F64 {
   var move = if others.is_empty() { 0.0 } else { 0.75 * model_middle(others, duration) }
   for (phase, _) in others { move = move.clamp(F64(phase - 60) / 4.0, F64(phase) / 4.0) }
-  60.0 + move.clamp(-15.0, 15.0)
+  (60.0 + move).clamp(F64(max(45, duration)), 75.0)
 }
 
 // The spec's rule in whole seconds, found by walking outward from our own turn.
