@@ -10,6 +10,15 @@ test "a neighbor whose turn was missed keeps its place" {
   expect peer.neighbor_ids() == [2] and interval(peer) == 54s
 }
 
+test "one miss doesn't remove a neighbor whose long turn is announced as it ends" {
+  var peer = started(1, Settings { ..minute, longest: 100s })
+  peer.observe(2, turn(10s, 2s), at(12s))
+
+  // We miss its turn from 85s to 185s, and the one from 185s to 285s is still running.
+  peer.record_turn(turn(280s))
+  expect peer.neighbor_ids() == [2]
+}
+
 test "a silent neighbor is removed at our first turn after the limit" {
   (settings, limit) = each(
     (minute, 240s),
