@@ -153,7 +153,8 @@ fn apply(edit peer: Peer, event: Event) {
 }
 
 // We hear one of a neighbor's turns, miss the next, and wait for the one after. The neighbor stays,
-// whatever else happens, until a whole period after that one has started.
+// whatever else happens. A turn may not be announced until it ends, so we wait for as long as the
+// neighbor could take to start another.
 pub fn miss_one_turn(
   edit peer: Peer,
   id: u64,
@@ -164,10 +165,10 @@ pub fn miss_one_turn(
   events: [Event],
 ) {
   require id != peer.id and heard.duration >= 0s
-  require 0s <= heard_at - heard.start <= peer.settings.period
+  proved require heard.start <= heard_at and is_on_time(heard.start, heard_at, peer)
   proved require is_on_time(heard.start, missed, peer) and is_on_time(missed, awaited, peer)
   proved require every event in events {
-    if event is :own_turn(turn) { turn.start - awaited <= peer.settings.period }
+    if event is :own_turn(turn) { is_on_time(awaited, turn.start, peer) }
   }
 
   claim succeeds and peer.neighbor_ids().has(id)
