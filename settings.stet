@@ -77,17 +77,17 @@ internal fn Settings.max_interval(self) -> Duration { min(@longest, @period + @p
 internal fn Settings.clearance(self) -> Duration { @tie_window * 3 + 1us }
 
 // How long a neighbor can go unheard before it's taken to have left. That's time for the turns that
-// may be missed and the one after them, and a period more for that one's report to arrive.
+// may be missed and the one after them, and for that one to end and be announced.
 pub fn Settings.silence_limit(self) -> Duration {
   // It's exact up to the longest Duration that there is, which is about 36,000 years.
   spec per_turn = max(@longest.micros(), 3 * @period.micros() / 2)
   claim if @is_valid() {
-    result.micros() == min(@period.micros() + (@misses_allowed + 1) * per_turn, 1 << 60)
+    result.micros() == min((@misses_allowed + 2) * per_turn, 1 << 60)
   }
 
   // A neighbor may have a wider range than ours, but never plans more than a period and a half.
   slowest = max(@longest, @period + @period / 2)
-  slowest * @misses_allowed + slowest + @period
+  slowest * @misses_allowed + slowest * 2
 }
 
 // How far a gap may be from even, when there are so many peers.

@@ -10,5 +10,5 @@ test "the demo settles, overfills and settles again" {
   expect rows[0].starts_with("########")
   expect rows[9] == "BBBBBB......CCCC......DDDDDDDD......AAAA......BBBBBBBBBBBBBB  settled"
   expect rows[15].ends_with("overfull")
-  expect rows.last() == "EEEEEEEEEEEEEEE....CCCC....DDDDDDDD....AAAA....EEEEEEEEEEEEE  settled"
+  expect rows.last() == "EEEEEEEEEEEEEEEEE....CCCC....DDDDDDDD....AAAA....EEEEEEEEEEE  settled"
 }

@@ -21,9 +21,9 @@ test "one miss doesn't remove a neighbor whose long turn is announced as it ends
 
 test "a silent neighbor is removed at our first turn after the limit" {
   (settings, limit) = each(
-    (minute, 240s),
-    (Settings { ..minute, misses_allowed: 3 }, 420s),
-    (Settings { ..minute, longest: 100s }, 260s),
+    (minute, 270s),
+    (Settings { ..minute, misses_allowed: 3 }, 450s),
+    (Settings { ..minute, longest: 100s }, 300s),
   )
 
   var peer = started(1, settings)

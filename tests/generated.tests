@@ -34,7 +34,7 @@ test "neighbors and overfullness agree with a plain list of reports" (steps: Lis
         now += 1s
         own = seconds * 1s
         peer.record_turn(turn(now, own))
-        recent = reports.filter(report => now - report.2 <= 240s).map(report => report.0)
+        recent = reports.filter(report => now - report.2 <= 270s).map(report => report.0)
         reports.retain(report => recent.has(report.0))
       }
       :hear(id, ago, seconds) => {
@@ -42,7 +42,7 @@ test "neighbors and overfullness agree with a plain list of reports" (steps: Lis
         heard = turn(start, seconds * 1s)
         peer.observe(u64(id), heard, at(now))
         there = min(start + heard.duration, now)
-        if now - there <= 240s { reports.push((u64(id), heard, there)) }
+        if now - there <= 270s { reports.push((u64(id), heard, there)) }
       }
       :forget(id) => {
         peer.forget(u64(id))

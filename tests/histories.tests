@@ -16,7 +16,7 @@ type Model {
 
 fn Model.hear(edit self, heard: Heard, now: Int) {
   there = min(heard.start + heard.length, now)
-  if now - there > 240 { return }
+  if now - there > 270 { return }
 
   @present[heard.id] = max(@present.get(heard.id) else there, there)
   @reports.retain(other => other.id != heard.id or other.start != heard.start)
@@ -29,7 +29,7 @@ fn Model.forget(edit self, id: u64) {
 }
 
 fn Model.take_turn(edit self, own: Heard) {
-  silent = @present.keys().filter(id => own.start - @present[id] > 240)
+  silent = @present.keys().filter(id => own.start - @present[id] > 270)
   for id in silent { @forget(id) }
   if @own is none or not silent.is_empty() { @listening_since = own.start }
 
