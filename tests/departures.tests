@@ -19,6 +19,16 @@ test "one miss doesn't remove a neighbor whose long turn is announced as it ends
   expect peer.neighbor_ids() == [2]
 }
 
+test "one miss doesn't remove a neighbor whose task takes longer than our own range allows" {
+  duration = each(150s, 500s)
+  var peer = started(1)
+  hear(edit peer, 2, 10s, duration)
+
+  // It runs without a break. We miss its second turn, and its third starts now.
+  peer.record_turn(turn(10s + duration * 2))
+  expect peer.neighbor_ids() == [2] and peer.status() == :overfull
+}
+
 test "a silent neighbor is removed at our first turn after the limit" {
   (settings, limit) = each(
     (minute, 270s),
