@@ -154,7 +154,8 @@ fn apply(edit peer: Peer, event: Event) {
 
 // We hear one of a neighbor's turns, miss the next, and wait for the one after. The neighbor stays,
 // whatever else happens. A turn may not be announced until it ends, so we wait for as long as the
-// neighbor could take to start another.
+// neighbor could take to start another. From `heard` on, its tasks are reported to take at least
+// task_time, which may be 0s.
 pub fn miss_one_turn(
   edit peer: Peer,
   id: u64,
@@ -162,13 +163,23 @@ pub fn miss_one_turn(
   heard_at: MonotonicTime,
   missed: MonotonicTime,
   awaited: MonotonicTime,
+  task_time: Duration,
   events: [Event],
 ) {
-  require id != peer.id and heard.duration >= 0s
-  proved require heard.start <= heard_at and is_on_time(heard.start, heard_at, peer)
-  proved require is_on_time(heard.start, missed, peer) and is_on_time(missed, awaited, peer)
+  require id != peer.id and 0s <= task_time <= heard.duration and heard.start <= heard_at
+  proved require is_on_time(heard.start + heard.duration, heard_at, peer, 0s)
+  proved require is_on_time(heard.start, missed, peer, task_time)
+  proved require is_on_time(missed, awaited, peer, task_time)
+  proved require if peer.latest_turn(id) is some(turn) and turn.start > heard.start {
+    turn.duration >= task_time
+  }
+
   proved require every event in events {
-    if event is :own_turn(turn) { is_on_time(awaited, turn.start, peer) }
+    match event {
+      :own_turn(turn) => is_on_time(awaited, turn.start, peer, task_time)
+      :report(other, turn, _) =>
+        not (other == id and turn.start >= heard.start and 0s <= turn.duration < task_time)
+    }
   }
 
   claim succeeds and peer.neighbor_ids().has(id)
@@ -176,14 +187,23 @@ pub fn miss_one_turn(
   peer.observe(id, heard, heard_at)
   for event in events {
     invariant peer.last_present(id) is some(time) and time >= heard.start
+    invariant peer.latest_turn(id) is some(turn)
+      and turn.start >= heard.start
+      and turn.duration >= task_time
 
     apply(edit peer, event)
   }
 }
 
-// Whether a neighbor's interval is one that our range permits, or that any peer might plan.
-spec fn is_on_time(start: MonotonicTime, next: MonotonicTime, peer: Peer) -> Bool {
-  next - start <= peer.settings.longest
+// Whether a neighbor's interval is one that our range permits, that any peer might plan, or that
+// its task forces on it.
+spec fn is_on_time(
+  start: MonotonicTime,
+  next: MonotonicTime,
+  peer: Peer,
+  task_time: Duration,
+) -> Bool {
+  next - start <= max(peer.settings.longest, task_time)
     or 2 * (next - start).micros() <= 3 * peer.settings.period.micros()
 }
 
