@@ -25,7 +25,7 @@
 - A neighbor whose turn was missed is taken to be at the same place in the period, for ties too.
 - Tied peers divide the time around them in order of their ids, lowest first, going up to halfway to their other neighbors. Each divides its own range, so if their ranges differ, the order may too.
 - A tied peer leaves out the part of its range in which its own task is still running, unless too little would be left. If that task fills the period, it takes no account of its other neighbors.
-- The silence limit is `misses_allowed + 2` times the greater of `longest` and a period and a half. That's usually four and a half periods. It counts from the end of the last turn that was heard, or from its report if that's earlier, and a report that's already past it is ignored.
+- The silence limit is `misses_allowed + 2` times the greatest of `longest`, a period and a half, and the neighbor's latest duration. That's usually four and a half periods. It counts from the end of the last turn that was heard, or from its report if that's earlier. A report is ignored if it's already past the limit for an instant task.
 - The status goes by each neighbor's latest turn, even while the plan goes by an earlier one. Of turns that start together, the shorter counts as going first.
 - The status isn't `:settled` until a period after the first turn, or after a silent neighbor is removed. Then a peer that's alone is settled.
 - A period that's exactly full isn't overfull, so settled turns may overlap by up to the tolerance.

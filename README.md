@@ -50,7 +50,7 @@ Settling takes longer with the square of the group's size. From one bunch, with 
 The proofs are about what a peer has been told. Reporting turns truly, and taking your own on time, is up to you.
 
 - **Range.** The next turn is always planned within the permitted range of the last, whatever was observed. It never moves by more than half a period. It's after the end of your last task, if that was shorter than the period by over a microsecond (or one for each peer in a tie).
-- **Misses.** One missed observation never removes a neighbor. That holds if its turns are no further apart than your `longest` or a period and a half, which is the most that any peer plans, and you hear of the other turns within that long of their starts.
+- **Misses.** One missed observation never removes a neighbor. That holds if its turns are no further apart than your `longest` or a period and a half, which is the most that any peer plans, and you hear of the other turns within that long of their starts. If its task is reported to take longer still, it's allowed that long instead.
 - **Departures.** A neighbor is removed at your first turn after the silence limit, and repeating its old turns can't put that off. The limit is exactly the one in NOTES.md, usually four and a half periods, up to the 36,000 years that a Duration holds. `forget` removes the neighbor that it's given, and changes nothing else.
 - **Noticing a tie.** A tie, exact or within `tie_window`, is noticed if it's reported within the silence limit. The report may come before you record your own turn, as long as no more than one later turn of that neighbor's does too. A neighbor only counts as tied if its place in the period is within the window of yours.
 - **Breaking a tie.** Peers that agree on who was tied never plan the same interval, even with different ranges, durations and neighbors. Each needs a microsecond of range, within half a period of the period, for every peer in the tie. If each has that much after its own task has ended, then two of them also move differently when either task holds them up.

@@ -208,24 +208,29 @@ spec fn is_on_time(
 }
 
 // A neighbor leaves, though its old turns may still be reported. Whatever else happens, it's gone
-// after any turn of ours that's beyond the silence limit.
+// after any turn of ours that's beyond the silence limit. Its tasks took at most task_time.
 pub fn outlast_departure(
   edit peer: Peer,
   id: u64,
   left_at: MonotonicTime,
+  task_time: Duration,
   events: [Event],
   last: Turn,
 ) {
   proved require (peer.last_present(id) else left_at) <= left_at
-  proved require last.start - left_at > peer.settings.silence_limit()
+  proved require (peer.latest_turn(id)?.duration else task_time) <= task_time
+  proved require last.start - left_at > peer.settings.silence_limit(task_time)
   proved require every event in events {
-    if event is :report(other, turn, _) and other == id { turn.start + turn.duration <= left_at }
+    if event is :report(other, turn, _) and other == id {
+      turn.start + turn.duration <= left_at and turn.duration <= task_time
+    }
   }
 
   claim if succeeds { not peer.neighbor_ids().has(id) }
 
   for event in events {
     invariant (peer.last_present(id) else left_at) <= left_at
+    invariant (peer.latest_turn(id)?.duration else task_time) <= task_time
 
     apply(edit peer, event)
   }

@@ -77,16 +77,18 @@ internal fn Settings.max_interval(self) -> Duration { min(@longest, @period + @p
 internal fn Settings.clearance(self) -> Duration { @tie_window * 3 + 1us }
 
 // How long a neighbor can go unheard before it's taken to have left. That's time for the turns that
-// may be missed and the one after them, and for that one to end and be announced.
-pub fn Settings.silence_limit(self) -> Duration {
+// may be missed and the one after them, and for that one to end and be announced. task_time is how
+// long its latest turn took.
+pub fn Settings.silence_limit(self, task_time: Duration = 0s) -> Duration {
   // It's exact up to the longest Duration that there is, which is about 36,000 years.
-  spec per_turn = max(@longest.micros(), 3 * @period.micros() / 2)
+  spec per_turn = max(max(@longest, task_time).micros(), 3 * @period.micros() / 2)
   claim if @is_valid() {
     result.micros() == min((@misses_allowed + 2) * per_turn, 1 << 60)
   }
 
-  // A neighbor may have a wider range than ours, but never plans more than a period and a half.
-  slowest = max(@longest, @period + @period / 2)
+  // A neighbor may have a wider range than ours, but never plans more than a period and a half. It
+  // may still have to wait for its task to end.
+  slowest = max(max(@longest, task_time), @period + @period / 2)
   slowest * @misses_allowed + slowest * 2
 }
 

@@ -90,7 +90,8 @@ pub fn Peer.record_turn(edit self, turn: Turn) fails BadTurn {
     every id: u64 {
       @neighbors.has(id)
         == ((old self).last_present(id) is some(time)
-          and turn.start - time <= @settings.silence_limit())
+          and (old self).latest_turn(id) is some(latest)
+          and turn.start - time <= @settings.silence_limit(latest.duration))
     }
   }
 
@@ -134,8 +135,9 @@ pub fn Peer.record_turn(edit self, turn: Turn) fails BadTurn {
   if not has_time_after(turn, @settings) { fail :clock_exhausted }
 
   known = @neighbors.size
-  limit = @settings.silence_limit()
-  @neighbors.retain((_, other) => turn.start - other.last_present <= limit)
+  @neighbors.retain(
+    (_, other) => turn.start - other.last_present <= @settings.silence_limit(other.latest.duration)
+  )
   if @last_turn is none or @neighbors.size < known { @listening_since = turn.start }
 
   @last_turn = turn
@@ -148,7 +150,7 @@ pub fn Peer.observe(edit self, id: u64, turn: Turn, now: MonotonicTime) fails Ba
   claim fails == (turn.duration < 0s or turn.start > now)
   claim if fails { identical(self, old self) }
 
-  // No report removes a neighbor, or brings its removal closer.
+  // No report removes a neighbor, or turns back the time that it was last present.
   claim every known: u64 {
     if (old self).last_present(known) is some(before) {
       @last_present(known) is some(after) and after >= before
@@ -190,7 +192,8 @@ pub fn Peer.observe(edit self, id: u64, turn: Turn, now: MonotonicTime) fails Ba
   if id == @id { return }
 
   // Presence goes by the turn and not by its report, or a log that still lists a departed peer's
-  // last turn would keep that peer here forever.
+  // last turn would keep that peer here forever. A long turn gets no extra time here, or it could
+  // bring back a peer whose later, shorter turns are too old to count.
   present = min(turn.start + turn.duration, now)
   if now - present > @settings.silence_limit() { return }
 

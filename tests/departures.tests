@@ -44,6 +44,18 @@ test "a silent neighbor is removed at our first turn after the limit" {
   expect peer.neighbor_ids().is_empty() and interval(peer) == 60s
 }
 
+test "a very long task raises the limit, but only while it's the neighbor's latest" {
+  var peer = started(1)
+  for id in 2..=3 { hear(edit peer, u64(id), 10s, 500s) }
+  hear(edit peer, 3, 510s)
+  peer.record_turn(turn(1510s))
+  expect peer.neighbor_ids() == [2]
+
+  peer.observe(3, turn(10s, 500s), at(1510s))
+  peer.record_turn(turn(1510s + 1us))
+  expect peer.neighbor_ids().is_empty()
+}
+
 test "silence counts from the end of a turn, but not from an end that's still to come" {
   var peer = started(1)
   peer.observe(2, turn(10s, 300s), at(320s))
