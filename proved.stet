@@ -139,6 +139,7 @@ pub proof fn settled_turns_stay_apart(peer: Peer, id: u64, own: Turn, other: Tur
   spec tolerance = peer.settings.tolerance(peer.neighbor_ids().size + 1).micros()
   claim if lead > 0 { own.duration.micros() - lead <= tolerance }
   claim if lead < 0 { other.duration.micros() + lead <= tolerance }
+  claim if lead == 0 { min(own.duration, other.duration).micros() <= tolerance }
 }
 
 // Something that can happen to a peer, short of being told to forget a neighbor.

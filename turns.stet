@@ -52,6 +52,7 @@ pub type Peer {
   listening_since: MonotonicTime,
 }
   claim @settings.problem() is none
+  claim every method { @id == old @id and @settings == old @settings }
   claim if @last_turn is some(last) { last.duration >= 0s and has_time_after(last, @settings) }
   claim not @neighbors.has(@id)
   claim every _, other in @neighbors { other.latest.start <= other.last_present }
