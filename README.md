@@ -29,7 +29,7 @@ In your own loop, wait for `next_start()` or for news of another peer, whichever
 | `Peer.new(id, settings, first_start)` | Makes a peer. Its id is a u64 that no other peer has. |
 | `next_start()` | Says when to take the next turn. If that has passed, take it now. |
 | `record_turn(turn)` | Records a turn of your own, and removes neighbors that have been silent too long. |
-| `observe(id, turn, now)` | Reports another peer's turn. Reports may be late, repeated or out of order. |
+| `observe(id, turn, now)` | Reports another peer's turn. Reports may be late, repeated or out of order, but most have to be prompt. |
 | `status()` | Returns `:settling`, `:settled`, or `:overfull` if the tasks add up to more than the period. |
 | `forget(id)` | Removes a neighbor that you know has left. |
 | `neighbor_ids()`, `last_present(id)`, `tied_ids()` | Say who's there, when they last were, and who shared your last turn. |
@@ -38,11 +38,13 @@ In your own loop, wait for `next_start()` or for news of another peer, whichever
 |-|-|-|
 | `period` | | How often each peer takes a turn. It's the same for all of them. |
 | `shortest`, `longest` | | This peer's permitted time from one start to the next. A plan can be right at either edge, so leave room for your timer to be late. A `longest` over a period and a half also keeps departed neighbors for longer. |
-| `tie_window` | 0s | Starts this close together are a tie. If you time turns by when messages arrive, set it a little above their delay, or tied peers won't notice. |
+| `tie_window` | 0s | Starts this close together are a tie. If you time turns by when messages arrive, set it a little above their delay, or tied peers won't notice. Keep it under a third of the time between starts in an even spacing. |
 | `misses_allowed` | 1 | How many of a neighbor's turns in a row you can miss and still keep it. |
 | `tolerance_percent` | 2 | How far a gap may be from even and count as settled, as a percentage of the period divided by the number of peers. |
 
-Settling takes longer with the square of the group's size. From one bunch, with a range of 45s to 75s, 5 peers took 8 periods, 10 took about 30, 20 about 125 and 40 about 500. `next_start` and `status` look at every neighbor, which took under 0.1s with a million.
+Settling takes longer with the square of the group's size. From one bunch, with a range of 45s to 75s, 5 peers took 8 periods, 10 took about 30, 20 about 125 and 40 about 500. `next_start` and `status` look at every neighbor, which took about 0.1s with a million.
+
+A group may never spread if all of its news is late. Of 3,000 random groups of 2 to 6 peers with a period of 60s, all spread if reports came 1s after each turn ended. After four hours, 1 hadn't if they came 5s after, 51 if 30s, and 411 if 60s.
 
 [demo/main.stet](demo/main.stet) is a whole program to start from. It draws peers that tie, spread out, overfill the period and recover. Build it with `stet build demo/main.stet -o tmp/demo`, and run `tmp/demo`. [NOTES.md](NOTES.md) has the finer rules.
 
@@ -50,9 +52,9 @@ Settling takes longer with the square of the group's size. From one bunch, with 
 The proofs are about what a peer has been told. Reporting turns truly, and taking your own on time, is up to you.
 
 - **Range.** The next turn is always planned within the permitted range of the last, whatever was observed. It never moves by more than half a period. It's after the end of your last task, if that was shorter than the period by over a microsecond (or one for each peer in a tie).
-- **Misses.** One missed observation never removes a neighbor. That holds if its turns are no further apart than your `longest` or a period and a half, which is the most that any peer plans, and you hear of the other turns within that long of their starts. If its task is reported to take longer still, it's allowed that long instead.
-- **Departures.** A neighbor is removed at your first turn after the silence limit, and repeating its old turns can't put that off. The limit is exactly the one in NOTES.md, usually four and a half periods, up to the 36,000 years that a Duration holds. `forget` removes the neighbor that it's given, and changes nothing else.
-- **Noticing a tie.** A tie, exact or within `tie_window`, is noticed if it's reported within the silence limit. The report may come before you record your own turn, as long as no more than one later turn of that neighbor's does too. A neighbor only counts as tied if its place in the period is within the window of yours.
+- **Misses.** One missed observation never removes a neighbor. That holds if its turns are no further apart than your `longest` or a period and a half, which is the most that any peer plans, and you hear of the other turns within that long of their starts. If its tasks are all reported to take longer still, its turns may be that far apart, and announced as they end.
+- **Departures.** A neighbor is removed at your first turn after the silence limit, and repeating turns that ended before it left can't put that off. The limit is exactly the one in NOTES.md, usually four and a half periods, up to the 36,000 years that a Duration holds. `forget` removes the neighbor that it's given, and changes nothing else.
+- **Noticing a tie.** A tie, exact or within `tie_window`, is noticed if it's reported before your next turn is recorded, and within the silence limit. The report may come before you record your own turn, as long as no more than one later turn of that neighbor's does too. A neighbor only counts as tied if its place in the period is within the window of yours.
 - **Breaking a tie.** Peers that agree on who was tied never plan the same interval, even with different ranges, durations and neighbors. Each needs a microsecond of range, within half a period of the period, for every peer in the tie. If each has that much after its own task has ended, then two of them also move differently when either task holds them up.
 - **Moving.** For a peer that isn't tied, `next_start` moves toward the middle of the gap between its nearest neighbors and never past it, and goes less than a quarter of the way to any neighbor's start. It only stays still if it's alone or at the middle, or its range or a very close neighbor is in the way. The middle leaves equal idle time on each side, or shares the gap in proportion if the tasks don't fit. The proof includes which of a neighbor's turns the plan goes by, and its place in the period.
 - **Overfull.** The status is `:overfull` exactly when the latest known durations add up to more than the period.
@@ -60,8 +62,8 @@ The proofs are about what a peer has been told. Reporting turns truly, and takin
 - **Refusals.** `Peer.new` accepts exactly the settings that NOTES.md allows. A turn or a report that's refused changes nothing, and no call on a peer panics.
 
 ## What's only tested
-- That groups do spread evenly and settle, in simulations with arrivals, departures, ties, lost and late reports, turns that are recorded as they end, and clocks that disagree.
-- How far a move goes: three quarters of the way to the middle, and no closer to a neighbor than three tie windows.
-- Where tied peers go: in order of their ids, and no more than halfway to their other neighbors.
+- That groups do spread evenly and settle, in simulations with arrivals, departures, ties, lost reports, turns that are announced and recorded as they end, mixed ranges, full periods, and clocks that disagree.
+- How far a move goes: three quarters of the way to the middle if nothing is in the way, and no closer to a neighbor than three tie windows.
+- Where tied peers go: in order of their ids if their ranges and tasks are alike, and no more than halfway to their other neighbors if their tasks are shorter than the period.
 - That peers which missed different parts of a tie still move differently. That's very likely, but not certain.
 - Which reason a refusal gives, and just where the clock's range ends.
