@@ -1,12 +1,8 @@
 # Notes
 
 ## Open questions
-- **What if tied peers don't hear the same thing?** SPEC.md says that they never make the same move. A peer can only break a tie that it knows of, so we promise this for peers whose `tied_ids` agree. There are more ids than moves, so it can't hold for all that miss each other: with a range of 45s to 75s, ids 233 and 56382 make the same move if each hears only a third, higher id. Is that acceptable? Radios that are deaf while they send have to learn of a tie some other way.
 - **How late may a report be?** We assume that it comes soon after its turn starts or ends. A tie isn't recognized once we've moved on from that turn, so if every report is over a period late, two peers can move together forever. Should a peer keep its earlier turns, to compare late reports with them?
-- **What if keeping the range conflicts with spreading out?** The range wins, even over breaking a tie. Peers stay tied for a while if there are more of them than the range has microseconds, and for good if their tasks are equal and outlast any interval that they can plan. A peer that can only move later also stays just before one that can only move earlier. Should those go the long way round?
-- **How slow can a neighbor be?** We don't know its range, so we allow it our own `longest` or its latest duration. Rule 2 then wins over rule 5. With a `longest` that means "no limit", only `forget` removes a neighbor, and one that leaves after a task of an hour keeps the period overfull for three. Yet one miss can still remove a neighbor with a wider range than ours, if it's suddenly much slower than it planned. Should there be one setting for the group's slowest interval instead?
 - **Can a tied peer be settled?** It can be, if the gaps are within the tolerance, as when an instant task starts with one of 59s. Its next move still breaks the tie, and unsettles them. Should a tie always count as `:settling`?
-- **Does everyone hear everyone?** We assume so, apart from missed observations. Peers that each hear a different part of a network still move apart, but may never report that they've settled.
 
 ## Rules that must always hold
 1. My next turn is never planned outside my permitted range of the last, whatever I hear.
@@ -37,3 +33,9 @@
 - A report with our own id is ignored as an echo.
 - These are refused, and change nothing: a negative duration, a report of a turn that hasn't started, a turn of our own that doesn't start after the last, and one too near the end of the clock's range.
 - Settings are refused unless `0s < shortest <= period <= longest`, `shortest < longest`, `period > 1us`, `tie_window` is at least 0s and less than half the period, `misses_allowed >= 1`, and `tolerance_percent` is from 1 to 100.
+
+### Limits
+- A tie has to be heard to be broken, so rule 3 is promised for peers whose `tied_ids` agree. Peers that miss each other may, rarely, make the same move: with a range of 45s to 75s, ids 233 and 56382 do if each hears only a third, higher id. Radios that are deaf while they send have to learn of a tie some other way.
+- The range wins over spreading, and even over breaking a tie. Peers stay tied for a while if there are more of them than the range has microseconds, and for good if their tasks are equal and outlast any interval that they can plan. Nobody goes the long way round, so a peer that can only move later stays just before one that can only move earlier.
+- Keeping a slow neighbor (rule 2) matters more than soon dropping one that has left (rule 5), and there's no setting for the group's slowest interval. With a `longest` that means "no limit", only `forget` removes a neighbor, and one that leaves after a task of an hour keeps the period overfull for three. Yet one miss can still remove a neighbor with a wider range than ours, if it's suddenly much slower than it planned.
+- Everyone is taken to hear everyone, apart from missed observations. Peers that each hear a different part of a network still move apart, but may never report that they've settled.
