@@ -1,4 +1,4 @@
-import turns { Peer, Settings }
+import turns { Peer, Settings, Status }
 import ./helpers { at, hear, interval, minute, started, turn }
 import ./network { Network }
 
@@ -81,6 +81,15 @@ test "a period that's exactly full isn't overfull" {
   expect after_a_period([(20s, 40s)], 20s).status() == :settled
   expect after_a_period([(20s, 40s + 1us)], 20s).status() == :overfull
   expect started(1, duration: 61s).status() == :overfull
+}
+
+test "a tied peer hasn't settled, even if the gaps are within the tolerance" {
+  (duration, status) = each((59s, Status.settling), (61s, Status.overfull))
+  var peer = started(1)
+  hear(edit peer, 2, 0s, duration)
+  peer.record_turn(turn(60s))
+  hear(edit peer, 2, 60s, duration)
+  expect peer.status() == status
 }
 
 test "a peer can tell that the period is overfull before it takes a turn" {
