@@ -142,6 +142,11 @@ pub proof fn settled_turns_stay_apart(peer: Peer, id: u64, own: Turn, other: Tur
   claim if lead == 0 { min(own.duration, other.duration).micros() <= tolerance }
 }
 
+// A tied peer is about to move away, however even the gaps look.
+pub proof fn tied_peers_have_not_settled(peer: Peer) {
+  claim if peer.tied_ids().size > 1 { peer.status() != :settled }
+}
+
 // Something that can happen to a peer, short of being told to forget a neighbor.
 pub type Event = own_turn(Turn) | report(u64, Turn, MonotonicTime)
 
