@@ -2,7 +2,6 @@
 
 ## Open questions
 - **How late may a report be?** We assume that it comes soon after its turn starts or ends. A tie isn't recognized once we've moved on from that turn, so if every report is over a period late, two peers can move together forever. Should a peer keep its earlier turns, to compare late reports with them?
-- **Can a tied peer be settled?** It can be, if the gaps are within the tolerance, as when an instant task starts with one of 59s. Its next move still breaks the tie, and unsettles them. Should a tie always count as `:settling`?
 
 ## Rules that must always hold
 1. My next turn is never planned outside my permitted range of the last, whatever I hear.
@@ -10,7 +9,7 @@
 3. Peers that took a turn at the same instant never make the same move.
 4. Unless I'm tied, my turn moves toward the middle of the gap between my nearest neighbors, and never past it.
 5. A neighbor that has left doesn't keep its room forever.
-6. I'm told that the period is overfull exactly when the tasks can't fit in it, and that the spacing has settled only when it's even.
+6. I'm told that the period is overfull exactly when the tasks can't fit in it, and that the spacing has settled only when it's even and I'm not tied.
 
 ## Other rules
 - A move covers three quarters of the way to the middle, unless the range or a neighbor is in the way. It goes less than a quarter of the way to any neighbor's start, however wide the range.

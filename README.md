@@ -58,7 +58,7 @@ The proofs are about what a peer has been told. Reporting turns truly, and takin
 - **Breaking a tie.** Peers that agree on who was tied never plan the same interval, even with different ranges, durations and neighbors. Each needs a microsecond of range, within half a period of the period, for every peer in the tie. If each has that much after its own task has ended, then two of them also move differently when either task holds them up.
 - **Moving.** For a peer that isn't tied, `next_start` moves toward the middle of the gap between its nearest neighbors and never past it, and goes less than a quarter of the way to any neighbor's start. It only stays still if it's alone or at the middle, or its range or a very close neighbor is in the way. The middle leaves equal idle time on each side, or shares the gap in proportion if the tasks don't fit. The proof includes which of a neighbor's turns the plan goes by, and its place in the period.
 - **Overfull.** The status is `:overfull` exactly when the latest known durations add up to more than the period.
-- **Settled.** Otherwise it's `:settled` exactly when you've listened for a period, and every peer's latest known turn is followed by an equal share of the idle time, within the tolerance. Your last task and a neighbor's latest then overlap by no more than the tolerance.
+- **Settled.** Otherwise it's `:settled` exactly when you've listened for a period, you aren't tied, and every peer's latest known turn is followed by an equal share of the idle time, within the tolerance. Your last task and a neighbor's latest then overlap by no more than the tolerance.
 - **Refusals.** `Peer.new` accepts exactly the settings that NOTES.md allows. A turn or a report that's refused changes nothing, and no call on a peer panics.
 
 ## What's only tested

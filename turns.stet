@@ -34,7 +34,7 @@ pub BadTurn is Shown {
 }
 
 pub type Status =
-  | settling  // The gaps are uneven, or it's too soon to tell.
+  | settling  // The gaps are uneven, we're tied, or it's too soon to tell.
   | settled   // There's the same idle time after every turn, to within the tolerance.
   | overfull  // The tasks add up to more than the period, so some have to overlap.
 
@@ -290,7 +290,8 @@ pub spec fn start_together(a: Turn, b: Turn, settings: Settings) -> Bool {
 // Says how the spacing stands, going by the latest turn that's known of each peer.
 pub fn Peer.status(self) -> Status {
   claim (result == :overfull) == (@micros_needed() > @settings.period.micros())
-  claim (result == :settled) == (result != :overfull and @has_listened() and @is_evenly_spaced())
+  claim (result == :settled)
+    == (result != :overfull and @has_listened() and @tied_ids().size == 1 and @is_evenly_spaced())
 
   period = @settings.period
   var durations = @neighbors.map((_, other) => other.latest.duration)
@@ -298,7 +299,7 @@ pub fn Peer.status(self) -> Status {
   spare = evenness.spare_time(durations, period) else return :overfull
 
   last = @last_turn else return :settling
-  if last.start - @listening_since < period { return :settling }
+  if last.start - @listening_since < period or @tied_ids().size > 1 { return :settling }
 
   var slots = @neighbors.map((id, other) => slot_of(id, other.latest, last.start, period))
   slots.push(Slot { id: @id, phase: 0s, duration: last.duration })

@@ -50,14 +50,18 @@ fn Model.places(self, own: Heard) -> List<Heard> {
   })
 }
 
-fn Model.status(self, tolerance_percent: Int) -> Status {
+fn Model.tied(self, own: Heard, window: Int) -> List<u64> {
+  @places(own).filter(place => min(place.start, 60 - place.start) <= window).map(place => place.id)
+}
+
+fn Model.status(self, tolerance_percent: Int, window: Int) -> Status {
   var latest = @reports.filter(heard => @turns_after(heard) == 0)
   if @own is some(own) { latest.push(own) }
   spare = 60 - latest.sum(heard => heard.length)
   if spare < 0 { return :overfull }
 
   own = @own else return :settling
-  if own.start < @listening_since + 60 { return :settling }
+  if own.start < @listening_since + 60 or not @tied(own, window).is_empty() { return :settling }
 
   var ring = latest.map(heard => (heard.start.floor_mod(60), heard.length)).sorted()
   ring.push((ring[0].0 + 60, 0))
@@ -109,12 +113,12 @@ test "ties, plans and the status agree with a plain model after any history" (
       }
     }
 
-    expect peer.status() == model.status(tolerance_percent)
+    expect peer.status() == model.status(tolerance_percent, window)
 
     own = model.own else continue
     places = model.places(own)
-    tied = places.filter(place => min(place.start, 60 - place.start) <= window)
-    expect peer.tied_ids()[0] == 0 and peer.tied_ids()[1..] == tied.map(place => place.id)
+    tied = model.tied(own, window)
+    expect peer.tied_ids()[0] == 0 and peer.tied_ids()[1..] == tied
 
     // The model of a move has no window to stay clear of.
     if tied.is_empty() and not has_window {
