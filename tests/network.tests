@@ -35,6 +35,9 @@ pub data Conditions {
   // If this is set, listeners only learn of a turn when it ends.
   reports_at_end: Bool = false,
 
+  // Reports take this much longer to arrive, but give the same times.
+  delay: Duration = 0s,
+
   // If this is set, members only record a turn of their own when it ends.
   records_at_end: Bool = false,
 }
@@ -94,7 +97,8 @@ fn Network.take_turn(edit self, index: Int) {
 
   if @conditions.records_at_end { member.running = turn } else { member.peer.record_turn(turn) }
   start = @now + @conditions.latency
-  arrives = if @conditions.reports_at_end { start + turn.duration } else { start }
+  sent = if @conditions.reports_at_end { start + turn.duration } else { start }
+  arrives = sent + @conditions.delay
   @reports.push(Report { id: member.peer.id, turn: Turn { ..turn, start }, arrives })
   @reports.sort_by(report => report.arrives)
 }
