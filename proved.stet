@@ -89,6 +89,35 @@ pub fn tie_before_recording(
   peer.record_turn(own)
 }
 
+// We take a turn and any number of others, and only then hear that the first was tied with a peer
+// that's new to us. We still count as tied, and plan for after the news if the range allows.
+pub fn tie_heard_late(edit peer: Peer, own: Turn, later: [Turn], tie: Report) {
+  require tie.id != peer.id and tie.turn.duration >= 0s
+  proved require not peer.neighbor_ids().has(tie.id)
+  proved require start_together(own, tie.turn, peer.settings)
+  proved require 0 <= 2 * (tie.now - tie.turn.start).micros() <= 3 * peer.settings.period.micros()
+  proved require later.all(turn => turn.start <= tie.now)
+
+  // A longer task than ours may not be announced until it ends. Its peer can't have gone again by
+  // then, so neither of us needs to do more.
+  claim if succeeds and not is_still_running(tie.turn, own, tie.now, peer.settings.period) {
+    peer.tied_ids().has(tie.id)
+      and peer.last_turn is some(last)
+      and (peer.next_start() > tie.now
+        or not peer.settings.can_separate_after(tie.now - last.start, peer.tied_ids().size))
+  }
+
+  peer.record_turn(own)
+  for turn in later { peer.record_turn(turn) }
+  peer.observe(tie.id, tie.turn, tie.now)
+}
+
+// Whether a task that fits in the period outlasts ours, and is reported by the time that it ends.
+spec fn is_still_running(turn: Turn, own: Turn, now: MonotonicTime, period: Duration) -> Bool {
+  end = turn.start + turn.duration
+  turn.duration + 1us < period and own.start + own.duration < end and now <= end
+}
+
 // The rule for a move, in nothing but a caller's own terms. A peer hears one turn before its own
 // and one after, and the three don't overlap. It moves toward the side that has more idle time, and
 // that side doesn't end up with less than the other, apart from a microsecond of rounding.

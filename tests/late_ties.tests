@@ -27,3 +27,50 @@ test "peers whose plans would have passed when they hear of their tie don't both
   network.run(61s)
   expect network.idle_times().all(idle => idle > 0s)
 }
+
+type Seconds = Int where 0 <= it <= 90
+type Interval = Int where 30 <= it <= 90
+
+test "two peers that are told of a tie within a period and a half plan different moves" (
+  ids: (u64, u64),
+  duration: Seconds,
+  intervals: List<Interval>,
+  told_at: (Seconds, Seconds),
+  has_window: Bool,
+) {
+  if ids.0 == ids.1 { return }
+  tie_window = if has_window { 1s } else { 0s }
+  settings = Settings { period: 60s, shortest: 30s, longest: 90s, tie_window }
+  var moves = List<Duration>()
+  for (id, other, now) in [(ids.0, ids.1, told_at.0), (ids.1, ids.0, told_at.1)] {
+    var peer = started(id, settings, duration * 1s), last = 0
+    for seconds in intervals {
+      if last + seconds > now { break }
+      last += seconds
+      peer.record_turn(turn(last * 1s, duration * 1s))
+    }
+
+    peer.observe(other, turn(0s, duration * 1s), at(now * 1s))
+    moves.push(peer.next_start() - at(last * 1s))
+  }
+
+  expect moves[0] != moves[1]
+}
+
+type Earlier = Int where 1 <= it <= 30
+type Later = Int where 0 <= it <= 30
+
+test "peers that start together come apart, however late they hear of it within the limit" (
+  delay: Seconds,
+  earlier: Earlier,
+  later: Later,
+  records_at_end: Bool,
+) {
+  settings = Settings { period: 60s, shortest: 60s - earlier * 1s, longest: 60s + later * 1s }
+  var network = Network.new(Conditions { delay: delay * 1s, records_at_end })
+  for id in 1..=3 { network.join(u64(id), 0s, 20s, settings) }
+
+  // That's time to hear, to take a turn that was already due, and to take and record one more.
+  network.run(delay * 1s + settings.longest + 21s)
+  expect network.idle_times().all(idle => idle > -20s)
+}
