@@ -6,7 +6,7 @@
 ## Rules that must always hold
 1. My next turn is never planned outside my permitted range of the last, whatever I hear.
 2. One missed observation never removes a neighbor.
-3. Peers that took a turn at the same instant never make the same move.
+3. Peers that took a turn at the same instant never make the same move once they know it. If they learn it up to a period and a half late, they don't go on making the same move.
 4. Unless I'm tied, my turn moves toward the middle of the gap between my nearest neighbors, and never past it.
 5. A neighbor that has left doesn't keep its room forever.
 6. I'm told that the period is overfull exactly when the tasks can't fit in it, and that the spacing has settled only when it's even and I'm not tied.
@@ -21,7 +21,10 @@
 - Of a neighbor's turns that were reported before our own was recorded, only the latest two count. That's enough if ours is recorded less than a period after it started.
 - A neighbor whose turn was missed is taken to be at the same place in the period, for ties too.
 - Tied peers divide the time around them in order of their ids, lowest first, going up to halfway to their other neighbors. Each divides its own range, so if their ranges differ, the order may too.
-- A tied peer leaves out the part of its range in which its own task is still running, unless too little would be left. If that task fills the period, it takes no account of its other neighbors.
+- A tied peer leaves out the part of its range in which its own task is still running, or it hadn't yet heard of the tie, unless too little would be left. If that fills the period, it takes no account of its other neighbors.
+- A report is compared with our turns from the two periods up to our last. A tie with any of them counts in `tied_ids` until we start a turn after hearing of it. That move answers for every earlier tie with the same neighbor, even those that are still to be reported.
+- A tie that we hear of when our next turn could already have started counts for one more move.
+- If a tied task that fits in the period outlasts ours, and is reported by its end, the tie only counts for the move right after that turn.
 - The silence limit is `misses_allowed + 2` times the greatest of `longest`, a period and a half, and the neighbor's latest duration. That's usually four and a half periods. It counts from the end of the last turn that was heard, or from its report if that's earlier. A report is ignored if it's already past the limit for an instant task.
 - The status goes by each neighbor's latest turn, even while the plan goes by an earlier one. Of turns that start together, the shorter counts as going first.
 - The status isn't `:settled` until a period after the first turn, or after a silent neighbor is removed. Then a peer that's alone is settled.

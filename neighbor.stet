@@ -1,6 +1,7 @@
 // What a peer remembers of another.
 
 import ./spacing { Slot }
+import ./tie
 import ./turns { Settings, Turn, start_together }
 
 pub data Neighbor {
@@ -17,15 +18,91 @@ pub data Neighbor {
   // plan followed `latest`, it would keep changing up to the moment that it was due. This is none
   // if the neighbor arrived too late to count in this round.
   nearest: Turn? = none,
+
+  // When we learned of our latest tie with it, which is never before that turn of ours. The tie
+  // counts until we start a turn after this time.
+  tie_heard_at: MonotonicTime? = none,
 }
   where latest.duration >= 0s
     and (previous?.duration else 0s) >= 0s
     and (nearest?.duration else 0s) >= 0s
 
 // Whether either of its last two turns started together with ours.
-pub spec fn Neighbor.has_turn_with(self, own: Turn, settings: Settings) -> Bool {
+pub fn Neighbor.has_turn_with(self, own: Turn, settings: Settings) -> Bool {
   start_together(own, @latest, settings)
     or (@previous is some(turn) and start_together(own, turn, settings))
+}
+
+// Whether we learned of a tie with it at this time or later.
+pub fn Neighbor.has_tie_since(self, time: MonotonicTime) -> Bool {
+  @tie_heard_at is some(heard_at) and heard_at >= time
+}
+
+// Whether our next move has to break a tie with it.
+pub fn Neighbor.is_tied(self, last: Turn, settings: Settings) -> Bool {
+  require settings.period > 0s
+
+  @has_tie_since(last.start) or @is_at_our_place(last, settings)
+}
+
+// Whether its place in the period is ours, even if that only goes by an earlier turn.
+pub fn Neighbor.is_at_our_place(self, last: Turn, settings: Settings) -> Bool {
+  require settings.period > 0s
+
+  turn = @nearest else return false
+  tie.is_tied(phase_of(turn, last.start, settings.period), settings)
+}
+
+// Compares a report with our recent turns. It leaves out those from before we last learned of a
+// tie, since one move is enough for them all, and a second could bring us round to meet again.
+pub fn Neighbor.look_for_tie(
+  edit self,
+  turn: Turn,
+  now: MonotonicTime,
+  own_turns: [Turn],
+  settings: Settings,
+) {
+  claim identical(self, Neighbor { ..old self, tie_heard_at: @tie_heard_at })
+  claim @has_looked_for_tie(old @tie_heard_at, turn, now, own_turns, settings)
+
+  shared =
+    own_turns.filter(own => start_together(own, turn, settings) and not @has_tie_since(own.start))
+  if shared.map(own => tie_time(own, turn, now, settings.period)).max() is some(time) {
+    @tie_heard_at = time
+  }
+}
+
+// Whether each new tie in a report counts for as long as it should, and none was lost or made up.
+pub spec fn Neighbor.has_looked_for_tie(
+  self,
+  before: MonotonicTime?,
+  turn: Turn,
+  now: MonotonicTime,
+  own_turns: [Turn],
+  settings: Settings,
+) -> Bool {
+  is_true = @tie_heard_at == before or any own in own_turns {
+    is_new_tie(own, turn, before, settings)
+      and @tie_heard_at == tie_time(own, turn, now, settings.period)
+  }
+
+  is_true and every own in own_turns {
+    if is_new_tie(own, turn, before, settings) {
+      @has_tie_since(tie_time(own, turn, now, settings.period))
+    }
+  }
+}
+
+spec fn is_new_tie(own: Turn, turn: Turn, before: MonotonicTime?, settings: Settings) -> Bool {
+  start_together(own, turn, settings) and not (before is some(time) and time >= own.start)
+}
+
+// When we count as having learned of a tie. If a task that fits outlasts ours and is reported by
+// its end, that's as good as at once: its peer hasn't gone again, so it shared no later turn.
+fn tie_time(own: Turn, turn: Turn, now: MonotonicTime, period: Duration) -> MonotonicTime {
+  end = turn.start + turn.duration
+  is_in_time = turn.duration + 1us < period and own.start + own.duration < end and now <= end
+  if is_in_time { own.start } else { max(now, own.start) }
 }
 
 // Takes in a report, which may be repeated or out of order. A second report of a turn replaces the
@@ -67,13 +144,27 @@ pub spec fn Neighbor.has_taken_in(
   is_nearest_of(@nearest, before?.nearest, turn, own.start, period)
 }
 
-// Called when we've taken a turn of our own, which started at origin.
-pub fn Neighbor.begin_round(edit self, origin: MonotonicTime, period: Duration) {
-  claim identical(self, Neighbor { ..old self, nearest: @nearest })
-  claim is_nearest_of(@nearest, @previous, @latest, origin, period)
+// Whether we have a tie to break after a turn of our own. One that we heard of after `free_at`, the
+// earliest that we could have taken that turn, cut into the room for the move, so it still counts.
+pub fn Neighbor.has_tie_after(self, own: Turn, free_at: MonotonicTime, settings: Settings) -> Bool {
+  @has_turn_with(own, settings)
+    or (@tie_heard_at is some(time) and (time >= own.start or time > free_at))
+}
 
-  earlier = if @previous is some(turn) { nearer(none, turn, origin, period) } else { none }
-  @nearest = nearer(earlier, @latest, origin, period)
+// Called when we've taken a turn of our own.
+pub fn Neighbor.begin_round(edit self, own: Turn, free_at: MonotonicTime, settings: Settings) {
+  claim identical(self, Neighbor { ..old self, nearest: @nearest, tie_heard_at: @tie_heard_at })
+  claim is_nearest_of(@nearest, @previous, @latest, own.start, settings.period)
+  claim @has_tie_since(own.start) == (old self).has_tie_after(own, free_at, settings)
+  claim @tie_heard_at == old @tie_heard_at or @tie_heard_at == own.start
+
+  period = settings.period
+  earlier = if @previous is some(turn) { nearer(none, turn, own.start, period) } else { none }
+  @nearest = nearer(earlier, @latest, own.start, period)
+
+  if @has_tie_after(own, free_at, settings) {
+    @tie_heard_at = max(@tie_heard_at else own.start, own.start)
+  }
 }
 
 // Whether `chosen` is the nearer to origin of two turns, leaving out any that's too late to count.
@@ -116,6 +207,11 @@ pub fn slot_of(id: u64, turn: Turn, origin: MonotonicTime, period: Duration) -> 
   claim result.id == id and result.duration == turn.duration and result.phase < period
   claim ((turn.start - origin).micros() - result.phase.micros()) % period.micros() == 0
 
-  phase = (turn.start - origin).micros().floor_mod(period.micros()) * 1us
-  Slot { id, phase, duration: turn.duration }
+  Slot { id, phase: phase_of(turn, origin, period), duration: turn.duration }
+}
+
+fn phase_of(turn: Turn, origin: MonotonicTime, period: Duration) -> Duration {
+  require period > 0s
+
+  (turn.start - origin).micros().floor_mod(period.micros()) * 1us
 }

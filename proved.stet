@@ -96,7 +96,7 @@ pub fn tie_heard_late(edit peer: Peer, own: Turn, later: [Turn], tie: Report) {
   proved require not peer.neighbor_ids().has(tie.id)
   proved require start_together(own, tie.turn, peer.settings)
   proved require 0 <= 2 * (tie.now - tie.turn.start).micros() <= 3 * peer.settings.period.micros()
-  proved require later.all(turn => turn.start <= tie.now)
+  proved require later.all(turn => turn.start <= tie.now) and heard_no_tie_after(peer, tie.now)
 
   // A longer task than ours may not be announced until it ends. Its peer can't have gone again by
   // then, so neither of us needs to do more.
@@ -108,8 +108,21 @@ pub fn tie_heard_late(edit peer: Peer, own: Turn, later: [Turn], tie: Report) {
   }
 
   peer.record_turn(own)
-  for turn in later { peer.record_turn(turn) }
+  for turn in later {
+    invariant peer.remembers(own) and not peer.neighbor_ids().has(tie.id)
+    invariant peer.last_turn is some(last) and last.start <= max(tie.now, own.start)
+    invariant heard_no_tie_after(peer, max(tie.now, own.start))
+
+    peer.record_turn(turn)
+  }
+
   peer.observe(tie.id, tie.turn, tie.now)
+  prove heard_no_tie_after(peer, max(tie.now, own.start))
+}
+
+// This holds of the present, unless the caller's clock has gone back.
+spec fn heard_no_tie_after(peer: Peer, time: MonotonicTime) -> Bool {
+  every id: u64 { (peer.tie_heard_at(id) else time) <= time }
 }
 
 // Whether a task that fits in the period outlasts ours, and is reported by the time that it ends.
@@ -119,8 +132,8 @@ spec fn is_still_running(turn: Turn, own: Turn, now: MonotonicTime, period: Dura
 }
 
 // The rule for a move, in nothing but a caller's own terms. A peer hears one turn before its own
-// and one after, and the three don't overlap. It moves toward the side that has more idle time, and
-// that side doesn't end up with less than the other, apart from a microsecond of rounding.
+// and one after, and the three don't overlap or make a tie. It moves toward the side that has more
+// idle time, and that side doesn't end up with less than the other, apart from a microsecond.
 pub fn move_between_two(edit peer: Peer, earlier: Report, own: Turn, later: Report) {
   proved require peer.neighbor_ids().is_empty()
   proved require earlier.id != peer.id and later.id != peer.id and earlier.id != later.id
@@ -129,6 +142,9 @@ pub fn move_between_two(edit peer: Peer, earlier: Report, own: Turn, later: Repo
   proved require later.turn.start - earlier.turn.start < peer.settings.period
   proved require earlier.now - earlier.turn.start <= peer.settings.period
   proved require later.now - later.turn.start <= peer.settings.period
+  proved require every turn: Turn {
+    if peer.remembers(turn) { not start_together(turn, earlier.turn, peer.settings) }
+  }
 
   spec idle_before = (own.start - earlier.turn.start).micros() - earlier.turn.duration.micros()
   spec idle_after = (later.turn.start - own.start).micros() - own.duration.micros()
@@ -149,6 +165,9 @@ pub fn move_between_two(edit peer: Peer, earlier: Report, own: Turn, later: Repo
   prove peer.slot(earlier.id)?.phase == earlier.turn.start - own.start + period
   prove peer.slot(earlier.id)?.duration == earlier.turn.duration
   prove every id: u64 { id == earlier.id or id == later.id or peer.slot(id) is none }
+  prove not peer.heard_tie(earlier.id) and not peer.heard_tie(later.id)
+  prove every id: u64 { not peer.heard_tie(id) }
+  prove every id: u64 { not peer.shares_place(id) }
   prove every id in peer.tied_ids() { id == peer.id }
   prove peer.tied_ids().size == 1
   prove every slot in peer.slots() { slot == peer.slot(earlier.id) or slot == peer.slot(later.id) }

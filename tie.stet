@@ -2,25 +2,27 @@
 // the same middle. Instead they divide the time around them into shares, in order of their ids.
 
 import ./settings { Settings }
-import ./spacing { Gap, Slot }
+import ./spacing { Gap }
 
-pub fn is_tied(slot: Slot, settings: Settings) -> Bool {
-  // The slot's turn comes both after ours and, a period earlier, before it.
-  claim if settings.is_valid() and slot.phase < settings.period {
-    result == (min(slot.phase, settings.period - slot.phase) <= settings.tie_window)
+pub fn is_tied(phase: Duration, settings: Settings) -> Bool {
+  // A turn with this phase comes both after ours and, a period earlier, before it.
+  claim if settings.is_valid() and 0s <= phase < settings.period {
+    result == (min(phase, settings.period - phase) <= settings.tie_window)
   }
 
-  slot.phase <= settings.tie_window or slot.phase >= settings.period - settings.tie_window
+  phase <= settings.tie_window or phase >= settings.period - settings.tie_window
 }
 
 // Returns the interval for the peer that has the given rank among `count` tied peers. The gap is
 // between the nearest neighbors that aren't in the tie, and task_time is how long this peer took.
+// It learned of the tie at heard_after, which counts from the start of its last turn.
 pub fn interval(
   id: u64,
   rank: Size,
   count: Size,
   gap: Gap?,
   task_time: Duration,
+  heard_after: Duration,
   settings: Settings,
 ) -> Duration {
   require rank < count and settings.problem() is none
@@ -28,14 +30,19 @@ pub fn interval(
   claim settings.min_interval() <= result <= settings.max_interval()
   claim if settings.can_separate(count) { result.micros() % count == rank }
   claim if task_time.micros() + count <= settings.max_interval().micros() { result > task_time }
+  claim if heard_after.micros() + count <= settings.max_interval().micros() { result > heard_after }
 
   // The tie takes only the nearer half of each side, since the neighbors may be tied too. It's cut
   // to the permitted range before it's divided, or several peers would stop at the range's edge.
   period = settings.period
-  earliest = earliest_interval(task_time, count, settings)
+  earliest = max(
+    earliest_interval(task_time, count, settings),
+    earliest_interval(heard_after, count, settings),
+  )
   low = max(period + (gap?.previous_start else -period) / 2, earliest)
 
-  // A task that fills the period runs into every neighbor, wherever it starts.
+  // A task that fills the period runs into every neighbor, wherever it starts. A peer that hears
+  // of the tie that late may already be past its next neighbor.
   ahead = if earliest > period { period } else { gap?.next_start else period }
   high = min(period + ahead / 2, settings.max_interval())
 
@@ -44,11 +51,11 @@ pub fn interval(
   marked_with_rank(wanted, rank, count, earliest, settings.max_interval())
 }
 
-// Peers that are due while a task is still running would all go when it ends, and tie again. So a
-// peer plans for after its own task, if that leaves an interval for each of them.
-fn earliest_interval(task_time: Duration, count: Size, settings: Settings) -> Duration {
-  has_room = (settings.max_interval() - task_time).micros() >= count
-  if has_room { max(settings.min_interval(), task_time + 1us) } else { settings.min_interval() }
+// Peers that are held up past their plans, by a task or by late news, would all go at once and tie
+// again. So a peer plans for after that, if it leaves an interval for each of them.
+fn earliest_interval(held_for: Duration, count: Size, settings: Settings) -> Duration {
+  has_room = (settings.max_interval() - held_for).micros() >= count
+  if has_room { max(settings.min_interval(), held_for + 1us) } else { settings.min_interval() }
 }
 
 // Returns a place near the middle of a share. Peers that missed different parts of a tie can choose

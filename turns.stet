@@ -50,10 +50,19 @@ pub type Peer {
   // period after it to know who's there. If we were suspended, they may all have been removed by
   // mistake.
   listening_since: MonotonicTime,
+
+  // Our turns from the two periods up to the last, oldest first, to compare late reports with.
+  // That covers a report that's a period and a half late, and the widest tie window.
+  recent_turns: List<Turn> = [],
 }
   claim @settings.problem() is none
   claim every method { @id == old @id and @settings == old @settings }
   claim if @last_turn is some(last) { last.duration >= 0s and has_time_after(last, @settings) }
+  claim if @last_turn is some(last) { @recent_turns.has(last) }
+  claim every own in @recent_turns {
+    @last_turn is some(last) and 0s <= last.start - own.start <= @settings.period * 2
+  }
+
   claim not @neighbors.has(@id)
   claim every _, other in @neighbors { other.latest.start <= other.last_present }
   claim every _, other in @neighbors {
@@ -131,6 +140,24 @@ pub fn Peer.record_turn(edit self, turn: Turn) fails BadTurn {
     }
   }
 
+  // No other tie counts, unless we heard of it too late to make a full move away.
+  claim if succeeds {
+    every id: u64 {
+      if @neighbors.has(id) and (old @neighbors).get(id) is some(other) {
+        @heard_tie(id) == other.has_tie_after(turn, (old self).free_at(turn), @settings)
+          and (@tie_heard_at(id) == other.tie_heard_at or @tie_heard_at(id) == turn.start)
+      }
+    }
+  }
+
+  claim if succeeds {
+    every own: Turn {
+      @remembers(own)
+        == (own == turn
+          or ((old self).remembers(own) and turn.start - own.start <= @settings.period * 2))
+    }
+  }
+
   if turn.duration < 0s { fail :negative_duration }
   if @last_turn is some(last) and turn.start <= last.start { fail :out_of_order }
   if not has_time_after(turn, @settings) { fail :clock_exhausted }
@@ -141,8 +168,18 @@ pub fn Peer.record_turn(edit self, turn: Turn) fails BadTurn {
   )
   if @last_turn is none or @neighbors.size < known { @listening_since = turn.start }
 
+  free_at = @free_at(turn)
+  for _, edit other in @neighbors { other.begin_round(turn, free_at, @settings) }
+
   @last_turn = turn
-  for _, edit other in @neighbors { other.begin_round(turn.start, @settings.period) }
+  @recent_turns.retain(own => turn.start - own.start <= @settings.period * 2)
+  @recent_turns.push(turn)
+}
+
+// The earliest that a plan could have had us start the turn after our last, which is `next`.
+fn Peer.free_at(self, next: Turn) -> MonotonicTime {
+  last = @last_turn else return next.start
+  last.start + max(@settings.min_interval(), last.duration)
 }
 
 // Reports a turn of the peer with the given id, as soon as you learn of it. Reports may be late,
@@ -165,6 +202,7 @@ pub fn Peer.observe(edit self, id: u64, turn: Turn, now: MonotonicTime) fails Ba
     @last_present(id) == max(there_until, (old self).last_present(id) else there_until)
       and @neighbors.get(id) is some(other)
       and other.has_taken_in(turn, (old @neighbors).get(id), @last_turn, @settings.period)
+      and other.has_looked_for_tie((old self).tie_heard_at(id), turn, now, @recent_turns, @settings)
   } else {
     identical(self, old self)
   }
@@ -201,6 +239,7 @@ pub fn Peer.observe(edit self, id: u64, turn: Turn, now: MonotonicTime) fails Ba
   edit other = @neighbors.get_or_insert(id, Neighbor { latest: turn, last_present: present })
   other.last_present = max(other.last_present, present)
   other.hear(turn, @last_turn, @settings.period)
+  other.look_for_tie(turn, now, @recent_turns, @settings)
 }
 
 // Removes a neighbor at once, for when you know that it has left.
@@ -250,40 +289,82 @@ pub fn Peer.next_start(self) -> MonotonicTime {
     result - last.start > last.duration
   }
 
+  // A tied peer's interval says which of them it is, so no two can have the same.
+  claim if @last_turn is some(last) and @tied_ids().size > 1 { @is_tied_move(result - last.start) }
+
+  // It plans for after its task, and after it heard of the tie, if its range allows.
+  claim if @last_turn is some(last)
+      and @tied_ids().size > 1
+      and @settings.can_separate_after(last.duration, @tied_ids().size) {
+    result - last.start > last.duration
+  }
+
+  claim if @last_turn is some(last)
+      and @tied_ids().size > 1
+      and @settings.can_separate_after(@tie_heard_after(last), @tied_ids().size) {
+    result - last.start > @tie_heard_after(last)
+  }
+
   last = @last_turn else return @first_start
   last.start + @interval_after(last)
 }
 
-// Returns the ids of the peers that took our last turn together, in order and including our own.
+// Returns the ids of the peers that took our last turn together, in order and including our own. A
+// peer that shared an earlier turn counts too, if we heard of that too late to move away in time.
 pub fn Peer.tied_ids(self) -> List<u64> {
   claim result.has(@id) and result.is_sorted() and result.size <= @neighbors.size + 1
   claim result.all_distinct(id => id)
   claim every id: u64 {
-    result.has(id) == (id == @id or (@slot(id) is some(slot) and tie.is_tied(slot, @settings)))
+    result.has(id) == (id == @id or @heard_tie(id) or @shares_place(id))
   }
 
-  claim every id: u64 {
-    if @heard_tie(id) { result.has(id) }
-  }
-
-  var ids = @slots().filter(slot => tie.is_tied(slot, @settings)).map(slot => slot.id)
+  last = @last_turn else return [@id]
+  var ids =
+    @neighbors.filter_map((id, other) => if other.is_tied(last, @settings) { id } else { none })
   ids.push(@id)
   ids.sort()
   ids
+}
+
+fn Peer.is_tied_with(self, id: u64) -> Bool {
+  @last_turn is some(last) and @neighbors.get(id) is some(other) and other.is_tied(last, @settings)
+}
+
+// How long after the start of our last turn we last learned of a tie.
+internal fn Peer.tie_heard_after(self, last: Turn) -> Duration {
+  claim every id: u64 {
+    if @tie_heard_at(id) is some(time) { time - last.start <= result }
+  }
+
+  claim result == 0s or any id in @neighbors.keys() {
+    @tie_heard_at(id) is some(time) and time - last.start == result
+  }
+
+  (@neighbors.filter_map((_, other) => other.tie_heard_at).max() else last.start) - last.start
 }
 
 // The latest turn that's known of a neighbor, and the one before it.
 pub spec fn Peer.latest_turn(self, id: u64) -> Turn? { @neighbors.get(id)?.latest }
 pub spec fn Peer.previous_turn(self, id: u64) -> Turn? { @neighbors.get(id)?.previous }
 
-// Whether we know of a turn of this neighbor's that started together with our last.
-pub spec fn Peer.heard_tie(self, id: u64) -> Bool {
-  @last_turn is some(last)
-    and @neighbors.get(id)?.nearest is some(turn)
-    and start_together(last, turn, @settings)
+internal spec fn Peer.tie_heard_at(self, id: u64) -> MonotonicTime? {
+  @neighbors.get(id)?.tie_heard_at
 }
 
-pub spec fn start_together(a: Turn, b: Turn, settings: Settings) -> Bool {
+// Whether a report would still be compared with this turn of ours.
+pub spec fn Peer.remembers(self, own: Turn) -> Bool { @recent_turns.has(own) }
+
+// Whether we've heard of a tie with this neighbor, and have still to move away from it.
+pub spec fn Peer.heard_tie(self, id: u64) -> Bool {
+  @last_turn is some(last) and @neighbors.get(id) is some(other) and other.has_tie_since(last.start)
+}
+
+// Whether a neighbor's place in this round is within the tie window of ours.
+internal spec fn Peer.shares_place(self, id: u64) -> Bool {
+  @slot(id) is some(slot) and min(slot.phase, @settings.period - slot.phase) <= @settings.tie_window
+}
+
+pub fn start_together(a: Turn, b: Turn, settings: Settings) -> Bool {
   (a.start - b.start).abs() <= settings.tie_window
 }
 
@@ -343,21 +424,20 @@ fn Peer.interval_after(self, last: Turn) -> Duration {
   require last.duration >= 0s
 
   claim if @tied_ids().size == 1 { @is_untied_move(last, result - @settings.period) }
+  claim if @tied_ids().size > 1 { @is_tied_move(result) }
   claim if last.duration.micros() + @tied_ids().size < @settings.period.micros() {
     result > last.duration
   }
 
-  apart = @slots().filter(slot => not tie.is_tied(slot, @settings))
-  gap = spacing.gap_around(apart, @settings.period)
   tied = @tied_ids()
   if tied.size > 1 {
+    apart = @slots().filter(slot => not @is_tied_with(slot.id))
+    gap = spacing.gap_around(apart, @settings.period)
     rank = tied.find(@id) else never
-    return tie.interval(@id, rank, tied.size, gap, last.duration, @settings)
+    return tie.interval(@id, rank, tied.size, gap, last.duration, @tie_heard_after(last), @settings)
   }
 
-  prove @slots().all(slot => not tie.is_tied(slot, @settings))
-  prove identical(apart, @slots())
-  around = gap else return @settings.period
+  around = spacing.gap_around(@slots(), @settings.period) else return @settings.period
   wanted =
     @settings.period + around.step_toward(around.middle(last.duration), @settings.clearance())
 
@@ -367,6 +447,12 @@ fn Peer.interval_after(self, last: Turn) -> Duration {
   possible.clamp(@settings.min_interval(), @settings.max_interval())
 }
 
+// Whether dividing an interval by the number of tied peers leaves our rank, if the range has room.
+spec fn Peer.is_tied_move(self, interval: Duration) -> Bool {
+  tied = @tied_ids()
+  not @settings.can_separate(tied.size) or tied.get(interval.micros() % tied.size) == @id
+}
+
 // Whether a move is toward the middle of our gap and not past it, or is 0s if we're alone. Nor may
 // it go as much as a quarter of the way to any neighbor, which may be coming toward us.
 spec fn Peer.is_untied_move(self, last: Turn, move: Duration) -> Bool {
@@ -374,7 +460,7 @@ spec fn Peer.is_untied_move(self, last: Turn, move: Duration) -> Bool {
 
   gap = spacing.gap_around(@slots(), @settings.period) else return move == 0s
   is_step_toward(gap, gap.middle(last.duration), move, @settings)
-    and @slots().all(slot => slot.phase - @settings.period < move * 4 < slot.phase)
+    and (move == 0s or @slots().all(slot => slot.phase - @settings.period < move * 4 < slot.phase))
 }
 
 // A peer only stays still if it's at the middle, or its range or a close neighbor is in the way.

@@ -12,6 +12,9 @@ type Model {
   reports: List<Heard> = [],
   present: Map<u64, Int> = Map(),
   listening_since: Int = 0,
+  own_turns: List<Heard> = [],
+  tie_heard: Map<u64, Int> = Map(),
+  window: Int,
 }
 
 fn Model.hear(edit self, heard: Heard, now: Int) {
@@ -21,11 +24,24 @@ fn Model.hear(edit self, heard: Heard, now: Int) {
   @present[heard.id] = max(@present.get(heard.id) else there, there)
   @reports.retain(other => other.id != heard.id or other.start != heard.start)
   @reports.push(heard)
+
+  known = @tie_heard.get(heard.id) else -1000
+  for own in copy @own_turns {
+    if own.start <= known or (own.start - heard.start).abs() > @window { continue }
+    end = heard.start + heard.length
+    was_running = now <= end and own.start + own.length < end
+    @count_tie(heard.id, if was_running { own.start } else { max(now, own.start) })
+  }
+}
+
+fn Model.count_tie(edit self, id: u64, time: Int) {
+  @tie_heard[id] = max(@tie_heard.get(id) else time, time)
 }
 
 fn Model.forget(edit self, id: u64) {
   @present.retain((other, _) => other != id)
   @reports.retain(heard => heard.id != id)
+  @tie_heard.retain((other, _) => other != id)
 }
 
 fn Model.take_turn(edit self, own: Heard) {
@@ -33,8 +49,16 @@ fn Model.take_turn(edit self, own: Heard) {
   for id in silent { @forget(id) }
   if @own is none or not silent.is_empty() { @listening_since = own.start }
 
-  @own = own
   @reports = @reports.filter(heard => @turns_after(heard) < 2)
+  for heard in copy @reports {
+    was_cut_short = @own is some(last) and (@tie_heard.get(heard.id) else -1000) > last.start + 45
+    if was_cut_short or (heard.start - own.start).abs() <= @window {
+      @count_tie(heard.id, own.start)
+    }
+  }
+
+  @own = own
+  @own_turns = (@own_turns + [own]).filter(other => other.start >= own.start - 120)
 }
 
 fn Model.turns_after(self, heard: Heard) -> Int {
@@ -50,18 +74,21 @@ fn Model.places(self, own: Heard) -> List<Heard> {
   })
 }
 
-fn Model.tied(self, own: Heard, window: Int) -> List<u64> {
-  @places(own).filter(place => min(place.start, 60 - place.start) <= window).map(place => place.id)
+fn Model.tied(self, own: Heard) -> List<u64> {
+  @present.keys().sorted().filter(id => {
+    (@tie_heard.get(id) else -1000) >= own.start
+      or @places(own).any(place => place.id == id and min(place.start, 60 - place.start) <= @window)
+  })
 }
 
-fn Model.status(self, tolerance_percent: Int, window: Int) -> Status {
+fn Model.status(self, tolerance_percent: Int) -> Status {
   var latest = @reports.filter(heard => @turns_after(heard) == 0)
   if @own is some(own) { latest.push(own) }
   spare = 60 - latest.sum(heard => heard.length)
   if spare < 0 { return :overfull }
 
   own = @own else return :settling
-  if own.start < @listening_since + 60 or not @tied(own, window).is_empty() { return :settling }
+  if own.start < @listening_since + 60 or not @tied(own).is_empty() { return :settling }
 
   var ring = latest.map(heard => (heard.start.floor_mod(60), heard.length)).sorted()
   ring.push((ring[0].0 + 60, 0))
@@ -88,7 +115,7 @@ test "ties, plans and the status agree with a plain model after any history" (
 ) {
   window = if has_window { 10 } else { 0 }
   var peer = Peer.new(0, Settings { ..minute, tie_window: window * 1s, tolerance_percent }, at(0s))
-  var model = Model {}, now = 0
+  var model = Model { window }, now = 0
   for (wait, call) in steps {
     now += 10 * wait
     match call {
@@ -113,11 +140,11 @@ test "ties, plans and the status agree with a plain model after any history" (
       }
     }
 
-    expect peer.status() == model.status(tolerance_percent, window)
+    expect peer.status() == model.status(tolerance_percent)
 
     own = model.own else continue
     places = model.places(own)
-    tied = model.tied(own, window)
+    tied = model.tied(own)
     expect peer.tied_ids()[0] == 0 and peer.tied_ids()[1..] == tied
 
     // The model of a move has no window to stay clear of.

@@ -1,6 +1,6 @@
 // Ties that aren't heard of until the peers have gone again, or should have.
 
-import turns { Peer, Settings }
+import turns { Peer, Settings, Turn }
 import ./helpers { at, minute, started, turn }
 import ./network { Conditions, Network }
 
@@ -26,6 +26,36 @@ test "peers whose plans would have passed when they hear of their tie don't both
 
   network.run(61s)
   expect network.idle_times().all(idle => idle > 0s)
+}
+
+test "a second report from the same tie doesn't call for a second move" {
+  var peer = told_late(1, 2)
+  expect peer.tied_ids() == [1, 2] and peer.status() == :settling
+  peer.record_turn(Turn { start: peer.next_start(), duration: 1s })
+  peer.observe(2, turn(each(0s, 65s), 1s), at(135s))
+  expect peer.tied_ids() == [1]
+}
+
+test "a tie that's heard while our next turn is running counts for the one after" {
+  var peer = started(1, duration: 20s)
+  peer.observe(2, turn(0s, 20s), at(70s))
+  peer.record_turn(turn(65s, 20s))
+  expect peer.tied_ids() == [1, 2]
+}
+
+test "a tie that's heard after our range has opened counts for one more move" {
+  (heard_at, count) = each((45s, 1), (45s + 1us, 2), (60s, 2))
+  var peer = started(1, Settings { ..minute, longest: 60s })
+  peer.observe(2, turn(0s), at(heard_at))
+  peer.record_turn(Turn { start: max(peer.next_start(), at(heard_at)) + 1ms, duration: 0s })
+  expect peer.tied_ids().size == count
+}
+
+test "a longer task that's reported as it ends needs no more than the one move" {
+  var peer = started(1, duration: 1s)
+  peer.observe(2, turn(0s, 58s), at(58s))
+  peer.record_turn(turn(58s, 1s))
+  expect peer.tied_ids() == [1]
 }
 
 type Seconds = Int where 0 <= it <= 90
