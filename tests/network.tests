@@ -13,10 +13,20 @@ pub data Member {
 
   // A turn that has started but hasn't been recorded, in the member's own time.
   running: Turn? = none,
+
+  // Reports of its turns take this much longer to arrive than the others' do.
+  delay: Duration = 0s,
+
+  // If this is set, it's only told of turns just after it records one that started later.
+  reads_log: Bool = false,
+  unread: List<Report> = [],
+
+  // If this is set, nobody hears of its next turn.
+  loses_next_report: Bool = false,
 }
 
 // A turn that's on its way to the other members, in the network's time.
-data Report { id: u64, turn: Turn, arrives: MonotonicTime }
+pub data Report { id: u64, turn: Turn, arrives: MonotonicTime }
 
 pub type Network {
   pub members: List<Member> = [],
@@ -74,7 +84,7 @@ pub fn Network.run(edit self, time: Duration) {
     if due > arrives {
       @deliver(@reports.remove(0))
     } else if @members[index].running.take() is some(turn) {
-      @members[index].peer.record_turn(turn)
+      @members[index].record(turn, @now)
     } else {
       @take_turn(index)
     }
@@ -95,10 +105,12 @@ fn Network.take_turn(edit self, index: Int) {
     expect member.peer.settings.shortest <= turn.start - last.start <= member.peer.settings.longest
   }
 
-  if @conditions.records_at_end { member.running = turn } else { member.peer.record_turn(turn) }
+  if @conditions.records_at_end { member.running = turn } else { member.record(turn, @now) }
+  if replace(edit member.loses_next_report, false) { return }
+
   start = @now + @conditions.latency
   sent = if @conditions.reports_at_end { start + turn.duration } else { start }
-  arrives = sent + @conditions.delay
+  arrives = sent + @conditions.delay + member.delay
   @reports.push(Report { id: member.peer.id, turn: Turn { ..turn, start }, arrives })
   @reports.sort_by(report => report.arrives)
 }
@@ -106,8 +118,18 @@ fn Network.take_turn(edit self, index: Int) {
 fn Network.deliver(edit self, report: Report) {
   for edit member in @members {
     if @rng.below(100) < @conditions.loss_percent { continue }
-    turn = Turn { ..report.turn, start: report.turn.start + member.skew }
-    member.peer.observe(report.id, turn, @now + member.skew)
+    if member.reads_log { member.unread.push(report) } else { member.hear(report, @now) }
+  }
+}
+
+fn Member.hear(edit self, report: Report, now: MonotonicTime) {
+  @peer.observe(report.id, Turn { ..report.turn, start: report.turn.start + @skew }, now + @skew)
+}
+
+fn Member.record(edit self, turn: Turn, now: MonotonicTime) {
+  @peer.record_turn(turn)
+  for report in replace(edit @unread, []) {
+    if report.turn.start + @skew < turn.start { @hear(report, now) } else { @unread.push(report) }
   }
 }
 
