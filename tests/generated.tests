@@ -99,6 +99,10 @@ table Reach | time: Duration {
 data Joiner { start: Seconds, length: Seconds, earlier: Reach, later: Reach }
 type Joiners = List<Joiner> where 2 <= it.size <= 4
 
+fn Joiner.settings(self) -> Settings {
+  Settings { period: 60s, shortest: 60s - @earlier.time, longest: 60s + @later.time }
+}
+
 test "any few peers that fit spread evenly, whatever their ranges and however full the period" (
   joiners: Joiners,
   reports_at_end: Bool,
@@ -107,18 +111,57 @@ test "any few peers that fit spread evenly, whatever their ranges and however fu
   var network = Network.new(Conditions { reports_at_end, records_at_end })
   var spare = 60s
   for id, joiner in joiners {
-    settings = Settings {
-      period: 60s,
-      shortest: 60s - joiner.earlier.time,
-      longest: 60s + joiner.later.time,
-    }
-
     duration = min(joiner.length * 1s, spare)
-    network.join(u64(id), joiner.start * 1s, duration, settings)
+    network.join(u64(id), joiner.start * 1s, duration, joiner.settings())
     spare -= duration
   }
 
   network.run(4h)
+  expect network.members.all(member => member.peer.status() == :settled)
+  expect network.is_spread(spare / joiners.size)
+}
+
+// How long after they start a peer's turns are reported.
+table Lag | time: Duration {
+  prompt  | 0s
+  slight  | 16s
+  half    | 30s
+  period  | 60s
+  more    | 73s
+  limit   | 90s
+}
+
+type LateJoiners = List<(Joiner, Lag, Bool)> where 2 <= it.size <= 6
+
+type Kind = own_lags | same_lag | some_read_log | all_read_log
+
+test "any few peers that fit spread evenly, if each turn is reported within a period and a half" (
+  joiners: LateJoiners,
+  kind: Kind,
+  has_short_tasks: Bool,
+  records_at_end: Bool,
+) {
+  set_time_limit(120s)
+
+  // A log that's read as a task ends could be later than the limit.
+  has_log = kind is :some_read_log | :all_read_log
+  var network = Network.new(Conditions { records_at_end: records_at_end and not has_log })
+  var spare = 60s
+  for id, (joiner, lag, reads_log) in joiners {
+    duration = min(if has_short_tasks { 2s } else { joiner.length * 1s }, spare)
+    network.join(u64(id), joiner.start * 1s, duration, joiner.settings())
+    spare -= duration
+
+    edit member = network.members[id]
+    match kind {
+      :own_lags => member.delay = lag.time
+      :same_lag => member.delay = joiners[0].1.time
+      :some_read_log => member.reads_log = reads_log
+      :all_read_log => member.reads_log = true
+    }
+  }
+
+  network.run(10h)
   expect network.members.all(member => member.peer.status() == :settled)
   expect network.is_spread(spare / joiners.size)
 }
