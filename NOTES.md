@@ -1,25 +1,28 @@
 # Notes
 
 ## Open questions
-- **How late may a report be?** We assume that it comes soon after its turn starts or ends. A tie isn't recognized once we've moved on from that turn, so if every report is over a period late, two peers can move together forever. Should a peer keep its earlier turns, to compare late reports with them?
+- **Should a peer listen for longer before it says that it has settled?** It can only go by ties that it has heard of. Peers that all start together and hear nothing for over a period each look alone, and are `:settled` from their second turn until the first report comes. Listening for a period and a half would close that, but would make a peer that's really alone wait a turn longer, so we left it.
+- **Is a report late if its first copy was lost?** We take it to be, if it's the newest that we have from that neighbor, since a peer can't tell the two apart. The same goes for a turn that's repeated after `forget`. Any other repeat leaves the plans as they'd be without it.
 
 ## Rules that must always hold
 1. My next turn is never planned outside my permitted range of the last, whatever I hear.
-2. One missed observation never removes a neighbor.
+2. One missed observation never removes a neighbor, even if the other reports are up to a period and a half late.
 3. Peers that took a turn at the same instant never make the same move once they know it. If they learn it up to a period and a half late, they don't go on making the same move.
-4. Unless I'm tied, my turn moves toward the middle of the gap between my nearest neighbors, and never past it.
+4. Unless I'm tied or waiting for late news, my turn moves toward the middle of the gap between my nearest neighbors, and never past it.
 5. A neighbor that has left doesn't keep its room forever.
 6. I'm told that the period is overfull exactly when the tasks can't fit in it, and that the spacing has settled only when it's even and I'm not tied.
 
 ## Other rules
-- A move covers three quarters of the way to the middle, unless the range or a neighbor is in the way. It goes less than a quarter of the way to any neighbor's start, however wide the range.
+- A move covers three quarters of the way to the middle, unless the range or a neighbor is in the way. It goes less than a quarter of the way to any neighbor's start, however wide the range, or an eighth while any neighbor's news is late.
+- A neighbor's news is late if the first report of its latest turn came after that turn ended, and over a quarter of a period after it started.
+- A peer that has reached or passed a late neighbor's last known place since that turn waits, by planning exactly a period, unless it's tied. It goes on waiting until two and a half periods after the last turn at which that was so.
 - A move stops a microsecond after the end of our own task. A task that fills the period, to within a microsecond, may be due again before it has ended.
 - A peer that isn't tied moves no closer to a neighbor's start than three tie windows and a microsecond.
 - If a task and the one before it don't fit in the gap, they share it in proportion to their durations.
 - A task is expected to take as long as it did last time. A second report of a turn corrects its duration.
 - A plan goes by each neighbor's turn that's nearest to our own last one, or the later of two that are equally near. A turn that starts a period or more after ours counts from our next.
 - Of a neighbor's turns that were reported before our own was recorded, only the latest two count. That's enough if ours is recorded less than a period after it started.
-- A neighbor whose turn was missed is taken to be at the same place in the period, for ties too.
+- A neighbor whose turn was missed is taken to be at the same place in the period, for ties too. If its news is late, being at that place isn't a tie, but the status isn't `:settled`.
 - Tied peers divide the time around them in order of their ids, lowest first, going up to halfway to their other neighbors. Each divides its own range, so if their ranges differ, the order may too.
 - A tied peer leaves out the part of its range in which its own task is still running, or it hadn't yet heard of the tie, unless too little would be left. If that fills the period, it takes no account of its other neighbors.
 - A report is compared with our turns from the two periods up to our last. A tie with any of them counts in `tied_ids` until we start a turn after hearing of it. That move answers for every earlier tie with the same neighbor, even those that are still to be reported.

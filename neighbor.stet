@@ -22,6 +22,9 @@ pub data Neighbor {
   // When we learned of our latest tie with it, which is never before that turn of ours. The tie
   // counts until we start a turn after this time.
   tie_heard_at: MonotonicTime? = none,
+
+  // Whether the first report of its latest turn was late. If so, it has probably moved since.
+  is_late: Bool,
 }
   where latest.duration >= 0s
     and (previous?.duration else 0s) >= 0s
@@ -38,11 +41,12 @@ pub fn Neighbor.has_tie_since(self, time: MonotonicTime) -> Bool {
   @tie_heard_at is some(heard_at) and heard_at >= time
 }
 
-// Whether our next move has to break a tie with it.
+// Whether our next move has to break a tie with it. Being at a late neighbor's old place isn't
+// enough, since a peer that follows it round could be there at every turn.
 pub fn Neighbor.is_tied(self, last: Turn, settings: Settings) -> Bool {
   require settings.period > 0s
 
-  @has_tie_since(last.start) or @is_at_our_place(last, settings)
+  @has_tie_since(last.start) or (not @is_late and @is_at_our_place(last, settings))
 }
 
 // Whether its place in the period is ours, even if that only goes by an earlier turn.
@@ -103,6 +107,26 @@ fn tie_time(own: Turn, turn: Turn, now: MonotonicTime, period: Duration) -> Mono
   end = turn.start + turn.duration
   is_in_time = turn.duration + 1us < period and own.start + own.duration < end and now <= end
   if is_in_time { own.start } else { max(now, own.start) }
+}
+
+// Whether a report is late: after its turn has ended, and over a quarter of a period after it
+// began.
+pub fn is_late(turn: Turn, now: MonotonicTime, period: Duration) -> Bool {
+  now - turn.start > max(turn.duration, period / 4)
+}
+
+// Whether its news is late, and we've been at or past its last known place since that turn. It may
+// have kept ahead of us, so we can't tell which side of us it's on. Our turns are oldest first.
+pub fn Neighbor.is_overtaken(self, own_turns: [Turn], settings: Settings) -> Bool {
+  claim if result { @is_late }
+
+  if not @is_late { return false }
+  index = own_turns.find_min_by(own => (own.start - @latest.start).abs()) else return false
+  turns_since = own_turns.size - 1 - index
+  lead_then = @latest.start - own_turns[index].start
+  lead_now = @latest.start - own_turns[own_turns.size - 1].start + settings.period * turns_since
+  min(lead_then, lead_now) <= settings.tie_window
+    and max(lead_then, lead_now) >= -settings.tie_window
 }
 
 // Takes in a report, which may be repeated or out of order. A second report of a turn replaces the

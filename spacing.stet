@@ -70,12 +70,19 @@ pub fn Gap.middle(self, duration: Duration) -> Duration {
 
 // Returns how far to move in one turn. The neighbors are moving too, so peers that went all the way
 // to the middle could overshoot each other back and forth forever.
-pub fn Gap.step_toward(self, middle: Duration, clearance: Duration) -> Duration {
+pub fn Gap.step_toward(
+  self,
+  middle: Duration,
+  clearance: Duration,
+  has_late_news: Bool,
+) -> Duration {
   // A short task in a full period belongs right beside its neighbor, but if it got there they'd tie
   // and jump apart. So each takes at most a quarter of the room that's left before the clearance.
   // Half would be too much: the neighbor may have moved since the turn that we heard, and then two
-  // peers can pass each other again and again.
-  earliest = min((@previous_start + clearance) / 4, 0s)
-  latest = max((@next_start - clearance) / 4, 0s)
+  // peers can pass each other again and again. With late news it may have moved twice, so we only
+  // take an eighth.
+  parts = if has_late_news { 8 } else { 4 }
+  earliest = min((@previous_start + clearance) / parts, 0s)
+  latest = max((@next_start - clearance) / parts, 0s)
   (middle - middle / 4).clamp(earliest, latest)
 }

@@ -9,7 +9,7 @@ pub module
 must not panic
 
 import ./evenness
-import ./neighbor { Neighbor, is_nearest_of, slot_of }
+import ./neighbor { Neighbor, is_late, is_nearest_of, slot_of }
 import ./settings as config
 import ./spacing { Gap, Slot }
 import ./tie
@@ -54,6 +54,9 @@ pub type Peer {
   // Our turns from the two periods up to the last, oldest first, to compare late reports with.
   // That covers a report that's a period and a half late, and the widest tie window.
   recent_turns: List<Turn> = [],
+
+  // The last turn of ours at which we had overtaken a late neighbor's last known place.
+  overtook_at: MonotonicTime? = none,
 }
   claim @settings.problem() is none
   claim every method { @id == old @id and @settings == old @settings }
@@ -158,6 +161,12 @@ pub fn Peer.record_turn(edit self, turn: Turn) fails BadTurn {
     }
   }
 
+  // Only late news makes us wait.
+  claim @overtook_at == old @overtook_at or (@overtook_at == turn.start and @has_late_news())
+  claim every id: u64 {
+    not @neighbors.has(id) or @is_late(id) == (old self).is_late(id)
+  }
+
   if turn.duration < 0s { fail :negative_duration }
   if @last_turn is some(last) and turn.start <= last.start { fail :out_of_order }
   if not has_time_after(turn, @settings) { fail :clock_exhausted }
@@ -174,6 +183,9 @@ pub fn Peer.record_turn(edit self, turn: Turn) fails BadTurn {
   @last_turn = turn
   @recent_turns.retain(own => turn.start - own.start <= @settings.period * 2)
   @recent_turns.push(turn)
+  if @neighbors.any((_, other) => other.is_overtaken(@recent_turns, @settings)) {
+    @overtook_at = turn.start
+  }
 }
 
 // The earliest that a plan could have had us start the turn after our last, which is `next`.
@@ -211,7 +223,18 @@ pub fn Peer.observe(edit self, id: u64, turn: Turn, now: MonotonicTime) fails Ba
     known == id or @neighbors.get(known) == (old @neighbors).get(known)
   }
 
-  claim identical(self, Peer { ..old self, neighbors: @neighbors })
+  claim identical(self, Peer { ..old self, neighbors: @neighbors, overtook_at: @overtook_at })
+
+  // A neighbor's news is late if the first report of its latest turn was, whatever is repeated.
+  // Only late news makes us wait.
+  claim @is_late(id)
+    == if @latest_turn(id)?.start == (old self).latest_turn(id)?.start {
+      (old self).is_late(id)
+    } else {
+      now - turn.start > turn.duration and now - turn.start > @settings.period / 4
+    }
+
+  claim @overtook_at == old @overtook_at or (@overtook_at == @last_turn?.start and @is_late(id))
 
   // A tie that's reported in time is noticed, and no later report hides it.
   claim if succeeds
@@ -236,10 +259,14 @@ pub fn Peer.observe(edit self, id: u64, turn: Turn, now: MonotonicTime) fails Ba
   present = min(turn.start + turn.duration, now)
   if now - present > @settings.silence_limit() { return }
 
-  edit other = @neighbors.get_or_insert(id, Neighbor { latest: turn, last_present: present })
+  late = is_late(turn, now, @settings.period)
+  edit other =
+    @neighbors.get_or_insert(id, Neighbor { latest: turn, last_present: present, is_late: late })
+  if turn.start > other.latest.start { other.is_late = late }
   other.last_present = max(other.last_present, present)
   other.hear(turn, @last_turn, @settings.period)
   other.look_for_tie(turn, now, @recent_turns, @settings)
+  if other.is_overtaken(@recent_turns, @settings) { @overtook_at = @last_turn?.start }
 }
 
 // Removes a neighbor at once, for when you know that it has left.
@@ -315,7 +342,7 @@ pub fn Peer.tied_ids(self) -> List<u64> {
   claim result.has(@id) and result.is_sorted() and result.size <= @neighbors.size + 1
   claim result.all_distinct(id => id)
   claim every id: u64 {
-    result.has(id) == (id == @id or @heard_tie(id) or @shares_place(id))
+    result.has(id) == (id == @id or @heard_tie(id) or (@shares_place(id) and not @is_late(id)))
   }
 
   last = @last_turn else return [@id]
@@ -351,6 +378,8 @@ internal spec fn Peer.tie_heard_at(self, id: u64) -> MonotonicTime? {
   @neighbors.get(id)?.tie_heard_at
 }
 
+internal spec fn Peer.is_late(self, id: u64) -> Bool { @neighbors.get(id)?.is_late else false }
+
 // Whether a report would still be compared with this turn of ours.
 pub spec fn Peer.remembers(self, own: Turn) -> Bool { @recent_turns.has(own) }
 
@@ -372,7 +401,7 @@ pub fn start_together(a: Turn, b: Turn, settings: Settings) -> Bool {
 pub fn Peer.status(self) -> Status {
   claim (result == :overfull) == (@micros_needed() > @settings.period.micros())
   claim (result == :settled)
-    == (result != :overfull and @has_listened() and @tied_ids().size == 1 and @is_evenly_spaced())
+    == (result != :overfull and @has_listened() and not @may_be_tied() and @is_evenly_spaced())
 
   period = @settings.period
   var durations = @neighbors.map((_, other) => other.latest.duration)
@@ -380,7 +409,7 @@ pub fn Peer.status(self) -> Status {
   spare = evenness.spare_time(durations, period) else return :overfull
 
   last = @last_turn else return :settling
-  if last.start - @listening_since < period or @tied_ids().size > 1 { return :settling }
+  if last.start - @listening_since < period or @may_be_tied() { return :settling }
 
   var slots = @neighbors.map((id, other) => slot_of(id, other.latest, last.start, period))
   slots.push(Slot { id: @id, phase: 0s, duration: last.duration })
@@ -390,6 +419,16 @@ pub fn Peer.status(self) -> Status {
   prove slots.size == @neighbors.size + 1
   prove idle.micros() == (period.micros() - @micros_needed()) / slots.size
   if evenness.is_even(slots, period, idle, tolerance) { :settled } else { :settling }
+}
+
+// Whether we're tied, or at the last known place of a neighbor whose news is late.
+fn Peer.may_be_tied(self) -> Bool {
+  claim result == any id in @neighbors.keys() { @heard_tie(id) or @shares_place(id) }
+
+  last = @last_turn else return false
+  @neighbors.any(
+    (_, other) => other.has_tie_since(last.start) or other.is_at_our_place(last, @settings)
+  )
 }
 
 // Whether we've listened for long enough to know who's there.
@@ -437,9 +476,11 @@ fn Peer.interval_after(self, last: Turn) -> Duration {
     return tie.interval(@id, rank, tied.size, gap, last.duration, @tie_heard_after(last), @settings)
   }
 
+  if @is_waiting(last) { return @settings.period }
+
   around = spacing.gap_around(@slots(), @settings.period) else return @settings.period
-  wanted =
-    @settings.period + around.step_toward(around.middle(last.duration), @settings.clearance())
+  middle = around.middle(last.duration)
+  wanted = @settings.period + around.step_toward(middle, @settings.clearance(), @has_late_news())
 
   // Wait for our own task to end, unless it's so long that we could then never move earlier.
   free = last.duration + 1us
@@ -447,25 +488,41 @@ fn Peer.interval_after(self, last: Turn) -> Duration {
   possible.clamp(@settings.min_interval(), @settings.max_interval())
 }
 
+// Two peers that each see the other's old place behind them would run on together forever. So the
+// one that has overtaken stays put for three turns: long enough for the other to hear where it is,
+// and for news of the other's answer to come back.
+fn Peer.is_waiting(self, last: Turn) -> Bool {
+  @overtook_at is some(time) and last.start - time < @settings.period * 2 + @settings.period / 2
+}
+
+fn Peer.has_late_news(self) -> Bool { @neighbors.any((_, other) => other.is_late) }
+
 // Whether dividing an interval by the number of tied peers leaves our rank, if the range has room.
 spec fn Peer.is_tied_move(self, interval: Duration) -> Bool {
   tied = @tied_ids()
   not @settings.can_separate(tied.size) or tied.get(interval.micros() % tied.size) == @id
 }
 
-// Whether a move is toward the middle of our gap and not past it, or is 0s if we're alone. Nor may
-// it go as much as a quarter of the way to any neighbor, which may be coming toward us.
+// Whether a move is toward the middle of our gap and not past it, or is 0s if we're alone or
+// waiting. Nor may it go a quarter of the way to any neighbor, which may be coming toward us.
 spec fn Peer.is_untied_move(self, last: Turn, move: Duration) -> Bool {
   require last.duration >= 0s
 
+  if @is_waiting(last) { return move == 0s }
   gap = spacing.gap_around(@slots(), @settings.period) else return move == 0s
-  is_step_toward(gap, gap.middle(last.duration), move, @settings)
+  is_step_toward(gap, gap.middle(last.duration), move, @has_late_news(), @settings)
     and (move == 0s or @slots().all(slot => slot.phase - @settings.period < move * 4 < slot.phase))
 }
 
 // A peer only stays still if it's at the middle, or its range or a close neighbor is in the way.
-spec fn is_step_toward(gap: Gap, middle: Duration, move: Duration, settings: Settings) -> Bool {
-  close = settings.tie_window * 3 + 4us
+spec fn is_step_toward(
+  gap: Gap,
+  middle: Duration,
+  move: Duration,
+  has_late_news: Bool,
+  settings: Settings,
+) -> Bool {
+  close = settings.tie_window * 3 + if has_late_news { 8us } else { 4us }
   if middle > 0s and settings.longest > settings.period and gap.next_start > close {
     0s < move <= middle
   } else if middle < 0s and settings.shortest < settings.period and gap.previous_start < -close {

@@ -14,6 +14,8 @@ type Model {
   listening_since: Int = 0,
   own_turns: List<Heard> = [],
   tie_heard: Map<u64, Int> = Map(),
+  late: Map<u64, Bool> = Map(),
+  waits_until: Int = -1000,
   window: Int,
 }
 
@@ -22,6 +24,10 @@ fn Model.hear(edit self, heard: Heard, now: Int) {
   if now - there > 270 { return }
 
   @present[heard.id] = max(@present.get(heard.id) else there, there)
+  if @reports.all(other => other.id != heard.id or other.start < heard.start) {
+    @late[heard.id] = now > heard.start + max(heard.length, 15)
+  }
+
   @reports.retain(other => other.id != heard.id or other.start != heard.start)
   @reports.push(heard)
 
@@ -31,6 +37,20 @@ fn Model.hear(edit self, heard: Heard, now: Int) {
     end = heard.start + heard.length
     was_running = now <= end and own.start + own.length < end
     @count_tie(heard.id, if was_running { own.start } else { max(now, own.start) })
+  }
+
+  @wait_if_overtaken()
+}
+
+// Compares each late neighbor's latest turn with our nearest, and with where we've got to since.
+fn Model.wait_if_overtaken(edit self) {
+  last = @own else return
+  for heard in @reports.filter(heard => @late[heard.id] and @turns_after(heard) == 0) {
+    own = @own_turns.min_by(own => (own.start - heard.start).abs()) else panic("we have a turn")
+    reached = last.start - 60 * @own_turns.count(other => other.start > own.start)
+    if min(own.start, reached) - @window <= heard.start <= max(own.start, reached) + @window {
+      @waits_until = last.start + 150
+    }
   }
 }
 
@@ -59,6 +79,7 @@ fn Model.take_turn(edit self, own: Heard) {
 
   @own = own
   @own_turns = (@own_turns + [own]).filter(other => other.start >= own.start - 120)
+  @wait_if_overtaken()
 }
 
 fn Model.turns_after(self, heard: Heard) -> Int {
@@ -76,9 +97,12 @@ fn Model.places(self, own: Heard) -> List<Heard> {
 
 fn Model.tied(self, own: Heard) -> List<u64> {
   @present.keys().sorted().filter(id => {
-    (@tie_heard.get(id) else -1000) >= own.start
-      or @places(own).any(place => place.id == id and min(place.start, 60 - place.start) <= @window)
+    (@tie_heard.get(id) else -1000) >= own.start or (@is_at_our_place(id, own) and not @late[id])
   })
+}
+
+fn Model.is_at_our_place(self, id: u64, own: Heard) -> Bool {
+  @places(own).any(place => place.id == id and min(place.start, 60 - place.start) <= @window)
 }
 
 fn Model.status(self, tolerance_percent: Int) -> Status {
@@ -89,6 +113,7 @@ fn Model.status(self, tolerance_percent: Int) -> Status {
 
   own = @own else return :settling
   if own.start < @listening_since + 60 or not @tied(own).is_empty() { return :settling }
+  if @present.keys().any(id => @is_at_our_place(id, own)) { return :settling }
 
   var ring = latest.map(heard => (heard.start.floor_mod(60), heard.length)).sorted()
   ring.push((ring[0].0 + 60, 0))
@@ -148,8 +173,11 @@ test "ties, plans and the status agree with a plain model after any history" (
     expect peer.tied_ids()[0] == 0 and peer.tied_ids()[1..] == tied
 
     // The model of a move has no window to stay clear of.
-    if tied.is_empty() and not has_window {
-      planned = model_interval(places.map(place => (place.start, place.length)), own.length)
+    if tied.is_empty() and own.start < model.waits_until {
+      expect interval(peer) == 60s
+    } else if tied.is_empty() and not has_window {
+      others = places.map(place => (place.start, place.length))
+      planned = model_interval(others, own.length, model.present.keys().any(id => model.late[id]))
       expect (interval(peer).float_seconds() - planned).abs() < 0.000_003
     }
   }

@@ -1,5 +1,7 @@
-// Groups whose news is late.
+// How peers move when their news is late.
 
+import turns { Peer, Settings, Turn }
+import ./helpers { at, hear, interval, minute, started, turn }
 import ./network { Conditions, Network }
 
 // Peers that start a second apart, with tasks of 2s.
@@ -56,4 +58,71 @@ test "peers that report their turns as they end settle in eight periods" {
   expect network.members.any(member => member.peer.status() == :settled)
   network.run(2s)
   expect_settled_for(edit network, 232m)
+}
+
+test "a late neighbor is only approached by an eighth of the way" {
+  (duration, delay, planned) = each(
+    (0s, 15s, 73750ms),
+    (0s, 15s + 1us, 66875ms),
+    (40s, 40s, 73750ms),
+    (40s, 40s + 1us, 66875ms),
+  )
+
+  var peer = started(1)
+  peer.observe(2, turn(-5s, duration), at(delay - 5s))
+  expect interval(peer) == planned - 1us
+}
+
+// Takes turns when they're due, and returns the intervals between them.
+fn take_turns(edit peer: Peer, count: Int) -> List<Duration> {
+  List.filled_by(count, _ => {
+    planned = interval(peer)
+    peer.record_turn(Turn { start: peer.next_start(), duration: 0s })
+    planned
+  })
+}
+
+test "a peer that has overtaken a late neighbor waits, but not for good if it hears no more" {
+  var peer = started(1, Settings { ..minute, longest: 1000h })
+  peer.record_turn(turn(70s))
+  peer.observe(2, turn(5s), at(70s))
+  intervals = take_turns(edit peer, 4)
+  expect intervals[..3].all(planned => planned == 60s) and intervals[3] > 60s
+}
+
+test "a late neighbor's old place isn't a tie, but isn't settled either" {
+  var peer = started(1)
+  peer.record_turn(turn(65s))
+  peer.observe(2, turn(5s, 59s), at(65s))
+  expect peer.tied_ids() == [1] and peer.status() == :settling and interval(peer) == 60s
+}
+
+type Seconds = Int where 0 <= it <= 59
+type Id = u64 where 1 <= it <= 3
+type Step = take_turn | hear(Id, Seconds) | tie(Id) | repeat(Size)
+
+test "repeating turns that were reported as they started changes no plan" (steps: List<Step>) {
+  var plain = started(0), repeated = started(0), now = at(0s)
+  var heard = List<(u64, Turn)>()
+  for step in steps {
+    if step is :repeat(choice) and not heard.is_empty() {
+      (id, earlier) = heard[choice % heard.size]
+      repeated.observe(id, earlier, now)
+    }
+
+    if step is :take_turn | :tie(_) {
+      now = max(now, plain.next_start())
+      plain.record_turn(Turn { start: now, duration: 0s })
+      repeated.record_turn(Turn { start: now, duration: 0s })
+    }
+
+    if step is :hear(_, wait) { now += wait * 1s }
+    if step is :hear(id, _) | :tie(id) {
+      heard.push((id, Turn { start: now, duration: 0s }))
+      plain.observe(id, Turn { start: now, duration: 0s }, now)
+      repeated.observe(id, Turn { start: now, duration: 0s }, now)
+    }
+
+    expect repeated.next_start() == plain.next_start()
+  }
 }

@@ -1,15 +1,19 @@
 // A plain model of an untied move, for the settings `minute`. It shares no code with the package.
 
 // The seconds from our last turn to our next, given each neighbor's phase and duration.
-pub fn model_interval(others: [(Int, Int)], duration: Int) -> F64 {
+pub fn model_interval(others: [(Int, Int)], duration: Int, has_late_news: Bool = false) -> F64 {
+  parts = if has_late_news { 8.0 } else { 4.0 }
   var move = if others.is_empty() { 0.0 } else { 0.75 * model_middle(others, duration) }
-  for (phase, _) in others { move = move.clamp(F64(phase - 60) / 4.0, F64(phase) / 4.0) }
+  for (phase, _) in others {
+    move = move.clamp(F64(phase - 60) / parts, F64(phase) / parts)
+  }
+
   (60.0 + move).clamp(F64(max(45, duration)), 75.0)
 }
 
 // The spec's rule in whole seconds, found by walking outward from our own turn.
 fn model_middle(others: [(Int, Int)], duration: Int) -> F64 {
-  var ahead = 1, behind = 59
+  var ahead = 0, behind = 59
   while not others.any(other => other.0 == ahead) { ahead += 1 }
   while not others.any(other => other.0 == behind) { behind -= 1 }
 
