@@ -31,7 +31,7 @@ pub data Neighbor {
     and (nearest?.duration else 0s) >= 0s
 
 // Whether either of its last two turns started together with ours.
-pub fn Neighbor.has_turn_with(self, own: Turn, settings: Settings) -> Bool {
+pub spec fn Neighbor.has_turn_with(self, own: Turn, settings: Settings) -> Bool {
   start_together(own, @latest, settings)
     or (@previous is some(turn) and start_together(own, turn, settings))
 }
@@ -70,7 +70,7 @@ pub fn Neighbor.look_for_tie(
   claim @has_looked_for_tie(old @tie_heard_at, turn, now, own_turns, settings)
 
   shared =
-    own_turns.filter(own => start_together(own, turn, settings) and not @has_tie_since(own.start))
+    own_turns.filter(own => is_together(own, turn, settings) and not @has_tie_since(own.start))
   if shared.map(own => tie_time(own, turn, now, settings.period)).max() is some(time) {
     @tie_heard_at = time
   }
@@ -101,6 +101,10 @@ spec fn is_new_tie(own: Turn, turn: Turn, before: MonotonicTime?, settings: Sett
   start_together(own, turn, settings) and not (before is some(time) and time >= own.start)
 }
 
+fn is_together(own: Turn, turn: Turn, settings: Settings) -> Bool {
+  -settings.tie_window <= turn.start - own.start <= settings.tie_window
+}
+
 // When we count as having learned of a tie. If a task that fits outlasts ours and is reported by
 // its end, that's as good as at once: its peer hasn't gone again, so it shared no later turn.
 fn tie_time(own: Turn, turn: Turn, now: MonotonicTime, period: Duration) -> MonotonicTime {
@@ -109,9 +113,9 @@ fn tie_time(own: Turn, turn: Turn, now: MonotonicTime, period: Duration) -> Mono
   if is_in_time { own.start } else { max(now, own.start) }
 }
 
-// Whether a report is late: after its turn has ended, and over a quarter of a period after it
-// began.
-pub fn is_late(turn: Turn, now: MonotonicTime, period: Duration) -> Bool {
+// A report that comes by the end of its turn, or within a quarter of a period, is prompt enough for
+// groups to spread without taking any more care.
+pub fn is_late_report(turn: Turn, now: MonotonicTime, period: Duration) -> Bool {
   now - turn.start > max(turn.duration, period / 4)
 }
 
@@ -170,7 +174,12 @@ pub spec fn Neighbor.has_taken_in(
 
 // Whether we have a tie to break after a turn of our own. One that we heard of after `free_at`, the
 // earliest that we could have taken that turn, cut into the room for the move, so it still counts.
-pub fn Neighbor.has_tie_after(self, own: Turn, free_at: MonotonicTime, settings: Settings) -> Bool {
+pub spec fn Neighbor.has_tie_after(
+  self,
+  own: Turn,
+  free_at: MonotonicTime,
+  settings: Settings,
+) -> Bool {
   @has_turn_with(own, settings)
     or (@tie_heard_at is some(time) and (time >= own.start or time > free_at))
 }
@@ -186,7 +195,9 @@ pub fn Neighbor.begin_round(edit self, own: Turn, free_at: MonotonicTime, settin
   earlier = if @previous is some(turn) { nearer(none, turn, own.start, period) } else { none }
   @nearest = nearer(earlier, @latest, own.start, period)
 
-  if @has_tie_after(own, free_at, settings) {
+  is_shared = is_together(own, @latest, settings)
+    or (@previous is some(turn) and is_together(own, turn, settings))
+  if is_shared or (@tie_heard_at is some(time) and time > free_at) {
     @tie_heard_at = max(@tie_heard_at else own.start, own.start)
   }
 }

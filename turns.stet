@@ -9,7 +9,7 @@ pub module
 must not panic
 
 import ./evenness
-import ./neighbor { Neighbor, is_late, is_nearest_of, slot_of }
+import ./neighbor { Neighbor, is_late_report, is_nearest_of, slot_of }
 import ./settings as config
 import ./spacing { Gap, Slot }
 import ./tie
@@ -195,7 +195,8 @@ fn Peer.free_at(self, next: Turn) -> MonotonicTime {
 }
 
 // Reports a turn of the peer with the given id, as soon as you learn of it. Reports may be late,
-// repeated or out of order. An echo of this peer's own turn is ignored.
+// repeated or out of order, but a turn's first should come within a period and a half of its start.
+// An echo of this peer's own turn is ignored.
 pub fn Peer.observe(edit self, id: u64, turn: Turn, now: MonotonicTime) fails BadTurn {
   claim fails == (turn.duration < 0s or turn.start > now)
   claim if fails { identical(self, old self) }
@@ -259,10 +260,10 @@ pub fn Peer.observe(edit self, id: u64, turn: Turn, now: MonotonicTime) fails Ba
   present = min(turn.start + turn.duration, now)
   if now - present > @settings.silence_limit() { return }
 
-  late = is_late(turn, now, @settings.period)
+  is_late = is_late_report(turn, now, @settings.period)
   edit other =
-    @neighbors.get_or_insert(id, Neighbor { latest: turn, last_present: present, is_late: late })
-  if turn.start > other.latest.start { other.is_late = late }
+    @neighbors.get_or_insert(id, Neighbor { latest: turn, last_present: present, is_late })
+  if turn.start > other.latest.start { other.is_late = is_late }
   other.last_present = max(other.last_present, present)
   other.hear(turn, @last_turn, @settings.period)
   other.look_for_tie(turn, now, @recent_turns, @settings)
@@ -393,7 +394,7 @@ internal spec fn Peer.shares_place(self, id: u64) -> Bool {
   @slot(id) is some(slot) and min(slot.phase, @settings.period - slot.phase) <= @settings.tie_window
 }
 
-pub fn start_together(a: Turn, b: Turn, settings: Settings) -> Bool {
+pub spec fn start_together(a: Turn, b: Turn, settings: Settings) -> Bool {
   (a.start - b.start).abs() <= settings.tie_window
 }
 
