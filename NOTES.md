@@ -2,6 +2,7 @@
 
 ## Open questions
 - **Should a peer listen for longer before it says that it has settled?** It can only go by ties that it has heard of. Peers that all start together and hear nothing for over a period each look alone, and are `:settled` from their second turn until the first report comes. Listening for a period and a half would close that, but would make a peer that's really alone wait a turn longer, so we left it.
+- **Is it acceptable that a tie window can, rarely, stop a late group from settling?** Tied peers always plan different moves, but if their ranges differ or one hears later, they can land within the window again each time. README.md has the rate. Varying the move from turn to turn only cured a third of those, so we left it.
 - **Is a report late if its first copy was lost?** We take it to be, if it's the newest that we have from that neighbor, since a peer can't tell the two apart. The same goes for a turn that's repeated after `forget`. Any other repeat leaves the plans as they'd be without it.
 
 ## Rules that must always hold
@@ -44,3 +45,4 @@
 - The range wins over spreading, and even over breaking a tie. Peers stay tied for a while if there are more of them than the range has microseconds, and for good if their tasks are equal and outlast any interval that they can plan. Nobody goes the long way round, so a peer that can only move later stays just before one that can only move earlier.
 - Keeping a slow neighbor (rule 2) matters more than soon dropping one that has left (rule 5), and there's no setting for the group's slowest interval. With a `longest` that means "no limit", only `forget` removes a neighbor, and one that leaves after a task of an hour keeps the period overfull for three. Yet one miss can still remove a neighbor with a wider range than ours, if it's suddenly much slower than it planned.
 - Everyone is taken to hear everyone, apart from missed observations. Peers that each hear a different part of a network still move apart, but may never report that they've settled.
+- Spreading is only promised if each turn is first reported within a period and a half of its start. Late news can leave a group in a different order than prompt news would, so one that's at risk from one-sided ranges or a wide tie window may be stuck where it otherwise wouldn't.

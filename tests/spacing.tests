@@ -17,6 +17,13 @@ test "with one neighbor, a turn moves toward the opposite side of the period" {
   expect interval(peer) == 54s
 }
 
+test "the example in README.md" {
+  settings = Settings { period: 60s, shortest: 50s, longest: 70s, tie_window: 20ms }
+  var peer = started(7, settings, 2s)
+  hear(edit peer, 9, 22s, 2s)
+  expect "{interval(peer)} {peer.status().name}" == "54s settling"
+}
+
 test "a long task before ours pushes us later, and a long task of our own pulls us earlier" {
   var after_long = started(1)
   hear(edit after_long, 2, -20s, 8s)
