@@ -245,7 +245,12 @@ pub fn miss_one_turn(
       and turn.start >= heard.start
       and turn.duration >= task_time
 
+    spec before = peer.latest_turn(id)
     apply(edit peer, event)
+
+    // The neighbor's latest turn only changes to one that's reported.
+    prove peer.latest_turn(id) == before
+      or (event is :report(other, turn, _) and other == id and peer.latest_turn(id) == turn)
   }
 }
 
