@@ -1,19 +1,21 @@
 # Notes
 
 ## Open questions
-- **Should a peer listen for longer before it says that it has settled?** It can only go by ties that it has heard of. Peers that all start together and hear nothing for over a period each look alone, and are `:settled` from their second turn until the first report comes. Listening for a period and a half would close that, but would make a peer that's really alone wait a turn longer, so we left it.
-- **Is it acceptable that a tie window can, rarely, stop a late group from settling?** Tied peers always plan different moves, but if their ranges differ or one hears later, they can land within the window again each time. README.md has the rate. Varying the move from turn to turn only cured a third of those, so we left it.
-- **Is a report late if its first copy was lost?** We take it to be, if it's the newest that we have from that neighbor, since a peer can't tell the two apart. The same goes for a turn that's repeated after `forget`. Any other repeat leaves the plans as they'd be without it.
+None.
 
 ## Rules that must always hold
 1. My next turn is never planned outside my permitted range of the last, whatever I hear.
 2. One missed observation never removes a neighbor, even if the other reports are up to a period and a half late.
-3. Peers that took a turn at the same instant never make the same move once they know it. If they learn it up to a period and a half late, they don't go on making the same move.
-4. Unless I'm tied or waiting for late news, my turn moves toward the middle of the gap between my nearest neighbors, and never past it.
+3. Peers that took a turn at the same instant never make the same move once they know it, whether all, some or none are quick. If they learn it up to a period and a half late, they don't go on making the same move.
+4. If I'm quick and have a place, my turn never moves away from it or past it. Otherwise, unless I'm tied or waiting for late news, my turn moves toward the middle of the gap between my nearest neighbors, and never past it.
 5. A neighbor that has left doesn't keep its room forever.
 6. I'm told that the period is overfull exactly when the tasks can't fit in it, and that the spacing has settled only when it's even and I'm not tied.
+7. Hurrying never causes a collision among peers that agree. If all are quick, have the same range, have a place, and go by the same turns, none of which overlap around the period, then their planned turns keep that order and don't overlap either, apart from 2 microseconds of rounding.
 
 ## Other rules
+- A peer's place is found from its last turn and each neighbor's turn that its plan goes by. They keep their order around the period, with the shorter first of two at the same point. They're shifted so that each is followed by the same idle time, and the shifts add up to zero.
+- There's no place before the first turn, while tied or waiting, while any neighbor's news is late, or if those turns' tasks don't fit in the period. A quick peer with no place plans as if it weren't quick.
+- A quick peer's move toward its place replaces the rules below about the middle of the gap and approaching a neighbor. The range, the limit of half a period and waiting for its own task still apply.
 - A move covers three quarters of the way to the middle, unless the range or a neighbor is in the way. It goes less than a quarter of the way to any neighbor's start, however wide the range, or an eighth while any neighbor's news is late.
 - A neighbor's news is late if the first report of its latest turn came after that turn ended, and over a quarter of a period after it started.
 - A peer that has reached or passed a late neighbor's last known place since that turn waits, by planning exactly a period, unless it's tied. It goes on waiting until two and a half periods after the last turn at which that was so.
@@ -46,3 +48,6 @@
 - Keeping a slow neighbor (rule 2) matters more than soon dropping one that has left (rule 5), and there's no setting for the group's slowest interval. With a `longest` that means "no limit", only `forget` removes a neighbor, and one that leaves after a task of an hour keeps the period overfull for three. Yet one miss can still remove a neighbor with a wider range than ours, if it's suddenly much slower than it planned.
 - Everyone is taken to hear everyone, apart from missed observations. Peers that each hear a different part of a network still move apart, but may never report that they've settled.
 - Spreading is only promised if each turn is first reported within a period and a half of its start. Late news can leave a group in a different order than prompt news would, so one that's at risk from one-sided ranges or a wide tie window may be stuck where it otherwise wouldn't.
+- A tie that a peer hasn't heard of can't affect its status. Peers that all start together and hear nothing for over a period each look alone, and are `:settled` from their second turn until the first report comes.
+- A tie window may, rarely, stop a late group from settling. Tied peers always plan different moves, but if their ranges differ or one hears later, they can land within the window again each time.
+- A report whose first copy was lost counts as late if it's the newest that we have from that neighbor, since a peer can't tell the two apart. So does a turn that's repeated after `forget`. Any other repeat leaves the plans as they'd be without it.
