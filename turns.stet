@@ -10,6 +10,7 @@ must not panic
 
 import ./evenness
 import ./neighbor { Neighbor, is_late_report, is_nearest_of, slot_of }
+import ./place
 import ./settings as config
 import ./spacing { Gap, Slot }
 import ./tie
@@ -335,6 +336,26 @@ pub fn Peer.next_start(self) -> MonotonicTime {
 
   last = @last_turn else return @first_start
   last.start + @interval_after(last)
+}
+
+// Returns how far this peer's last turn is from its place, which is negative if that's earlier. Its
+// place is where the turn lands if the whole group is spread evenly, in the same order, by shifts
+// that add up to zero. There's none before the first turn, while the peer is tied or waiting, while
+// any neighbor's news is late, or if the tasks don't fit.
+pub fn Peer.shift(self) -> Duration? {
+  last = try @last_turn
+  if @tied_ids().size > 1 or @is_waiting(last) or @has_late_news() { return none }
+  place.first_shift(@ring(last), @settings.period)
+}
+
+// Our last turn, and then the turns that our plan goes by, in their order around the period.
+fn Peer.ring(self, last: Turn) -> List<Slot> {
+  require last.duration >= 0s
+
+  var ring = @slots()
+  ring.sort_by(slot => (slot.phase, slot.duration))
+  ring.insert(0, Slot { id: @id, phase: 0s, duration: last.duration })
+  ring
 }
 
 // Returns the ids of the peers that took our last turn together, in order and including our own. A

@@ -28,3 +28,15 @@ pub fn interval(peer: Peer) -> Duration {
   last = peer.last_turn else panic("the peer has taken a turn")
   peer.next_start() - last.start
 }
+
+// Peers that each took one of these turns, given by its start and duration, and heard all the
+// others. Their ids count from 1.
+pub fn heard_each_other(turns: [(Duration, Duration)], settings: Settings = minute) -> List<Peer> {
+  var peers = List.filled_by(turns.size, i => Peer.new(u64(i + 1), settings, at(turns[i].0)))
+  for i, (start, duration) in turns {
+    peers[i].record_turn(turn(start, duration))
+    for edit peer in peers { hear(edit peer, u64(i + 1), start, duration) }
+  }
+
+  peers
+}

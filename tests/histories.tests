@@ -3,7 +3,7 @@
 
 import turns { Peer, Settings, Status }
 import ./helpers { at, interval, minute, turn }
-import ./model { model_interval }
+import ./model { model_interval, model_shift }
 
 data Heard { id: u64, start: Int, length: Int }
 
@@ -172,12 +172,22 @@ test "ties, plans and the status agree with a plain model after any history" (
     tied = model.tied(own)
     expect peer.tied_ids()[0] == 0 and peer.tied_ids()[1..] == tied
 
+    others = places.map(place => (place.start, place.length))
+    has_late_news = model.present.keys().any(id => model.late[id])
+    if tied.is_empty()
+        and own.start >= model.waits_until
+        and not has_late_news
+        and model_shift(others, own.length) is some(shift) {
+      expect peer.shift() is some(found) and (found.float_seconds() - shift).abs() < 0.000_001
+    } else {
+      expect peer.shift() is none
+    }
+
     // The model of a move has no window to stay clear of.
     if tied.is_empty() and own.start < model.waits_until {
       expect interval(peer) == 60s
     } else if tied.is_empty() and not has_window {
-      others = places.map(place => (place.start, place.length))
-      planned = model_interval(others, own.length, model.present.keys().any(id => model.late[id]))
+      planned = model_interval(others, own.length, has_late_news)
       expect (interval(peer).float_seconds() - planned).abs() < 0.000_003
     }
   }

@@ -1,4 +1,5 @@
-// A plain model of an untied move, for the settings `minute`. It shares no code with the package.
+// A plain model of an untied move and of a peer's place, for the settings `minute`. It shares no
+// code with the package.
 
 // The seconds from our last turn to our next, given each neighbor's phase and duration.
 pub fn model_interval(others: [(Int, Int)], duration: Int, has_late_news: Bool = false) -> F64 {
@@ -27,4 +28,21 @@ fn model_middle(others: [(Int, Int)], duration: Int) -> F64 {
   latest_start = F64(ahead - duration)
   if previous_end <= latest_start { return (previous_end + latest_start) / 2.0 }
   previous + (F64(ahead) - previous) * F64(longest) / F64(longest + duration)
+}
+
+// The seconds from our last turn to our place. This lays the turns out evenly from ours, and then
+// slides them all until their shifts add up to zero.
+pub fn model_shift(others: [(Int, Int)], duration: Int) -> F64? {
+  var ring = others.sorted()
+  ring.insert(0, (0, duration))
+  idle = F64(60 - ring.sum(other => other.1)) / F64(ring.size)
+  if idle < 0.0 { return none }
+
+  var start = 0.0, total_shift = 0.0
+  for (phase, length) in ring {
+    total_shift += start - F64(phase)
+    start += F64(length) + idle
+  }
+
+  -total_shift / F64(ring.size)
 }
