@@ -21,6 +21,10 @@ pub data Settings {
   // How far a gap may be from even in a spacing that counts as settled, as a percentage of the
   // period divided by the number of peers.
   tolerance_percent: Int = 2,
+
+  // Whether to go by the whole group, and not just by the two nearest neighbors. That spreads a
+  // large group much sooner. It may differ from peer to peer.
+  is_quick: Bool = false,
 }
 
 pub type BadSettings =

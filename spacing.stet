@@ -68,8 +68,11 @@ pub fn Gap.middle(self, duration: Duration) -> Duration {
   (@previous_start.micros() + previous_room) * 1us
 }
 
-// Returns how far to move in one turn. The neighbors are moving too, so peers that went all the way
-// to the middle could overshoot each other back and forth forever.
+// Returns how much of a distance to cover in one turn, if nothing is in the way. The neighbors are
+// moving too, so peers that went all the way could overshoot each other back and forth forever.
+pub fn full_step(distance: Duration) -> Duration { distance - distance / 4 }
+
+// Returns how far to move in one turn, while staying inside the gap.
 pub fn Gap.step_toward(
   self,
   middle: Duration,
@@ -84,5 +87,5 @@ pub fn Gap.step_toward(
   parts = if has_late_news { 8 } else { 4 }
   earliest = min((@previous_start + clearance) / parts, 0s)
   latest = max((@next_start - clearance) / parts, 0s)
-  (middle - middle / 4).clamp(earliest, latest)
+  full_step(middle).clamp(earliest, latest)
 }

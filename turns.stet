@@ -501,8 +501,13 @@ fn Peer.interval_after(self, last: Turn) -> Duration {
   if @is_waiting(last) { return @settings.period }
 
   around = spacing.gap_around(@slots(), @settings.period) else return @settings.period
-  middle = around.middle(last.duration)
-  wanted = @settings.period + around.step_toward(middle, @settings.clearance(), @has_late_news())
+  step = if @settings.is_quick and @shift() is some(shift) {
+    spacing.full_step(shift)
+  } else {
+    around.step_toward(around.middle(last.duration), @settings.clearance(), @has_late_news())
+  }
+
+  wanted = @settings.period + step
 
   // Wait for our own task to end, unless it's so long that we could then never move earlier.
   free = last.duration + 1us
@@ -525,15 +530,28 @@ spec fn Peer.is_tied_move(self, interval: Duration) -> Bool {
   not @settings.can_separate(tied.size) or tied.get(interval.micros() % tied.size) == @id
 }
 
-// Whether a move is toward the middle of our gap and not past it, or is 0s if we're alone or
-// waiting. Nor may it go a quarter of the way to any neighbor, which may be coming toward us.
+// Whether a move is toward our place and not past it, if we're quick and have one. Otherwise it has
+// to be toward the middle of our gap and not past it, or be 0s if we're alone or waiting. Nor may
+// it then go a quarter of the way to any neighbor, which may be coming toward us.
 spec fn Peer.is_untied_move(self, last: Turn, move: Duration) -> Bool {
   require last.duration >= 0s
 
+  if @settings.is_quick and @shift() is some(shift) { return @is_quick_move(shift, move) }
   if @is_waiting(last) { return move == 0s }
   gap = spacing.gap_around(@slots(), @settings.period) else return move == 0s
   is_step_toward(gap, gap.middle(last.duration), move, @has_late_news(), @settings)
     and (move == 0s or @slots().all(slot => slot.phase - @settings.period < move * 4 < slot.phase))
+}
+
+// A quick peer only stays still if it's at its place, or its range is in the way.
+spec fn Peer.is_quick_move(self, shift: Duration, move: Duration) -> Bool {
+  if shift > 0s and @settings.longest > @settings.period {
+    0s < move <= shift
+  } else if shift < 0s and @settings.shortest < @settings.period {
+    shift <= move < 0s
+  } else {
+    move == 0s
+  }
 }
 
 // A peer only stays still if it's at the middle, or its range or a close neighbor is in the way.

@@ -1,6 +1,7 @@
 import turns { Peer, Settings, Turn }
 
 pub const minute = Settings { period: 60s, shortest: 45s, longest: 75s }
+pub const quick = Settings { ..minute, is_quick: true }
 
 // Tests give their times as offsets from an instant in the middle of the clock's range.
 pub fn at(offset: Duration) -> MonotonicTime {

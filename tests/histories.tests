@@ -137,9 +137,11 @@ test "ties, plans and the status agree with a plain model after any history" (
   steps: List<(Tens, Call)>,
   tolerance_percent: Percent,
   has_window: Bool,
+  is_quick: Bool,
 ) {
   window = if has_window { 10 } else { 0 }
-  var peer = Peer.new(0, Settings { ..minute, tie_window: window * 1s, tolerance_percent }, at(0s))
+  settings = Settings { ..minute, tie_window: window * 1s, tolerance_percent, is_quick }
+  var peer = Peer.new(0, settings, at(0s))
   var model = Model { window }, now = 0
   for (wait, call) in steps {
     now += 10 * wait
@@ -174,17 +176,19 @@ test "ties, plans and the status agree with a plain model after any history" (
 
     others = places.map(place => (place.start, place.length))
     has_late_news = model.present.keys().any(id => model.late[id])
-    if tied.is_empty()
-        and own.start >= model.waits_until
-        and not has_late_news
-        and model_shift(others, own.length) is some(shift) {
+    may_have_place = tied.is_empty() and own.start >= model.waits_until and not has_late_news
+    to_place = if may_have_place { model_shift(others, own.length) } else { none }
+    if to_place is some(shift) {
       expect peer.shift() is some(found) and (found.float_seconds() - shift).abs() < 0.000_001
     } else {
       expect peer.shift() is none
     }
 
     // The model of a move has no window to stay clear of.
-    if tied.is_empty() and own.start < model.waits_until {
+    if is_quick and to_place is some(shift) {
+      planned = (60.0 + 0.75 * shift).clamp(45.0, 75.0)
+      expect (interval(peer).float_seconds() - planned).abs() < 0.000_003
+    } else if tied.is_empty() and own.start < model.waits_until {
       expect interval(peer) == 60s
     } else if tied.is_empty() and not has_window {
       planned = model_interval(others, own.length, has_late_news)

@@ -1,0 +1,86 @@
+// How a quick peer plans one move.
+
+import turns { Peer, Settings }
+import ./helpers { at, hear, heard_each_other, interval, minute, quick, started, turn }
+
+test "quick peers move toward their places, as far as their ranges allow" {
+  turns = [(0s, 2s), (1s, 2s), (2s, 2s)]
+  starts = heard_each_other(turns, quick).map(peer => peer.next_start())
+  expect starts == [at(45750ms), at(61s), at(76250ms)]
+
+  later_only = Settings { ..quick, shortest: 60s, longest: 70s }
+  expect heard_each_other(turns, later_only).map(interval) == [60s, 60s, 70s]
+}
+
+test "a quick peer goes toward its place, even if the middle of its gap is the other way" {
+  turns = [(0s, 8s), (10s, 2s), (20s, 6s), (30s, 4s)]
+  expect heard_each_other(turns, quick)[1].shift() == -500ms
+  expect heard_each_other(turns, quick)[1].next_start() == at(69625ms)
+  expect heard_each_other(turns, minute)[1].next_start() == at(72250ms)
+}
+
+test "a quick peer that's alone stays where it is" {
+  expect Peer.new(1, quick, at(5s)).next_start() == at(5s)
+  expect started(1, quick, 2s).next_start() == at(60s)
+}
+
+test "a quick peer with no place plans as if it weren't quick" {
+  (start, duration, now) = each((10s, 2s, 26s), (0s, 2s, 0s), (10s, 59s, 10s))
+  var peers = [started(1, quick, 2s), started(1, minute, 2s)]
+  for edit peer in peers { peer.observe(2, turn(start, duration), at(now)) }
+  expect peers[0].shift() is none and peers[0].next_start() == peers[1].next_start()
+}
+
+test "a quick peer waits for its own task to end" {
+  var peer = started(1, quick, 55s)
+  hear(edit peer, 2, 1s)
+  expect peer.shift() == -28250ms and interval(peer) == 55s + 1us
+}
+
+test "a quick peer moves by at most half a period, however wide its range" {
+  var peer = started(0, Settings { ..quick, shortest: 1s, longest: 1000h })
+  for id in 1..=8 { hear(edit peer, u64(id), -2s) }
+  hear(edit peer, 9, -1s, 58s)
+  expect peer.shift() == 51400ms and interval(peer) == 90s
+}
+
+type Choices = List<Bool> where 2 <= it.size <= 8
+
+test "tied peers move differently, whichever of them are quick" (are_quick: Choices) {
+  var intervals = List<Duration>()
+  for id, is_quick in are_quick {
+    var peer = started(u64(id), Settings { ..minute, is_quick })
+    for other in 0..are_quick.size { hear(edit peer, u64(other), 0s) }
+    intervals.push(interval(peer))
+  }
+
+  expect Set.of(intervals).size == intervals.size
+}
+
+// The sizes of a task and of the idle time after it. Each is a power of 3, less 1, so that they
+// differ widely and many are 0.
+type Power = Int where 0 <= it <= 9
+type Layout = List<(Power, Power)> where 2 <= it.size <= 12
+type Reach = Int where 0 <= it <= 59
+
+test "quick peers that agree, and don't overlap, plan turns in order that don't overlap" (
+  layout: Layout,
+  earlier: Reach,
+  later: Reach,
+) {
+  total = 1 + layout.sum(((task, idle)) => 3.pow(task) + 3.pow(idle) - 2)
+  var turns = List<(Duration, Duration)>(), start = 0s
+  for (task, idle) in layout {
+    duration = 60s * (3.pow(task) - 1) / total
+    turns.push((start, duration))
+    start += duration + 60s * (3.pow(idle) - 1) / total
+  }
+
+  settings = Settings { ..quick, shortest: 60s - earlier * 1s, longest: 60s + later * 1s + 1us }
+  peers = heard_each_other(turns, settings)
+  if peers.any(peer => peer.tied_ids().size > 1) { return }
+
+  var starts = peers.map(peer => peer.next_start())
+  starts.push(starts[0] + 60s)
+  for i, (_, duration) in turns { expect starts[i] + duration <= starts[i + 1] }
+}
