@@ -31,6 +31,11 @@ pub data Report { id: u64, turn: Turn, arrives: MonotonicTime }
 pub type Network {
   pub members: List<Member> = [],
   pub readonly now: MonotonicTime,
+
+  // When the turns so far will all have ended, and the last time that two were running at once.
+  busy_until: MonotonicTime = MonotonicTime.distant_past(),
+  pub readonly last_overlap: MonotonicTime = MonotonicTime.distant_past(),
+
   reports: List<Report> = [],
   conditions: Conditions,
   rng: random.Rng,
@@ -104,6 +109,10 @@ fn Network.take_turn(edit self, index: Int) {
   if member.peer.last_turn is some(last) {
     expect member.peer.settings.shortest <= turn.start - last.start <= member.peer.settings.longest
   }
+
+  end = @now + turn.duration
+  if @now < @busy_until { @last_overlap = max(@last_overlap, min(@busy_until, end)) }
+  @busy_until = max(@busy_until, end)
 
   if @conditions.records_at_end { member.running = turn } else { member.record(turn, @now) }
   if replace(edit member.loses_next_report, false) { return }

@@ -1,0 +1,97 @@
+// How soon groups of quick peers spread. Period N begins at N minutes.
+
+import turns { Settings }
+import ./helpers { at, minute, quick }
+import ./network { Conditions, Network }
+
+fn run_to(edit network: Network, time: Duration) { network.run(at(time) - network.now) }
+
+fn expect_settled(edit network: Network, from: Duration, to: Duration) {
+  for i in 0..=(to - from) / 20s {
+    run_to(edit network, from + i * 20s)
+    expect network.members.all(member => member.peer.status() == :settled)
+  }
+}
+
+fn after_power_cut() -> Network {
+  var network = Network.new()
+  for id in 0..40 { network.join(u64(id), id * 50ms, 750ms, quick) }
+  network
+}
+
+test "forty quick peers that boot together stop overlapping by period 8, and settle by 15" {
+  var network = after_power_cut()
+  expect_settled(edit network, 15m, 61m)
+  expect at(0s) < network.last_overlap < at(8m)
+}
+
+test "a hundred quick peers that all tie spread as soon" {
+  var network = Network.new(Conditions { reports_at_end: true })
+  for id in 0..100 { network.join(u64(id), 0s, 300ms, quick) }
+  expect_settled(edit network, 15m, 21m)
+  expect network.last_overlap < at(8m)
+}
+
+test "a quick group spreads as soon after half of it leaves, and after ten peers arrive" {
+  var network = after_power_cut()
+  run_to(edit network, 20m)
+  for id in 0..20 { network.leave(u64(id)) }
+  expect_settled(edit network, 42m, 45m)
+  expect network.last_overlap < at(8m)
+
+  for id in 40..50 { network.join(u64(id), 0s, 750ms, quick) }
+  expect_settled(edit network, 60m, 71m)
+  expect network.last_overlap < at(53m)
+}
+
+test "a group settles if only every other peer is quick" {
+  var network = Network.new()
+  for id in 0..10 {
+    network.join(u64(id), id * 200ms, 3s, if id % 2 == 0 { quick } else { minute })
+  }
+
+  expect_settled(edit network, 60m, 121m)
+  expect network.last_overlap < at(60m)
+}
+
+test "quick peers that only hear of each other from a log settle" {
+  var network = Network.new()
+  for id in 0..5 { network.join(u64(id), id * 1s, 2s, quick) }
+  for edit member in network.members { member.reads_log = true }
+  expect_settled(edit network, 100m, 241m)
+  expect network.last_overlap < at(100m)
+}
+
+// Peers whose first turns are evenly staggered. Their tasks are in proportion to 4 ^ power - 1.
+type Seconds = Int where 0 <= it <= 59
+type Power = Int where 0 <= it <= 5
+type Count = Int where 1 <= it <= 8
+
+table Stagger | time: Duration {
+  tied        | 0s
+  tight       | 1ms
+  loose       | 700ms
+}
+
+data Bunch { start: Seconds, count: Count, stagger: Stagger, power: Power }
+type Bunches = List<Bunch> where 1 <= it.size <= 5
+
+fn Bunch.weight(self) -> Int { 4.pow(@power) - 1 }
+
+test "any quick bunches that fill half the period spread as soon" (
+  bunches: Bunches,
+  reports_at_end: Bool,
+  records_at_end: Bool,
+) {
+  var network = Network.new(Conditions { reports_at_end, records_at_end })
+  total = 1 + bunches.sum(bunch => bunch.count * bunch.weight())
+  for bunch in bunches {
+    for i in 0..bunch.count {
+      start = (bunch.start * 1s + i * bunch.stagger.time) % 60s
+      network.join(u64(network.members.size), start, 30s * bunch.weight() / total, quick)
+    }
+  }
+
+  expect_settled(edit network, 15m, 17m)
+  expect network.last_overlap < at(8m)
+}
