@@ -4,12 +4,21 @@
 import ./evenness
 import ./spacing { Slot }
 
-// Returns how far the first turn moves, if they're all shifted so that each is followed by the same
+pub data Place {
+  shift: Duration,
+
+  // Whether some turns overlap, and two tasks differ by as much as the idle time that each should
+  // get. If those two pass each other, the places jump far enough to send others past each other.
+  is_tangled: Bool,
+}
+
+// Finds where the first turn lands, if they're all shifted so that each is followed by the same
 // idle time and the shifts add up to zero. Returns none if the tasks don't fit.
-pub fn first_shift(ring: [Slot], period: Duration) -> Duration? {
+pub fn of_first(ring: [Slot], period: Duration) -> Place? {
   proved require not ring.is_empty() and ring.all(slot => slot.phase < period)
 
-  spare = try evenness.spare_time(ring.map(slot => slot.duration), period)
+  durations = ring.map(slot => slot.duration)
+  spare = try evenness.spare_time(durations, period)
 
   // If the first turn stayed still, each would belong after the tasks before it, and an idle time
   // for each of those. The first moves by the average of how far they all are past those points.
@@ -21,5 +30,17 @@ pub fn first_shift(ring: [Slot], period: Duration) -> Duration? {
 
   // This rounds toward 0s, so that it's never past the exact place.
   count = i128(ring.size)
-  Int((2 * total_idle - (count - 1) * spare.micros()) / (2 * count)) * 1us
+  shift = Int((2 * total_idle - (count - 1) * spare.micros()) / (2 * count)) * 1us
+
+  difference = (durations.max() else never) - (durations.min() else never)
+  Place { shift, is_tangled: has_overlap(ring, period) and difference >= spare / ring.size }
+}
+
+fn has_overlap(ring: [Slot], period: Duration) -> Bool {
+  for i, slot in ring {
+    next_start = ring.get(i + 1)?.phase else period
+    if next_start - slot.phase < slot.duration { return true }
+  }
+
+  false
 }

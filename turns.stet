@@ -10,7 +10,7 @@ must not panic
 
 import ./evenness
 import ./neighbor { Neighbor, is_late_report, is_nearest_of, slot_of }
-import ./place
+import ./place { Place }
 import ./settings as config
 import ./spacing { Gap, Slot }
 import ./tie
@@ -39,6 +39,9 @@ pub type Status =
   | settled   // There's the same idle time after every turn, to within the tolerance.
   | overfull  // The tasks add up to more than the period, so some have to overlap.
 
+// A group of quick peers has stopped overlapping this many periods after an arrival or a departure.
+const periods_to_hurry = 8
+
 // One peer's view of the period.
 pub type Peer {
   pub readonly id: u64,
@@ -58,6 +61,9 @@ pub type Peer {
 
   // The last turn of ours at which we had overtaken a late neighbor's last known place.
   overtook_at: MonotonicTime? = none,
+
+  // Our first turn since a neighbor was last added or removed, if we've taken one.
+  same_group_since: MonotonicTime? = none,
 }
   claim @settings.problem() is none
   claim every method { @id == old @id and @settings == old @settings }
@@ -122,6 +128,14 @@ pub fn Peer.record_turn(edit self, turn: Turn) fails BadTurn {
     }
   }
 
+  claim if succeeds {
+    if old @same_group_since is none or @neighbors.size != old @neighbors.size {
+      @same_group_since == turn.start
+    } else {
+      @same_group_since == old @same_group_since
+    }
+  }
+
   // The new round is planned from the nearer of each neighbor's last two turns.
   claim if succeeds {
     every id: u64 {
@@ -177,6 +191,7 @@ pub fn Peer.record_turn(edit self, turn: Turn) fails BadTurn {
     (_, other) => turn.start - other.last_present <= @settings.silence_limit(other.latest.duration)
   )
   if @last_turn is none or @neighbors.size < known { @listening_since = turn.start }
+  if @same_group_since is none or @neighbors.size < known { @same_group_since = turn.start }
 
   free_at = @free_at(turn)
   for _, edit other in @neighbors { other.begin_round(turn, free_at, @settings) }
@@ -225,7 +240,16 @@ pub fn Peer.observe(edit self, id: u64, turn: Turn, now: MonotonicTime) fails Ba
     known == id or @neighbors.get(known) == (old @neighbors).get(known)
   }
 
-  claim identical(self, Peer { ..old self, neighbors: @neighbors, overtook_at: @overtook_at })
+  claim identical(self, Peer {
+    ..old self,
+    neighbors: @neighbors,
+    overtook_at: @overtook_at,
+    same_group_since: if @neighbors.size == old @neighbors.size {
+      old @same_group_since
+    } else {
+      none
+    },
+  })
 
   // A neighbor's news is late if the first report of its latest turn was, whatever is repeated.
   // Only late news makes us wait.
@@ -261,6 +285,7 @@ pub fn Peer.observe(edit self, id: u64, turn: Turn, now: MonotonicTime) fails Ba
   present = min(turn.start + turn.duration, now)
   if now - present > @settings.silence_limit() { return }
 
+  known = @neighbors.size
   is_late = is_late_report(turn, now, @settings.period)
   edit other =
     @neighbors.get_or_insert(id, Neighbor { latest: turn, last_present: present, is_late })
@@ -269,6 +294,7 @@ pub fn Peer.observe(edit self, id: u64, turn: Turn, now: MonotonicTime) fails Ba
   other.hear(turn, @last_turn, @settings.period)
   other.look_for_tie(turn, now, @recent_turns, @settings)
   if other.is_overtaken(@recent_turns, @settings) { @overtook_at = @last_turn?.start }
+  if @neighbors.size > known { @same_group_since = none }
 }
 
 // Removes a neighbor at once, for when you know that it has left.
@@ -278,9 +304,13 @@ pub fn Peer.forget(edit self, id: u64) {
     other == id or @neighbors.get(other) == (old @neighbors).get(other)
   }
 
-  claim identical(self, Peer { ..old self, neighbors: @neighbors })
+  claim identical(self, Peer {
+    ..old self,
+    neighbors: @neighbors,
+    same_group_since: if (old @neighbors).has(id) { none } else { old @same_group_since },
+  })
 
-  _ = @neighbors.swap_remove(id)
+  if @neighbors.swap_remove(id) is not none { @same_group_since = none }
 }
 
 // Returns the last time that a neighbor is known to have been there, or none if it isn't a
@@ -342,10 +372,12 @@ pub fn Peer.next_start(self) -> MonotonicTime {
 // place is where the turn lands if the whole group is spread evenly, in the same order, by shifts
 // that add up to zero. There's none before the first turn, while the peer is tied or waiting, while
 // any neighbor's news is late, or if the tasks don't fit.
-pub fn Peer.shift(self) -> Duration? {
+pub fn Peer.shift(self) -> Duration? { @place()?.shift }
+
+fn Peer.place(self) -> Place? {
   last = try @last_turn
   if @tied_ids().size > 1 or @is_waiting(last) or @has_late_news() { return none }
-  place.first_shift(@ring(last), @settings.period)
+  place.of_first(@ring(last), @settings.period)
 }
 
 // Our last turn, and then the turns that our plan goes by, in their order around the period.
@@ -501,8 +533,8 @@ fn Peer.interval_after(self, last: Turn) -> Duration {
   if @is_waiting(last) { return @settings.period }
 
   around = spacing.gap_around(@slots(), @settings.period) else return @settings.period
-  step = if @settings.is_quick and @shift() is some(shift) {
-    spacing.full_step(shift)
+  step = if @settings.is_quick and @place() is some(target) {
+    @quick_step(last, target, around)
   } else {
     around.step_toward(around.middle(last.duration), @settings.clearance(), @has_late_news())
   }
@@ -513,6 +545,28 @@ fn Peer.interval_after(self, last: Turn) -> Duration {
   free = last.duration + 1us
   possible = if free < @settings.period { max(wanted, free) } else { wanted }
   possible.clamp(@settings.min_interval(), @settings.max_interval())
+}
+
+// A quick peer counts on its neighbors to get out of its way. If they're slower, it passes them,
+// and a tangled group may then go on changing its order forever. So once a quick group would have
+// come apart, a peer that still sees a tangle stays between its neighbors.
+fn Peer.quick_step(self, last: Turn, target: Place, around: Gap) -> Duration {
+  if @is_hurrying(last) or not target.is_tangled { return spacing.full_step(target.shift) }
+
+  step = around.step_toward(target.shift, @settings.clearance(), has_late_news: false)
+  if step != 0s { return step }
+
+  // The clearance mustn't stop a peer that has a place, so it creeps on until it's about to tie.
+  around.step_toward(
+    target.shift.clamp(-1us, 1us),
+    @settings.tie_window + 1us,
+    has_late_news: false,
+  )
+}
+
+fn Peer.is_hurrying(self, last: Turn) -> Bool {
+  since = @same_group_since else return true
+  last.start - since < @settings.period * periods_to_hurry
 }
 
 // Two peers that each see the other's old place behind them would run on together forever. So the
@@ -536,19 +590,24 @@ spec fn Peer.is_tied_move(self, interval: Duration) -> Bool {
 spec fn Peer.is_untied_move(self, last: Turn, move: Duration) -> Bool {
   require last.duration >= 0s
 
-  if @settings.is_quick and @shift() is some(shift) { return @is_quick_move(shift, move) }
+  if @settings.is_quick and @place() is some(target) { return @is_quick_move(last, target, move) }
   if @is_waiting(last) { return move == 0s }
   gap = spacing.gap_around(@slots(), @settings.period) else return move == 0s
   is_step_toward(gap, gap.middle(last.duration), move, @has_late_news(), @settings)
     and (move == 0s or @slots().all(slot => slot.phase - @settings.period < move * 4 < slot.phase))
 }
 
-// A quick peer only stays still if it's at its place, or its range is in the way.
-spec fn Peer.is_quick_move(self, shift: Duration, move: Duration) -> Bool {
-  if shift > 0s and @settings.longest > @settings.period {
-    0s < move <= shift
-  } else if shift < 0s and @settings.shortest < @settings.period {
-    shift <= move < 0s
+// A quick peer only stays still if it's at its place, its range is in the way, or it has stopped
+// hurrying and is about to tie.
+spec fn Peer.is_quick_move(self, last: Turn, target: Place, move: Duration) -> Bool {
+  close = @settings.tie_window + 4us
+  is_careful = target.is_tangled and not @is_hurrying(last)
+  is_blocked_later = is_careful and @slots().any(slot => slot.phase <= close)
+  is_blocked_earlier = is_careful and @slots().any(slot => @settings.period - slot.phase <= close)
+  if target.shift > 0s and @settings.longest > @settings.period and not is_blocked_later {
+    0s < move <= target.shift
+  } else if target.shift < 0s and @settings.shortest < @settings.period and not is_blocked_earlier {
+    target.shift <= move < 0s
   } else {
     move == 0s
   }

@@ -3,7 +3,7 @@
 
 import turns { Peer, Settings, Status }
 import ./helpers { at, interval, minute, turn }
-import ./model { model_interval, model_shift }
+import ./model { model_interval, model_quick_interval, model_shift }
 
 data Heard { id: u64, start: Int, length: Int }
 
@@ -16,6 +16,7 @@ type Model {
   tie_heard: Map<u64, Int> = Map(),
   late: Map<u64, Bool> = Map(),
   waits_until: Int = -1000,
+  hurries_until: Int? = none,
   window: Int,
 }
 
@@ -23,6 +24,7 @@ fn Model.hear(edit self, heard: Heard, now: Int) {
   there = min(heard.start + heard.length, now)
   if now - there > 270 { return }
 
+  if not @present.has(heard.id) { @hurries_until = none }
   @present[heard.id] = max(@present.get(heard.id) else there, there)
   if @reports.all(other => other.id != heard.id or other.start < heard.start) {
     @late[heard.id] = now > heard.start + max(heard.length, 15)
@@ -59,6 +61,7 @@ fn Model.count_tie(edit self, id: u64, time: Int) {
 }
 
 fn Model.forget(edit self, id: u64) {
+  if @present.has(id) { @hurries_until = none }
   @present.retain((other, _) => other != id)
   @reports.retain(heard => heard.id != id)
   @tie_heard.retain((other, _) => other != id)
@@ -68,6 +71,7 @@ fn Model.take_turn(edit self, own: Heard) {
   silent = @present.keys().filter(id => own.start - @present[id] > 270)
   for id in silent { @forget(id) }
   if @own is none or not silent.is_empty() { @listening_since = own.start }
+  if @hurries_until is none { @hurries_until = own.start + 480 }
 
   @reports = @reports.filter(heard => @turns_after(heard) < 2)
   for heard in copy @reports {
@@ -185,8 +189,9 @@ test "ties, plans and the status agree with a plain model after any history" (
     }
 
     // The model of a move has no window to stay clear of.
-    if is_quick and to_place is some(shift) {
-      planned = (60.0 + 0.75 * shift).clamp(45.0, 75.0)
+    is_hurrying = not (model.hurries_until is some(end) and own.start >= end)
+    if is_quick and to_place is not none and (is_hurrying or not has_window) {
+      planned = model_quick_interval(others, own.length, is_hurrying)
       expect (interval(peer).float_seconds() - planned).abs() < 0.000_003
     } else if tied.is_empty() and own.start < model.waits_until {
       expect interval(peer) == 60s

@@ -46,3 +46,27 @@ pub fn model_shift(others: [(Int, Int)], duration: Int) -> F64? {
 
   -total_shift / F64(ring.size)
 }
+
+// The seconds from a quick peer's last turn to its next, if it has a place.
+pub fn model_quick_interval(others: [(Int, Int)], duration: Int, is_hurrying: Bool) -> F64 {
+  var move = 0.75 * (model_shift(others, duration) else panic("the tasks fit"))
+  if not is_hurrying and is_tangled(others + [(0, duration)]) {
+    for (phase, _) in others { move = move.clamp(F64(phase - 60) / 4.0, F64(phase) / 4.0) }
+  }
+
+  (60.0 + move).clamp(F64(max(45, duration)), 75.0)
+}
+
+fn is_tangled(turns: [(Int, Int)]) -> Bool {
+  spare = 60 - turns.sum(turn => turn.1)
+  var overlaps = false, differs = false
+  for i, (start, length) in turns {
+    for j, (other_start, other_length) in turns {
+      lead = (other_start - start).floor_mod(60)
+      if i != j and lead < length and lead + other_length > 0 { overlaps = true }
+      if (length - other_length) * turns.size >= spare { differs = true }
+    }
+  }
+
+  overlaps and differs
+}

@@ -2,6 +2,7 @@
 
 import turns { Peer, Settings }
 import ./helpers { at, hear, heard_each_other, interval, minute, quick, started, turn }
+import ./model { model_quick_interval }
 
 test "quick peers move toward their places, as far as their ranges allow" {
   turns = [(0s, 2s), (1s, 2s), (2s, 2s)]
@@ -42,6 +43,75 @@ test "a quick peer moves by at most half a period, however wide its range" {
   for id in 1..=8 { hear(edit peer, u64(id), -2s) }
   hear(edit peer, 9, -1s, 58s)
   expect peer.shift() == 51400ms and interval(peer) == 90s
+}
+
+// A peer whose task has run into two neighbors' for so many periods. Its place is 9s earlier, and
+// the second neighbor starts 6s earlier.
+fn tangled_for(periods: Int) -> Peer {
+  var peer = Peer.new(1, quick, at(0s))
+  for period in 0..=periods {
+    hear(edit peer, 3, period * 60s - 6s)
+    hear(edit peer, 2, period * 60s - 51s)
+    peer.record_turn(turn(period * 60s, 30s))
+  }
+
+  peer
+}
+
+test "a quick peer stops passing its neighbors once they've been tangled for eight periods" {
+  expect tangled_for(each(7, 8)).shift() == -9s
+  expect interval(tangled_for(7)) == 53250ms
+  expect interval(tangled_for(8)) == 58500ms + 1us
+}
+
+type Phase = Int where 1 <= it <= 59
+type Length = Int where 0 <= it <= 3
+type Others = List<(Phase, Length)> where 2 <= it.size <= 10
+type Change = nothing | arrival | silence | forgotten
+
+test "it hurries again after an arrival or a departure, as a plain model does" (
+  others: Others,
+  change: Change,
+) {
+  // Neighbor 1 may arrive after our last turn, and neighbor 99 may be removed at it or after it.
+  var peer = Peer.new(0, quick, at(0s))
+  for period in 0..=20 {
+    peer.record_turn(turn(period * 60s, 30s))
+    for i, (phase, length) in others {
+      if change == :arrival and i == 0 and period < 20 { continue }
+      hear(edit peer, u64(i + 1), period * 60s + phase * 1s, length * 1s)
+    }
+
+    if change == :forgotten or (change == :silence and period <= 15) {
+      hear(edit peer, 99, period * 60s + 1s)
+    }
+  }
+
+  peer.forget(99)
+  places = others.map(other => (Int(other.0), Int(other.1)))
+  planned = model_quick_interval(places, 30, is_hurrying: change != :nothing)
+  expect (interval(peer).float_seconds() - planned).abs() < 0.000_003
+}
+
+test "tasks that are alike are never tangled, however long they've overlapped" {
+  var peer = Peer.new(1, quick, at(0s))
+  for period in 0..20 {
+    peer.record_turn(turn(period * 60s, 2s))
+    for i, lead in [-2s, -1s, 1s] { hear(edit peer, u64(2 + i), period * 60s + lead, 2s) }
+  }
+
+  expect peer.shift() == 7s and interval(peer) == 65250ms
+}
+
+test "a tangled peer that's close to its neighbor still moves, unless it's about to tie" {
+  (distance, move) = each((3s, -1us), (1s + 5us, -1us), (1s + 4us, 0s))
+  var peer = Peer.new(1, Settings { ..quick, tie_window: 1s }, at(0s))
+  for period in 0..20 {
+    peer.record_turn(turn(period * 60s, 30s))
+    for i, lead in [-distance, 9s] { hear(edit peer, u64(2 + i), period * 60s + lead) }
+  }
+
+  expect interval(peer) == 60s + move
 }
 
 type Choices = List<Bool> where 2 <= it.size <= 8

@@ -62,6 +62,26 @@ test "quick peers that only hear of each other from a log settle" {
   expect network.last_overlap < at(100m)
 }
 
+test "a quick peer with a long task doesn't circle forever past peers that move slowly" {
+  // They're slow because they aren't quick, or because they hear of the long task late.
+  (settings, delay) = each((minute, 0s), (quick, 90s))
+  var network = Network.new()
+  network.join(0, 0s, 29s, quick)
+  network.members[0].delay = delay
+  for id in 1..8 { network.join(u64(id), id * 7500ms, 50ms, settings) }
+  expect_settled(edit network, 100m, 130m)
+  expect network.last_overlap < at(100m)
+}
+
+test "quick peers with instant tasks in a full period don't keep tying" {
+  var network = Network.new()
+  for id, duration in [12s, 0s, 0s, 12s, 12s, 12s, 12s] {
+    network.join(u64(id), id * 4s, duration, quick)
+  }
+
+  expect_settled(edit network, 100m, 200m)
+}
+
 // Peers whose first turns are evenly staggered. Their tasks are in proportion to 4 ^ power - 1.
 type Seconds = Int where 0 <= it <= 59
 type Power = Int where 0 <= it <= 5
