@@ -66,19 +66,29 @@ type Start = Int where 0 <= it <= 5
 type Length = Int where 0 <= it <= 9
 type Group = List<(Start, Length)> where 1 <= it.size <= 6
 
+// Which of a group's peers are quick. The first of a mixed group always is.
+type Mix = no_peers | all_peers | some_peers
+
+fn Mix.settings(self, settings: Settings, index: Int, choices: u8) -> Settings {
+  is_chosen = index == 0 or ((choices >> index) & 1) == 1
+  Settings { ..settings, is_quick: self == :all_peers or (self == :some_peers and is_chosen) }
+}
+
 test "any group settles, and then no turns overlap" (
   group: Group,
   seed: u64,
   is_lossy: Bool,
   reports_at_end: Bool,
   records_at_end: Bool,
+  choices: u8,
 ) {
+  mix = each(Mix.all)
   loss_percent = if is_lossy { 10 } else { 0 }
   var network = Network.new(Conditions { loss_percent, reports_at_end, records_at_end }, seed)
   settings = Settings { ..minute, misses_allowed: 8 }
   var spare = 60s
   for i, (start, length) in group {
-    network.join(seed +% u64(i), start * 3s, length * 1s, settings)
+    network.join(seed +% u64(i), start * 3s, length * 1s, mix.settings(settings, i, choices))
     spare -= length * 1s
   }
 
@@ -107,12 +117,14 @@ test "any few peers that fit spread evenly, whatever their ranges and however fu
   joiners: Joiners,
   reports_at_end: Bool,
   records_at_end: Bool,
+  choices: u8,
 ) {
+  mix = each(Mix.all)
   var network = Network.new(Conditions { reports_at_end, records_at_end })
   var spare = 60s
   for id, joiner in joiners {
     duration = min(joiner.length * 1s, spare)
-    network.join(u64(id), joiner.start * 1s, duration, joiner.settings())
+    network.join(u64(id), joiner.start * 1s, duration, mix.settings(joiner.settings(), id, choices))
     spare -= duration
   }
 
@@ -140,8 +152,10 @@ test "any few peers that fit spread evenly, if each turn is reported within a pe
   kind: Kind,
   has_short_tasks: Bool,
   records_at_end: Bool,
+  choices: u8,
 ) {
   set_time_limit(120s)
+  mix = each(Mix.all)
 
   // A log that's read as a task ends could be later than the limit.
   has_log = kind is :some_read_log | :all_read_log
@@ -149,7 +163,7 @@ test "any few peers that fit spread evenly, if each turn is reported within a pe
   var spare = 60s
   for id, (joiner, lag, reads_log) in joiners {
     duration = min(if has_short_tasks { 2s } else { joiner.length * 1s }, spare)
-    network.join(u64(id), joiner.start * 1s, duration, joiner.settings())
+    network.join(u64(id), joiner.start * 1s, duration, mix.settings(joiner.settings(), id, choices))
     spare -= duration
 
     edit member = network.members[id]

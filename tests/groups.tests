@@ -54,9 +54,10 @@ test "tasks that don't fit each get a share of the period in proportion to their
 
 test "peers spread even if their ranges are narrow or one-sided" {
   (shortest, longest) = each((59s, 61s), (60s, 75s), (45s, 60s))
+  is_quick = each(false, true)
   var network = Network.new()
   for i in 0..5 {
-    network.join(u64(i), i * 10ms, 1s, Settings { ..minute, shortest, longest })
+    network.join(u64(i), i * 10ms, 1s, Settings { ..minute, shortest, longest, is_quick })
   }
 
   network.run(3h)

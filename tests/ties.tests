@@ -127,7 +127,7 @@ test "more peers than the range has microseconds come apart over several turns" 
 
 test "a window breaks a tie that each peer hears late" {
   count = each(2, 6)
-  settings = Settings { ..minute, tie_window: 30ms }
+  settings = Settings { ..minute, tie_window: 30ms, is_quick: each(false, true) }
   stagger = each(0s, 1ms, 25ms)
   var network = Network.new(Conditions { latency: 20ms })
   for id in 0..count { network.join(u64(id), id * stagger, 0s, settings) }
@@ -139,9 +139,10 @@ test "a window breaks a tie that each peer hears late" {
 test "a squeezed task isn't pushed into a tie, which would scatter the group again" {
   (tie_window, latency) = each((0s, 0s), (30ms, 20ms))
   long = each(30s, 40s)
+  is_quick = each(false, true)
   var network = Network.new(Conditions { latency })
   for id, duration in [long, 0s, long, 0s] {
-    network.join(u64(id), id * 15s, duration, Settings { ..minute, tie_window })
+    network.join(u64(id), id * 15s, duration, Settings { ..minute, tie_window, is_quick })
   }
 
   network.run(1h)
