@@ -17,13 +17,19 @@ pub data Place {
 pub fn of_first(ring: [Slot], period: Duration) -> Place? {
   proved require not ring.is_empty() and ring.all(slot => slot.phase < period)
 
+  claim (result is none) == (busy_micros(ring) > period.micros())
+  claim if result is some(found) { found.is_of_first(ring, period) }
+
   durations = ring.map(slot => slot.duration)
   spare = try evenness.spare_time(durations, period)
 
   // If the first turn stayed still, each would belong after the tasks before it, and an idle time
   // for each of those. The first moves by the average of how far they all are past those points.
   var busy = 0s, total_idle = i128(0)
-  for slot in ring {
+  for i, slot in ring {
+    invariant busy.micros() == busy_micros(ring[..i]) and total_idle == total_idle_micros(ring[..i])
+    invariant -i * busy.micros() <= total_idle <= i * period.micros()
+
     total_idle += (slot.phase - busy).micros()
     busy += slot.duration
   }
@@ -37,10 +43,117 @@ pub fn of_first(ring: [Slot], period: Duration) -> Place? {
 }
 
 fn has_overlap(ring: [Slot], period: Duration) -> Bool {
+  proved require ring.all(slot => slot.phase < period)
+
+  claim result == not is_apart(ring, period)
+
   for i, slot in ring {
     next_start = ring.get(i + 1)?.phase else period
     if next_start - slot.phase < slot.duration { return true }
   }
 
   false
+}
+
+pub spec fn Place.is_of_first(self, ring: [Slot], period: Duration) -> Bool {
+  not ring.is_empty()
+    and @shift.micros() == scaled_shift(ring, period) / (2 * ring.size)
+    and not (@is_tangled and is_apart(ring, period))
+}
+
+pub spec fn busy_micros(ring: [Slot]) -> Int { ring.sum(slot => slot.duration.micros()) }
+
+// The microseconds from the end of one turn to the start of the next.
+pub spec fn idle_after(ring: [Slot], i: Int, period: Duration) -> Int {
+  require 0 <= i < ring.size
+
+  next_start = if i + 1 < ring.size { ring[i + 1].phase } else { period }
+  next_start.micros() - ring[i].phase.micros() - ring[i].duration.micros()
+}
+
+pub spec fn is_apart(ring: [Slot], period: Duration) -> Bool {
+  every i in 0..ring.size { idle_after(ring, i, period) >= 0 }
+}
+
+// The sum, over the turns, of all the idle time between the first turn and that one.
+spec fn total_idle_micros(ring: [Slot]) -> Int {
+  last = ring.last() else return 0
+  earlier = ring[..ring.size - 1]
+  total_idle_micros(earlier) + last.phase.micros() - busy_micros(earlier)
+}
+
+// The first turn's exact shift in microseconds, times twice the number of turns.
+pub spec fn scaled_shift(ring: [Slot], period: Duration) -> Int {
+  2 * total_idle_micros(ring) - (ring.size - 1) * (period.micros() - busy_micros(ring))
+}
+
+// The definition of the shifts: they leave the same idle time after each turn, and add up to zero.
+// To keep them exact, they and `idle` are counted in units of which a microsecond has `parts`.
+pub spec fn evens_out(
+  shifts: [Int],
+  idle: Int,
+  parts: Int,
+  ring: [Slot],
+  period: Duration,
+) -> Bool {
+  shifts.size == ring.size and shifts.sum() == 0 and every i in 0..ring.size {
+    parts * idle_after(ring, i, period) - shifts[i] + (shifts.get(i + 1) else shifts[0]) == idle
+  }
+}
+
+// Whether a shift is less than a microsecond short of the exact one, and isn't past it.
+pub spec fn is_rounded(micros: Int, exact: Int, parts: Int) -> Bool {
+  (micros * parts - exact).abs() < parts and min(exact, 0) <= micros * parts <= max(exact, 0)
+}
+
+pub proof fn shift_meets_definition(
+  shifts: [Int],
+  idle: Int,
+  parts: Int,
+  ring: [Slot],
+  period: Duration,
+) {
+  require parts > 0 and ring.first()?.phase == 0s and evens_out(shifts, idle, parts, ring, period)
+
+  claim is_rounded(scaled_shift(ring, period) / (2 * ring.size), shifts[0], parts)
+
+  last = ring.size - 1
+  shifts_up_to(last, shifts, idle, parts, ring, period)
+  prove parts * idle_after(ring, last, period) - shifts[last] + shifts[0] == idle
+  prove busy_micros(ring) == busy_micros(ring[..last]) + ring[last].duration.micros()
+  prove ring.size * idle == parts * (period.micros() - busy_micros(ring))
+  prove 2 * ring.size * shifts[0] == parts * scaled_shift(ring, period)
+  division_rounds(scaled_shift(ring, period), 2 * ring.size, shifts[0], parts)
+}
+
+proof fn division_rounds(scaled: Int, scale: Int, exact: Int, parts: Int) {
+  require scale > 0 and parts > 0 and scale * exact == parts * scaled
+
+  claim is_rounded(scaled / scale, exact, parts)
+
+  prove scale * (exact - scaled / scale * parts) == parts * (scaled % scale)
+}
+
+proof fn shifts_up_to(
+  i: Int,
+  shifts: [Int],
+  idle: Int,
+  parts: Int,
+  ring: [Slot],
+  period: Duration,
+) {
+  require 0 <= i < ring.size
+    and ring[0].phase == 0s
+    and evens_out(shifts, idle, parts, ring, period)
+
+  claim shifts[i]
+    == shifts[0] + i * idle - parts * (ring[i].phase.micros() - busy_micros(ring[..i]))
+  claim 2 * shifts[..i + 1].sum()
+    == (i + 1) * (2 * shifts[0] + i * idle) - 2 * parts * total_idle_micros(ring[..i + 1])
+
+  if i > 0 {
+    shifts_up_to(i - 1, shifts, idle, parts, ring, period)
+    prove parts * idle_after(ring, i - 1, period) - shifts[i - 1] + shifts[i] == idle
+    prove busy_micros(ring[..i]) == busy_micros(ring[..i - 1]) + ring[i - 1].duration.micros()
+  }
 }

@@ -1,5 +1,6 @@
 // Rules that involve several peers or several calls. This file is only here for its proofs.
 
+import ./place
 import ./spacing { gap_around }
 import ./turns { Peer, Turn, start_together }
 
@@ -133,7 +134,8 @@ spec fn is_still_running(turn: Turn, own: Turn, now: MonotonicTime, period: Dura
 
 // The rule for a move, in nothing but a caller's own terms. A peer hears one turn before its own
 // and one after, and the three don't overlap or make a tie. It moves toward the side that has more
-// idle time, and that side doesn't end up with less than the other, apart from a microsecond.
+// idle time, and that side doesn't end up with less than the other, apart from a microsecond. A
+// quick peer goes by its place instead, if it has one.
 pub fn move_between_two(edit peer: Peer, earlier: Report, own: Turn, later: Report) {
   proved require peer.neighbor_ids().is_empty()
   proved require earlier.id != peer.id and later.id != peer.id and earlier.id != later.id
@@ -149,7 +151,10 @@ pub fn move_between_two(edit peer: Peer, earlier: Report, own: Turn, later: Repo
   spec idle_before = (own.start - earlier.turn.start).micros() - earlier.turn.duration.micros()
   spec idle_after = (later.turn.start - own.start).micros() - own.duration.micros()
   spec excess = idle_after - idle_before
-  claim if succeeds and idle_before >= 0 and idle_after >= 0 {
+  claim if succeeds
+      and idle_before >= 0
+      and idle_after >= 0
+      and (not peer.settings.is_quick or peer.shift() is none) {
     min(excess - 1, 0)
       <= 2 * (peer.next_start() - own.start - peer.settings.period).micros()
       <= max(excess, 0)
@@ -175,6 +180,17 @@ pub fn move_between_two(edit peer: Peer, earlier: Report, own: Turn, later: Repo
   prove gap?.next_start == later.turn.start - own.start
   prove gap?.previous_start == earlier.turn.start - own.start
   prove gap?.previous_duration == earlier.turn.duration
+}
+
+// Take any shifts that spread a peer's group evenly and add up to zero, to any precision. The one
+// that it reports is less than a microsecond short of its own, and is never past it.
+pub proof fn shift_is_to_place(peer: Peer, last: Turn, shifts: [Int], idle: Int, parts: Int) {
+  require peer.last_turn == last and parts > 0
+  require place.evens_out(shifts, idle, parts, peer.ring(last), peer.settings.period)
+
+  claim if peer.shift() is some(shift) { place.is_rounded(shift.micros(), shifts[0], parts) }
+
+  place.shift_meets_definition(shifts, idle, parts, peer.ring(last), peer.settings.period)
 }
 
 // What a caller counts on when it's told that the spacing has settled, by the clock and not by

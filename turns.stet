@@ -374,15 +374,32 @@ pub fn Peer.next_start(self) -> MonotonicTime {
 // any neighbor's news is late, or if the tasks don't fit.
 pub fn Peer.shift(self) -> Duration? { @place()?.shift }
 
-fn Peer.place(self) -> Place? {
+internal fn Peer.place(self) -> Place? {
+  claim (result is not none)
+    == (@last_turn is some(last)
+      and @tied_ids().size == 1
+      and not @is_waiting(last)
+      and (every id: u64 { not @is_late(id) })
+      and place.busy_micros(@ring(last)) <= @settings.period.micros())
+  claim if result is some(found) and @last_turn is some(last) {
+    found.is_of_first(@ring(last), @settings.period)
+  }
+
   last = try @last_turn
   if @tied_ids().size > 1 or @is_waiting(last) or @has_late_news() { return none }
   place.of_first(@ring(last), @settings.period)
 }
 
 // Our last turn, and then the turns that our plan goes by, in their order around the period.
-fn Peer.ring(self, last: Turn) -> List<Slot> {
+internal fn Peer.ring(self, last: Turn) -> List<Slot> {
   require last.duration >= 0s
+
+  claim result.first() == Slot { id: @id, phase: 0s, duration: last.duration }
+  claim is_permutation(result[1..], @slots())
+  claim result.all(slot => slot.phase < @settings.period)
+  claim every i in 2..result.size {
+    (result[i - 1].phase, result[i - 1].duration) <= (result[i].phase, result[i].duration)
+  }
 
   var ring = @slots()
   ring.sort_by(slot => (slot.phase, slot.duration))
@@ -515,6 +532,7 @@ pub spec fn Peer.micros_needed(self) -> Int {
 
 fn Peer.interval_after(self, last: Turn) -> Duration {
   require last.duration >= 0s
+  proved require @last_turn == last
 
   claim if @tied_ids().size == 1 { @is_untied_move(last, result - @settings.period) }
   claim if @tied_ids().size > 1 { @is_tied_move(result) }
@@ -530,6 +548,7 @@ fn Peer.interval_after(self, last: Turn) -> Duration {
     return tie.interval(@id, rank, tied.size, gap, last.duration, @tie_heard_after(last), @settings)
   }
 
+  prove if @is_waiting(last) { @place() is none }
   if @is_waiting(last) { return @settings.period }
 
   around = spacing.gap_around(@slots(), @settings.period) else return @settings.period
