@@ -193,6 +193,49 @@ pub proof fn shift_is_to_place(peer: Peer, last: Turn, shifts: [Int], idle: Int,
   place.shift_meets_definition(shifts, idle, parts, peer.ring(last), peer.settings.period)
 }
 
+pub proof fn quick_peers_never_pass_their_places(peer: Peer, last: Turn, shift: Duration) {
+  require peer.settings.is_quick and peer.last_turn == last and peer.shift() == shift
+
+  claim min(shift, 0s) <= peer.next_start() - last.start - peer.settings.period <= max(shift, 0s)
+}
+
+// Two quick peers go by the same turns, of which none overlap and b's is the next after a's. Then
+// a's planned turn ends by the time that b's starts. That's so of each pair around the period, so
+// the whole group keeps its order, whatever each has been through.
+pub proof fn hurrying_causes_no_collision(a: Peer, b: Peer, a_last: Turn, b_last: Turn) {
+  require a.last_turn == a_last and a.settings.is_quick and a.shift() is not none
+  require b.last_turn == b_last and b.settings.is_quick and b.shift() is not none
+  require a.settings.period == b.settings.period
+  require a.settings.shortest == b.settings.shortest and a.settings.longest == b.settings.longest
+  require place.is_seen_from_second(a.ring(a_last), b.ring(b_last), a.settings.period)
+  require place.is_apart(a.ring(a_last), a.settings.period)
+
+  claim (a.next_start() - a_last.start).micros() + a_last.duration.micros()
+    <= a.ring(a_last)[1].phase.micros() + (b.next_start() - b_last.start).micros()
+
+  period = a.settings.period
+  ring = a.ring(a_last)
+  next = b.ring(b_last)
+  place.places_agree(ring, next, period)
+  takes_full_step(a, a_last)
+  takes_full_step(b, b_last)
+}
+
+// Nothing but its range holds back a quick peer that sees no overlap.
+proof fn takes_full_step(peer: Peer, last: Turn) {
+  require peer.last_turn == last and peer.settings.is_quick and peer.shift() is not none
+  require place.is_apart(peer.ring(last), peer.settings.period)
+
+  spec shift = place.shift_micros(peer.ring(last), peer.settings.period)
+  spec wanted = peer.settings.period.micros() + shift - shift / 4
+  claim (peer.next_start() - last.start).micros() == min(
+    max(wanted, peer.settings.min_interval().micros()),
+    peer.settings.max_interval().micros(),
+  )
+
+  place.place_is_after_own_task(peer.ring(last), peer.settings.period)
+}
+
 // What a caller counts on when it's told that the spacing has settled, by the clock and not by
 // places in the period: its task and a neighbor's don't run into each other by more than the
 // tolerance.

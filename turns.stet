@@ -341,6 +341,8 @@ pub fn Peer.next_start(self) -> MonotonicTime {
     @is_untied_move(last, result - last.start - @settings.period)
   }
 
+  claim if @last_turn is some(last) { @is_full_step_if_free(last, result - last.start) }
+
   // A task that's shorter than the period, by over a microsecond for each peer in a tie, is never
   // due again before it has ended.
   claim if @last_turn is some(last)
@@ -536,6 +538,7 @@ fn Peer.interval_after(self, last: Turn) -> Duration {
 
   claim if @tied_ids().size == 1 { @is_untied_move(last, result - @settings.period) }
   claim if @tied_ids().size > 1 { @is_tied_move(result) }
+  claim @is_full_step_if_free(last, result)
   claim if last.duration.micros() + @tied_ids().size < @settings.period.micros() {
     result > last.duration
   }
@@ -630,6 +633,19 @@ spec fn Peer.is_quick_move(self, last: Turn, target: Place, move: Duration) -> B
   } else {
     move == 0s
   }
+}
+
+// Whether a quick peer goes three quarters of the way to its place, as far as its range allows,
+// unless a tangle or its own task may hold it back.
+spec fn Peer.is_full_step_if_free(self, last: Turn, interval: Duration) -> Bool {
+  target = @place() else return true
+  if not @settings.is_quick or (target.is_tangled and not @is_hurrying(last)) { return true }
+
+  shift = target.shift.micros()
+  wanted = @settings.period.micros() + shift - shift / 4
+  (shift < 0 and wanted <= last.duration.micros())
+    or interval.micros()
+      == min(max(wanted, @settings.min_interval().micros()), @settings.max_interval().micros())
 }
 
 // A peer only stays still if it's at the middle, or its range or a close neighbor is in the way.
