@@ -217,6 +217,8 @@ pub proof fn hurrying_causes_no_collision(a: Peer, b: Peer, a_last: Turn, b_last
   ring = a.ring(a_last)
   next = b.ring(b_last)
   place.places_agree(ring, next, period)
+
+  // Both cover the same part of their shifts, and stop at the same edges of the range.
   takes_full_step(a, a_last)
   takes_full_step(b, b_last)
 }

@@ -196,6 +196,9 @@ pub fn Peer.record_turn(edit self, turn: Turn) fails BadTurn {
   free_at = @free_at(turn)
   for _, edit other in @neighbors { other.begin_round(turn, free_at, @settings) }
 
+  // This step makes the proof about late news quicker.
+  prove every id, other in @neighbors { other.is_late == (old self).is_late(id) }
+
   @last_turn = turn
   @recent_turns.retain(own => turn.start - own.start <= @settings.period * 2)
   @recent_turns.push(turn)
