@@ -1,7 +1,8 @@
 # Notes
 
 ## Open questions
-None.
+- **May quick peers break a tie differently, when ties lie microseconds apart?** The ticket promises periods 8 and 15 however the first turns lie, but also that a tied peer plans exactly as before, which is at most halfway to its other neighbors. If a row of ties are fewer microseconds apart than each has peers, the inner ones tie again, and the row only comes apart from its ends. Twenty pairs a microsecond apart overlap until period 18, and fifty until period 48. We kept the rule for ties.
+- **Is it acceptable that a quick peer stops passing its neighbors in a group that stays tangled?** The ticket lifts the limits on approaching a neighbor, but also says that mixed, late and fuller groups still settle. With no limit some never do: one quick peer with a task of 29s circles forever past seven others that aren't quick. So a limit comes back after eight periods, as given below. The peer still moves toward its place, unless it's within 4 microseconds of a tie.
 
 ## Rules that must always hold
 1. My next turn is never planned outside my permitted range of the last, whatever I hear.
@@ -52,3 +53,4 @@ None.
 - A tie that a peer hasn't heard of can't affect its status. Peers that all start together and hear nothing for over a period each look alone, and are `:settled` from their second turn until the first report comes.
 - A tie window may, rarely, stop a late group from settling. Tied peers always plan different moves, but if their ranges differ or one hears later, they can land within the window again each time.
 - A report whose first copy was lost counts as late if it's the newest that we have from that neighbor, since a peer can't tell the two apart. So does a turn that's repeated after `forget`. Any other repeat leaves the plans as they'd be without it.
+- With a tie window of seconds, tied peers whose ranges differ can keep landing within it even if their news is prompt, whether or not they're quick.

@@ -82,6 +82,15 @@ test "quick peers with instant tasks in a full period don't keep tying" {
   expect_settled(edit network, 100m, 200m)
 }
 
+// Tied peers have no place, and go at most halfway to the next tie. See the question in NOTES.md.
+test "ties that are too close together to break come apart from the outside, which takes longer" {
+  (distance, apart_from, settled_from) = each((2us, 8m, 15m), (1us, 19m, 23m))
+  var network = Network.new()
+  for id in 0..40 { network.join(u64(id), id / 2 * distance, 750ms, quick) }
+  expect_settled(edit network, settled_from, 25m)
+  expect network.last_overlap < at(apart_from)
+}
+
 // Peers whose first turns are evenly staggered. Their tasks are in proportion to 4 ^ power - 1.
 type Seconds = Int where 0 <= it <= 59
 type Power = Int where 0 <= it <= 5
