@@ -86,7 +86,7 @@ The proofs are about what a peer has been told. Reporting turns truly, and takin
 - **Breaking a tie.** Peers that agree on who was tied never plan the same interval, even with different ranges, durations and neighbors. Each needs a microsecond of range, within half a period of the period, for every peer in the tie. If each has that much after its own task has ended, then two of them also move differently when either task holds them up.
 - **Moving.** For a peer that isn't tied, and isn't a quick one with a place, `next_start` moves toward the middle of the gap between its nearest neighbors and never past it, and goes less than a quarter of the way to any neighbor's start. It only stays still if it's alone, at the middle or waiting, or its range or a very close neighbor is in the way. Only a late report can make it wait, and a repeat of a known turn never counts as one. The middle leaves equal idle time on each side, or shares the gap in proportion if the tasks don't fit. The proof includes which of a neighbor's turns the plan goes by, and its place in the period.
 - **The shift.** It's none exactly when there's no place, as listed above. Otherwise it's less than a microsecond short of the exact shift, and never past it.
-- **Moving quickly.** A quick peer with a place never moves away from it or past it. It only stays still if it's there, its range is in the way, or it's within 4 microseconds of a tie while turns still overlap after the eight periods.
+- **Moving quickly.** A quick peer with a place never moves away from it or past it. It only stays still if it's there, its range is in the way, or it has stopped passing its neighbors and is within 4 microseconds of a tie. It never stops passing them unless some turns overlap.
 - **No collisions.** Take two quick peers with the same period and range, that each have a place and go by the same turns in the same order. If none of those overlap, and one peer's is the next after the other's, then the first one's planned turn ends by the time that the second's starts. That holds for each such pair around the period.
 - **Overfull.** The status is `:overfull` exactly when the latest known durations add up to more than the period.
 - **Settled.** Otherwise it's `:settled` exactly when you've listened for a period, you're neither tied nor at a neighbor's last known place, and every peer's latest known turn is followed by an equal share of the idle time, within the tolerance. Your last task and a neighbor's latest then overlap by no more than the tolerance. A tie that you haven't heard of yet can't count.
