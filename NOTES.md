@@ -1,9 +1,5 @@
 # Notes
 
-## Open questions
-- **May quick peers break a tie differently, when ties lie microseconds apart?** The ticket promises periods 8 and 15 however the first turns lie, but also that a tied peer plans exactly as before, which is at most halfway to its other neighbors. If a row of ties are fewer microseconds apart than each has peers, the inner ones tie again, and the row only comes apart from its ends. Twenty pairs a microsecond apart overlap until period 18, and fifty until period 48. We kept the rule for ties.
-- **Is it acceptable that a quick peer stops passing its neighbors in a group that stays tangled?** The ticket lifts the limits on approaching a neighbor, but also says that mixed, late and fuller groups still settle. With no limit some never do: one quick peer with a task of 29s circles forever past seven others that aren't quick. So a limit comes back after eight periods, as given below. The peer still moves toward its place, unless it's within 4 microseconds of a tie.
-
 ## Rules that must always hold
 1. My next turn is never planned outside my permitted range of the last, whatever I hear.
 2. One missed observation never removes a neighbor, even if the other reports are up to a period and a half late.
@@ -54,3 +50,5 @@
 - A tie window may, rarely, stop a late group from settling. Tied peers always plan different moves, but if their ranges differ or one hears later, they can land within the window again each time.
 - A report whose first copy was lost counts as late if it's the newest that we have from that neighbor, since a peer can't tell the two apart. So does a turn that's repeated after `forget`. Any other repeat leaves the plans as they'd be without it.
 - With a tie window of seconds, tied peers whose ranges differ can keep landing within it even if their news is prompt, whether or not they're quick.
+- A row of ties only microseconds apart may take quick peers longer than periods 8 and 15. A tied peer goes at most halfway to its other neighbors, so if the ties are fewer microseconds apart than each has peers, the inner ones tie again, and the row only comes apart from its ends. Twenty pairs a microsecond apart overlap until period 18, and fifty until period 48.
+- A quick peer may stop passing its neighbors in a group that stays tangled, as given above. Otherwise some groups would never settle: one quick peer with a task of 29s would circle forever past seven others that aren't quick.

@@ -82,7 +82,7 @@ test "quick peers with instant tasks in a full period don't keep tying" {
   expect_settled(edit network, 100m, 200m)
 }
 
-// Tied peers have no place, and go at most halfway to the next tie. See the question in NOTES.md.
+// Tied peers have no place, and go at most halfway to the next tie. See the limits in NOTES.md.
 test "ties that are too close together to break come apart from the outside, which takes longer" {
   (distance, apart_from, settled_from) = each((2us, 8m, 15m), (1us, 19m, 23m))
   var network = Network.new()
