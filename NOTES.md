@@ -1,13 +1,19 @@
 # Notes
 
+## Open questions
+- **May a turn be put off beyond the permitted range, or by more than half a period?** The ticket says that the next start is the later of the given time and the usual plan, but doesn't lift rule 1 or rule 2. Neighbors count on nobody planning more than a period and a half, or one miss could remove it. We kept both rules, so the next start can be before the given time: after a turn at 0s, with a range of 45s to 75s, a peer that's put off until 100s plans 75s. A program that mustn't go then still has to keep that time itself.
+- **May tied peers that are put off make the same move?** One server could give them all the same time, and the ticket doesn't lift rule 3. We kept it, so a tied peer's next start can be a few microseconds from the given time, as given below.
+
 ## Rules that must always hold
-1. My next turn is never planned outside my permitted range of the last, whatever I hear.
+1. My next turn is never planned outside my permitted range of the last, whatever I hear, and however long it's put off.
 2. One missed observation never removes a neighbor, even if the other reports are up to a period and a half late.
-3. Peers that took a turn at the same instant never make the same move once they know it, whether all, some or none are quick. If they learn it up to a period and a half late, they don't go on making the same move.
-4. If I'm quick and have a place, my turn never moves away from it or past it. Otherwise, unless I'm tied or waiting for late news, my turn moves toward the middle of the gap between my nearest neighbors, and never past it.
+3. Peers that took a turn at the same instant never make the same move once they know it, whether all, some or none are quick or put off. If they learn it up to a period and a half late, they don't go on making the same move.
+4. If I'm quick and have a place, my turn never moves away from it or past it. Otherwise, unless I'm tied or waiting for late news, my turn moves toward the middle of the gap between my nearest neighbors, and never past it. Neither applies to a turn that's later because it was put off.
 5. A neighbor that has left doesn't keep its room forever.
 6. I'm told that the period is overfull exactly when the tasks can't fit in it, and that the spacing has settled only when it's even and I'm not tied.
-7. Hurrying never causes a collision among peers that agree. If all are quick, have the same range, have a place, and go by the same turns, none of which overlap around the period, then their planned turns keep that order and don't overlap either, apart from 2 microseconds of rounding.
+7. Hurrying never causes a collision among peers that agree. If all are quick, have the same range, have a place, and go by the same turns, none of which overlap around the period, then their planned turns keep that order and don't overlap either, apart from 2 microseconds of rounding. That leaves out a turn that's later because it was put off.
+8. Putting off a turn never makes it earlier than it would have been.
+9. Putting off a turn affects that turn only. Once a turn is recorded, I answer just like a peer that took the same turns and was never put off.
 
 ## Other rules
 - A peer's place is found from its last turn and each neighbor's turn that its plan goes by. They keep their order around the period, with the shorter first of two at the same point. They're shifted so that each is followed by the same idle time, and the shifts add up to zero.
@@ -20,6 +26,8 @@
 - A move stops a microsecond after the end of our own task. A task that fills the period, to within a microsecond, may be due again before it has ended.
 - A peer that isn't tied moves no closer to a neighbor's start than three tie windows and a microsecond.
 - If a task and the one before it don't fit in the gap, they share it in proportion to their durations.
+- A turn that's put off is planned for the later of the given time and the usual plan. If that makes it later, it replaces the rules about the middle of the gap, a quick peer's place, approaching a neighbor and waiting for late news. It goes no further than `longest` or a period and a half after the last turn, whichever is less. A first turn has no such limit.
+- A tied peer whose turn is put off past its usual plan goes at the first microsecond, from the given time on, that none of the others can choose. If its range ends before that, it takes the last such microsecond. Either is less than a microsecond away for each peer in the tie.
 - A task is expected to take as long as it did last time. A second report of a turn corrects its duration.
 - A plan goes by each neighbor's turn that's nearest to our own last one, or the later of two that are equally near. A turn that starts a period or more after ours counts from our next.
 - Of a neighbor's turns that were reported before our own was recorded, only the latest two count. That's enough if ours is recorded less than a period after it started.
@@ -50,5 +58,6 @@
 - A tie window may, rarely, stop a late group from settling. Tied peers always plan different moves, but if their ranges differ or one hears later, they can land within the window again each time.
 - A report whose first copy was lost counts as late if it's the newest that we have from that neighbor, since a peer can't tell the two apart. So does a turn that's repeated after `forget`. Any other repeat leaves the plans as they'd be without it.
 - With a tie window of seconds, tied peers whose ranges differ can keep landing within it even if their news is prompt, whether or not they're quick.
+- Peers that are put off until the same time go together, or only microseconds apart if they know that they're tied. They spread from the turn after that.
 - A row of ties only microseconds apart may take quick peers longer than periods 8 and 15. A tied peer goes at most halfway to its other neighbors, so if the ties are fewer microseconds apart than each has peers, the inner ones tie again, and the row only comes apart from its ends. Twenty pairs a microsecond apart overlap until period 18, and fifty until period 48.
 - A quick peer may stop passing its neighbors in a group that stays tangled, as given above. Otherwise some groups would never settle: one quick peer with a task of 29s would circle forever past seven others that aren't quick.
