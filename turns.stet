@@ -64,6 +64,9 @@ pub type Peer {
 
   // Our first turn since a neighbor was last added or removed, if we've taken one.
   same_group_since: MonotonicTime? = none,
+
+  // The time that our next turn has been put off until. Only `next_start` looks at it.
+  put_off_until: MonotonicTime? = none,
 }
   claim @settings.problem() is none
   claim every method { @id == old @id and @settings == old @settings }
@@ -200,6 +203,7 @@ pub fn Peer.record_turn(edit self, turn: Turn) fails BadTurn {
   prove every id, other in @neighbors { other.is_late == (old self).is_late(id) }
 
   @last_turn = turn
+  @put_off_until = none
   @recent_turns.retain(own => turn.start - own.start <= @settings.period * 2)
   @recent_turns.push(turn)
   if @neighbors.any((_, other) => other.is_overtaken(@recent_turns, @settings)) {
@@ -316,6 +320,11 @@ pub fn Peer.forget(edit self, id: u64) {
   if @neighbors.swap_remove(id) is not none { @same_group_since = none }
 }
 
+// Puts off the next turn until the given time, unless it's due later anyway. Another call replaces
+// this one, and recording a turn ends it. The turn is still planned within the permitted range and
+// a period and a half of the last, so `next_start` may be before the time that was asked for.
+pub fn Peer.put_off(edit self, until: MonotonicTime) { @put_off_until = until }
+
 // Returns the last time that a neighbor is known to have been there, or none if it isn't a
 // neighbor.
 pub fn Peer.last_present(self, id: u64) -> MonotonicTime? { @neighbors.get(id)?.last_present }
@@ -369,6 +378,17 @@ pub fn Peer.next_start(self) -> MonotonicTime {
     result - last.start > @tie_heard_after(last)
   }
 
+  usual = @usual_start()
+  until = @put_off_until else return usual
+  if until <= usual { return usual }
+  last = @last_turn else return until
+
+  // Even if our range goes further, the neighbors only allow for a period and a half.
+  last.start + min(until - last.start, @settings.max_interval())
+}
+
+// When the next turn would start if it weren't put off.
+internal fn Peer.usual_start(self) -> MonotonicTime {
   last = @last_turn else return @first_start
   last.start + @interval_after(last)
 }

@@ -1,0 +1,107 @@
+// Putting off one turn.
+
+import turns { Peer, Settings }
+import ./helpers { at, hear, interval, minute, quick, started, turn }
+
+test "putting off a turn again replaces the time, and a time that has passed cancels it" {
+  var peer = started(1, minute, 2s)
+  for (until, start) in [(70s, 70s), (65s, 65s), (0s, 60s)] {
+    peer.put_off(at(until))
+    expect peer.next_start() == at(start)
+  }
+}
+
+test "a first turn can be put off" {
+  var peer = Peer.new(1, minute, at(10s))
+  peer.put_off(at(5s))
+  expect peer.next_start() == at(10s)
+  peer.put_off(at(25s))
+  expect peer.next_start() == at(25s)
+  peer.record_turn(turn(25s, 2s))
+  expect peer.next_start() == at(85s)
+}
+
+test "a turn that's taken early ends it, but one that's refused doesn't" {
+  var peer = Peer.new(1, minute, at(0s))
+  peer.put_off(at(65s))
+  expect peer.record_turn(turn(0s, -2s)) fails :negative_duration
+  expect peer.next_start() == at(65s)
+  peer.record_turn(turn(0s, 2s))
+  expect peer.next_start() == at(60s)
+}
+
+test "reports and forgetting still change the plan, but don't bring it before that time" {
+  var peer = started(1, minute, 2s)
+  hear(edit peer, 2, 22s, 2s)
+  peer.put_off(at(50s))
+  expect peer.next_start() == at(54s)
+  peer.put_off(at(57s))
+  expect peer.next_start() == at(57s)
+  hear(edit peer, 3, 50s, 2s)
+  expect peer.next_start() == at(64500ms)
+  peer.forget(3)
+  expect peer.next_start() == at(57s)
+}
+
+test "a quick peer that's put off keeps its shift" {
+  var peer = started(1, quick, 2s)
+  hear(edit peer, 2, 1s, 2s)
+  hear(edit peer, 3, 2s, 2s)
+  expect peer.next_start() == at(45750ms) and peer.shift() == -19s
+  peer.put_off(at(52s))
+  expect peer.next_start() == at(52s) and peer.shift() == -19s
+}
+
+test "a peer that's put off stays settled until it takes that turn" {
+  var peer = started(1, minute, 2s)
+  hear(edit peer, 2, 30s, 2s)
+  peer.record_turn(turn(60s, 2s))
+  hear(edit peer, 2, 90s, 2s)
+  expect peer.status() == :settled
+  peer.put_off(at(130s))
+  expect peer.next_start() == at(130s) and peer.status() == :settled
+  peer.record_turn(turn(130s, 2s))
+  expect peer.status() == :settling and peer.next_start() == at(182500ms)
+}
+
+test "a turn can be put off past a neighbor's, and while waiting for late news" {
+  var peer = started(1)
+  peer.record_turn(turn(65s))
+  peer.observe(2, turn(5s), at(65s))
+  hear(edit peer, 3, 70s)
+  expect interval(peer) == 60s
+  peer.put_off(at(137s))
+  expect peer.next_start() == at(137s)
+}
+
+test "a turn is put off no further than the range, or a period and a half, allows" {
+  (longest, limit) = each((60s, 60s), (75s, 75s), (1000h, 90s))
+  var peer = started(1, Settings { ..minute, longest })
+  peer.put_off(each(at(limit), at(limit + 1us), at(1h), MonotonicTime.distant_future()))
+  expect peer.next_start() == at(limit)
+
+  // What was left over doesn't carry on to the turn after.
+  peer.record_turn(turn(limit))
+  expect interval(peer) == 60s
+}
+
+test "a first turn has no range to stay in" {
+  var peer = Peer.new(1, minute, at(0s))
+  peer.put_off(at(1000h))
+  expect peer.next_start() == at(1000h)
+}
+
+test "one miss doesn't remove a neighbor with a wide range that keeps being put off" {
+  var slow = started(2, Settings { ..minute, longest: 1000h })
+  var peer = Peer.new(1, minute, at(0s))
+  hear(edit peer, 2, 0s)
+  for _ in 0..2 {
+    slow.put_off(slow.next_start() + 1m)
+    slow.record_turn(turn(slow.next_start() - at(0s)))
+  }
+
+  // We missed the first of those, and news of the second is a period and a half late.
+  last = slow.last_turn else panic("it has taken a turn")
+  peer.record_turn(turn(last.start - at(0s) + 90s))
+  expect peer.neighbor_ids() == [2]
+}
