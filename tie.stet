@@ -51,6 +51,16 @@ pub fn interval(
   marked_with_rank(wanted, rank, count, earliest, settings.max_interval())
 }
 
+// Tied peers may all be put off until the same time. So each takes the first interval from there on
+// that's marked with its rank, or the last in its range. With a count of 1, that's the one wanted.
+pub fn put_off_interval(wanted: Duration, rank: Size, count: Size, settings: Settings) -> Duration {
+  require rank < count and settings.problem() is none
+  require settings.min_interval() <= wanted <= settings.max_interval()
+
+  latest = min(wanted.micros() + count - 1, settings.max_interval().micros())
+  marked_with_rank(latest, rank, count, settings.min_interval(), settings.max_interval())
+}
+
 // Peers that are held up past their plans, by a task or by late news, would all go at once and tie
 // again. So a peer plans for after that, if it leaves an interval for each of them.
 fn earliest_interval(held_for: Duration, count: Size, settings: Settings) -> Duration {

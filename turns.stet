@@ -322,7 +322,8 @@ pub fn Peer.forget(edit self, id: u64) {
 
 // Puts off the next turn until the given time, unless it's due later anyway. Another call replaces
 // this one, and recording a turn ends it. The turn is still planned within the permitted range and
-// a period and a half of the last, so `next_start` may be before the time that was asked for.
+// a period and a half of the last, so `next_start` may be before the time that was asked for. A
+// tied peer's may be a few microseconds from it, so that no two make the same move.
 pub fn Peer.put_off(edit self, until: MonotonicTime) { @put_off_until = until }
 
 // Returns the last time that a neighbor is known to have been there, or none if it isn't a
@@ -384,7 +385,10 @@ pub fn Peer.next_start(self) -> MonotonicTime {
   last = @last_turn else return until
 
   // Even if our range goes further, the neighbors only allow for a period and a half.
-  last.start + min(until - last.start, @settings.max_interval())
+  wanted = min(until - last.start, @settings.max_interval())
+  tied = @tied_ids()
+  rank = tied.find(@id) else never
+  max(usual, last.start + tie.put_off_interval(wanted, rank, tied.size, @settings))
 }
 
 // When the next turn would start if it weren't put off.

@@ -1,7 +1,7 @@
 // Putting off one turn.
 
 import turns { Peer, Settings }
-import ./helpers { at, hear, interval, minute, quick, started, turn }
+import ./helpers { at, hear, heard_each_other, interval, minute, quick, started, turn }
 
 test "putting off a turn again replaces the time, and a time that has passed cancels it" {
   var peer = started(1, minute, 2s)
@@ -104,4 +104,47 @@ test "one miss doesn't remove a neighbor with a wide range that keeps being put 
   last = slow.last_turn else panic("it has taken a turn")
   peer.record_turn(turn(last.start - at(0s) + 90s))
   expect peer.neighbor_ids() == [2]
+}
+
+test "tied peers that are put off until the same time go microseconds apart, within their range" {
+  (until, first) = each((74s, 74s), (75s - 2us, 75s - 2us), (75s, 75s - 2us), (1h, 75s - 2us))
+  var peers = heard_each_other([(0s, 2s), (0s, 2s), (0s, 2s)], each(minute, quick))
+  for edit peer in peers { peer.put_off(at(until)) }
+  expect peers.map(interval).sorted() == [first, first + 1us, first + 2us]
+}
+
+test "a tied peer that's put off until another's plan doesn't make that move" {
+  var peers = heard_each_other([(0s, 2s), (0s, 2s)])
+  other_start = peers[1].next_start()
+  peers[0].put_off(other_start)
+  expect peers[0].next_start() == other_start + 1us
+}
+
+test "a tie that's heard after a turn was put off is still broken" {
+  var peers = [started(1), started(2)]
+  for edit peer in peers {
+    peer.put_off(at(70s))
+    expect peer.next_start() == at(70s)
+    hear(edit peer, 3 - peer.id, 0s)
+  }
+
+  expect peers.map(interval) == [70s, 70s + 1us]
+}
+
+type Micros = Int where 0 <= it <= 12
+type Delays = List<Micros> where 2 <= it.size <= 8
+
+test "tied peers in a narrow range are never put off to earlier, and differ if there's room" (
+  delays: Delays,
+  room: Micros,
+) {
+  settings = Settings { ..minute, shortest: 60s - 1us, longest: 60s + room * 1us }
+  var peers = heard_each_other(delays.map(_ => (0s, 0s)), settings)
+  for i, delay in delays {
+    usual = interval(peers[i])
+    peers[i].put_off(at(60s + delay * 1us))
+    expect usual <= interval(peers[i]) <= settings.longest
+  }
+
+  if delays.size <= room + 2 { expect Set.of(peers.map(interval)).size == peers.size }
 }
