@@ -17,6 +17,7 @@ type Model {
   late: Map<u64, Bool> = Map(),
   waits_until: Int = -1000,
   hurries_until: Int? = none,
+  not_before: Int = -1000,
   window: Int,
 }
 
@@ -82,6 +83,7 @@ fn Model.take_turn(edit self, own: Heard) {
   }
 
   @own = own
+  @not_before = -1000
   @own_turns = (@own_turns + [own]).filter(other => other.start >= own.start - 120)
   @wait_if_overtaken()
 }
@@ -109,6 +111,11 @@ fn Model.is_at_our_place(self, id: u64, own: Heard) -> Bool {
   @places(own).any(place => place.id == id and min(place.start, 60 - place.start) <= @window)
 }
 
+// The seconds from our last turn to our next, given what they'd be if it weren't put off.
+fn Model.put_off(self, own: Heard, usual: F64) -> F64 {
+  max(usual, F64(min(@not_before - own.start, 75)))
+}
+
 fn Model.status(self, tolerance_percent: Int) -> Status {
   var latest = @reports.filter(heard => @turns_after(heard) == 0)
   if @own is some(own) { latest.push(own) }
@@ -134,8 +141,8 @@ type Tens = Int where 0 <= it <= 9
 type Length = Int where 0 <= it <= 2
 type Percent = Int where 1 <= it <= 100
 
-// A turn started so many tens of seconds ago, and takes so many.
-type Call = record(Tens, Length) | observe(Id, Tens, Length) | forget(Id)
+// A turn started so many tens of seconds ago, and takes so many. One is put off for so many.
+type Call = record(Tens, Length) | observe(Id, Tens, Length) | forget(Id) | put_off(Tens)
 
 test "ties, plans and the status agree with a plain model after any history" (
   steps: List<(Tens, Call)>,
@@ -169,11 +176,19 @@ test "ties, plans and the status agree with a plain model after any history" (
         peer.forget(id)
         model.forget(id)
       }
+      :put_off(ahead) => {
+        model.not_before = now + 10 * ahead
+        peer.put_off(at(model.not_before * 1s))
+      }
     }
 
     expect peer.status() == model.status(tolerance_percent)
 
-    own = model.own else continue
+    own = model.own else {
+      expect peer.next_start() == at(max(0, model.not_before) * 1s)
+      continue
+    }
+
     places = model.places(own)
     tied = model.tied(own)
     expect peer.tied_ids()[0] == 0 and peer.tied_ids()[1..] == tied
@@ -191,13 +206,44 @@ test "ties, plans and the status agree with a plain model after any history" (
     // The model of a move has no window to stay clear of.
     is_hurrying = not (model.hurries_until is some(end) and own.start >= end)
     if is_quick and to_place is not none and (is_hurrying or not has_window) {
-      planned = model_quick_interval(others, own.length, is_hurrying)
+      planned = model.put_off(own, model_quick_interval(others, own.length, is_hurrying))
       expect (interval(peer).float_seconds() - planned).abs() < 0.000_003
     } else if tied.is_empty() and own.start < model.waits_until {
-      expect interval(peer) == 60s
+      expect interval(peer).float_seconds() == model.put_off(own, 60.0)
     } else if tied.is_empty() and not has_window {
-      planned = model_interval(others, own.length, has_late_news)
+      planned = model.put_off(own, model_interval(others, own.length, has_late_news))
       expect (interval(peer).float_seconds() - planned).abs() < 0.000_003
     }
+  }
+}
+
+fn Call.make(self, edit peer: Peer, now: Duration) {
+  match self {
+    :record(ago, length) => peer.record_turn(turn(now - ago * 10s, length * 10s)) catch _ {}
+    :observe(id, ago, length) => peer.observe(id, turn(now - ago * 10s, length * 10s), at(now))
+    :forget(id) => peer.forget(id)
+    :put_off(ahead) => peer.put_off(at(now + ahead * 10s))
+  }
+}
+
+test "a peer answers like one that's never put off, apart from a later start for that one turn" (
+  steps: List<(Tens, Call)>,
+  has_window: Bool,
+  is_quick: Bool,
+) {
+  settings = Settings { ..minute, tie_window: if has_window { 10s } else { 0s }, is_quick }
+  var peer = Peer.new(0, settings, at(0s)), plain = Peer.new(0, settings, at(0s))
+  var now = 0s, is_put_off = false
+  for (wait, call) in steps {
+    now += wait * 10s
+    last = peer.last_turn
+    call.make(edit peer, now)
+    if call is :put_off(_) { is_put_off = true } else { call.make(edit plain, now) }
+    if peer.last_turn != last { is_put_off = false }
+
+    expect peer.next_start() >= plain.next_start()
+    expect is_put_off or peer.next_start() == plain.next_start()
+    expect peer.status() == plain.status() and peer.shift() == plain.shift()
+    expect peer.neighbor_ids() == plain.neighbor_ids() and peer.tied_ids() == plain.tied_ids()
   }
 }

@@ -76,6 +76,12 @@ pub fn Network.join(
 // Removes a member without telling the others.
 pub fn Network.leave(edit self, id: u64) { @members.retain(member => member.peer.id != id) }
 
+// Puts off a member's next turn until a time on the network's clock.
+pub fn Network.put_off(edit self, index: Int, until: MonotonicTime) {
+  edit member = @members[index]
+  member.peer.put_off(until + member.skew)
+}
+
 pub fn Network.run(edit self, time: Duration) {
   end = @now + time
   loop {

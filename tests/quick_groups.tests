@@ -44,6 +44,20 @@ test "a quick group spreads as soon after half of it leaves, and after ten peers
   expect network.last_overlap < at(53m)
 }
 
+test "a quick peer that's put off past its neighbor takes a new place, with no overlap" {
+  var network = Network.new()
+  for id in 0..10 { network.join(u64(id), id * 6s, 1s, quick) }
+  run_to(edit network, 258s + 1us)
+  network.put_off(3, at(328s))
+  run_to(edit network, 329s)
+  starts =
+    network.members.map(member => member.peer.last_turn.map(last => last.start - member.skew))
+  expect starts[3] == at(328s) and starts[4] == at(324s)
+
+  expect_settled(edit network, 15m, 61m)
+  expect network.last_overlap < at(0s)
+}
+
 test "a group settles if only every other peer is quick" {
   var network = Network.new()
   for id in 0..10 {
