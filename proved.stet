@@ -195,16 +195,18 @@ pub proof fn shift_is_to_place(peer: Peer, last: Turn, shifts: [Int], idle: Int,
 
 pub proof fn quick_peers_never_pass_their_places(peer: Peer, last: Turn, shift: Duration) {
   require peer.settings.is_quick and peer.last_turn == last and peer.shift() == shift
+  require not peer.is_put_off()
 
   claim min(shift, 0s) <= peer.next_start() - last.start - peer.settings.period <= max(shift, 0s)
 }
 
 // Two quick peers go by the same turns, of which none overlap and b's is the next after a's. Then
-// a's planned turn ends by the time that b's starts. That's so of each pair around the period, so
-// the whole group keeps its order, whatever each has been through.
+// a's planned turn ends by the time that b's starts, unless a's is put off. That's so of each pair
+// around the period, so the whole group keeps its order, whatever each has been through.
 pub proof fn hurrying_causes_no_collision(a: Peer, b: Peer, a_last: Turn, b_last: Turn) {
   require a.last_turn == a_last and a.settings.is_quick and a.shift() is not none
   require b.last_turn == b_last and b.settings.is_quick and b.shift() is not none
+  require not a.is_put_off()
   require a.settings.period == b.settings.period
   require a.settings.shortest == b.settings.shortest and a.settings.longest == b.settings.longest
   require place.is_seen_from_second(a.ring(a_last), b.ring(b_last), a.settings.period)
@@ -230,7 +232,7 @@ proof fn takes_full_step(peer: Peer, last: Turn) {
 
   spec shift = place.shift_micros(peer.ring(last), peer.settings.period)
   spec wanted = peer.settings.period.micros() + shift - shift / 4
-  claim (peer.next_start() - last.start).micros() == min(
+  claim (peer.usual_start() - last.start).micros() == min(
     max(wanted, peer.settings.min_interval().micros()),
     peer.settings.max_interval().micros(),
   )
@@ -257,13 +259,14 @@ pub proof fn tied_peers_have_not_settled(peer: Peer) {
 }
 
 // Something that can happen to a peer, short of being told to forget a neighbor.
-pub type Event = own_turn(Turn) | report(u64, Turn, MonotonicTime)
+pub type Event = own_turn(Turn) | report(u64, Turn, MonotonicTime) | put_off(MonotonicTime)
 
 // The caller carries on after a call that's refused.
 fn apply(edit peer: Peer, event: Event) {
   match event {
     :own_turn(turn) => peer.record_turn(turn) catch _ {}
     :report(id, turn, now) => peer.observe(id, turn, now) catch _ {}
+    :put_off(until) => peer.put_off(until)
   }
 }
 
@@ -294,6 +297,7 @@ pub fn miss_one_turn(
       :own_turn(turn) => is_on_time(awaited, turn.start, peer, task_time)
       :report(other, turn, _) =>
         not (other == id and turn.start >= heard.start and 0s <= turn.duration < task_time)
+      :put_off(_) => true
     }
   }
 
@@ -356,4 +360,42 @@ pub fn outlast_departure(
   }
 
   peer.record_turn(last)
+}
+
+// Being put off changes no answer but the next start, and never makes that earlier.
+pub proof fn putting_off_only_delays(peer: Peer, plain: Peer) {
+  require peer.is_like(plain) and not plain.is_put_off()
+
+  claim peer.usual_start() == plain.next_start() and peer.next_start() >= plain.next_start()
+  claim peer.status() == plain.status() and peer.shift() == plain.shift()
+  claim peer.neighbor_ids() == plain.neighbor_ids() and peer.tied_ids() == plain.tied_ids()
+}
+
+pub type Call = event(Event) | forget(u64)
+
+// Two peers get the same calls, except that `plain` is never put off. They stay alike, so the rule
+// above applies all along, and once they've recorded a turn there's no telling them apart.
+pub fn putting_off_affects_one_turn(edit peer: Peer, edit plain: Peer, calls: [Call], turn: Turn) {
+  proved require identical(peer, plain)
+
+  claim if succeeds { identical(peer, plain) }
+
+  for call in calls {
+    invariant peer.is_like(plain)
+
+    match call {
+      :event(:put_off(until)) => peer.put_off(until)
+      :event(event) => {
+        apply(edit peer, event)
+        apply(edit plain, event)
+      }
+      :forget(id) => {
+        peer.forget(id)
+        plain.forget(id)
+      }
+    }
+  }
+
+  peer.record_turn(turn)
+  plain.record_turn(turn)
 }

@@ -57,6 +57,9 @@ pub fn put_off_interval(wanted: Duration, rank: Size, count: Size, settings: Set
   require rank < count and settings.problem() is none
   require settings.min_interval() <= wanted <= settings.max_interval()
 
+  claim settings.min_interval() <= result <= settings.max_interval()
+  claim if settings.can_separate(count) { result.micros() % count == rank }
+
   latest = min(wanted.micros() + count - 1, settings.max_interval().micros())
   marked_with_rank(latest, rank, count, settings.min_interval(), settings.max_interval())
 }

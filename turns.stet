@@ -95,7 +95,9 @@ pub fn Peer.new(id: u64, settings: Settings, first_start: MonotonicTime) -> Peer
     result.last_turn is none and result.next_start() == first_start
   }
 
-  claim if succeeds { result.neighbor_ids().is_empty() }
+  claim if succeeds {
+    result.neighbor_ids().is_empty() and result.put_off_until is none
+  }
 
   if settings.problem() is some(problem) { fail problem }
   Peer { id, settings, first_start, listening_since: first_start }
@@ -109,6 +111,7 @@ pub fn Peer.record_turn(edit self, turn: Turn) fails BadTurn {
       or (old @last_turn is some(last) and turn.start <= last.start)
       or not has_time_after(turn, @settings))
   claim if succeeds { @last_turn == turn } else { identical(self, old self) }
+  claim if succeeds { @put_off_until is none }
   claim if succeeds {
     every id: u64 {
       @neighbors.has(id)
@@ -197,7 +200,7 @@ pub fn Peer.record_turn(edit self, turn: Turn) fails BadTurn {
   if @same_group_since is none or @neighbors.size < known { @same_group_since = turn.start }
 
   free_at = @free_at(turn)
-  for _, edit other in @neighbors { other.begin_round(turn, free_at, @settings) }
+  begin_round(edit @neighbors, turn, free_at, @settings)
 
   // This step makes the proof about late news quicker.
   prove every id, other in @neighbors { other.is_late == (old self).is_late(id) }
@@ -209,6 +212,16 @@ pub fn Peer.record_turn(edit self, turn: Turn) fails BadTurn {
   if @neighbors.any((_, other) => other.is_overtaken(@recent_turns, @settings)) {
     @overtook_at = turn.start
   }
+}
+
+// This is a function of its own so that a proof can see that it does the same to two peers alike.
+fn begin_round(
+  edit neighbors: Map<u64, Neighbor>,
+  own: Turn,
+  free_at: MonotonicTime,
+  settings: Settings,
+) {
+  for _, edit other in neighbors { other.begin_round(own, free_at, settings) }
 }
 
 // The earliest that a plan could have had us start the turn after our last, which is `next`.
@@ -324,7 +337,11 @@ pub fn Peer.forget(edit self, id: u64) {
 // this one, and recording a turn ends it. The turn is still planned within the permitted range and
 // a period and a half of the last, so `next_start` may be before the time that was asked for. A
 // tied peer's may be a few microseconds from it, so that no two make the same move.
-pub fn Peer.put_off(edit self, until: MonotonicTime) { @put_off_until = until }
+pub fn Peer.put_off(edit self, until: MonotonicTime) {
+  claim identical(self, Peer { ..old self, put_off_until: until })
+
+  @put_off_until = until
+}
 
 // Returns the last time that a neighbor is known to have been there, or none if it isn't a
 // neighbor.
@@ -350,11 +367,17 @@ pub fn Peer.next_start(self) -> MonotonicTime {
     @settings.period.micros() <= 2 * (result - last.start).micros() <= 3 * @settings.period.micros()
   }
 
-  claim if @last_turn is some(last) and @tied_ids().size == 1 {
+  // Putting a turn off only ever makes it later, and otherwise changes nothing.
+  claim result >= @usual_start()
+  claim if @is_put_off() { @is_put_off_start(result) } else { result == @usual_start() }
+
+  claim if @last_turn is some(last) and @tied_ids().size == 1 and not @is_put_off() {
     @is_untied_move(last, result - last.start - @settings.period)
   }
 
-  claim if @last_turn is some(last) { @is_full_step_if_free(last, result - last.start) }
+  claim if @last_turn is some(last) and not @is_put_off() {
+    @is_full_step_if_free(last, result - last.start)
+  }
 
   // A task that's shorter than the period, by over a microsecond for each peer in a tie, is never
   // due again before it has ended.
@@ -395,6 +418,29 @@ pub fn Peer.next_start(self) -> MonotonicTime {
 internal fn Peer.usual_start(self) -> MonotonicTime {
   last = @last_turn else return @first_start
   last.start + @interval_after(last)
+}
+
+// Whether two peers are in the same state, apart from having been put off.
+pub spec fn Peer.is_like(self, other: Peer) -> Bool {
+  identical(self, Peer { ..other, put_off_until: @put_off_until })
+}
+
+// Whether the next turn has been put off until after it would have started.
+pub spec fn Peer.is_put_off(self) -> Bool {
+  @put_off_until is some(until) and until > @usual_start()
+}
+
+// Whether a start is at the time that it was put off until, or else as late as the range and a
+// period and a half allow. A tied peer's may be off by less than a microsecond for each in the tie,
+// and is only early if it's that close to the limit.
+spec fn Peer.is_put_off_start(self, start: MonotonicTime) -> Bool {
+  until = @put_off_until else return false
+  last = @last_turn else return start == until
+
+  limit = min(@settings.longest.micros(), 3 * @settings.period.micros() / 2)
+  wanted = min((until - last.start).micros(), limit)
+  slack = @tied_ids().size - 1
+  min(wanted, limit - slack) <= (start - last.start).micros() <= wanted + slack
 }
 
 // Returns how far this peer's last turn is from its place, which is negative if that's earlier. Its
