@@ -58,6 +58,6 @@
 - A tie window may, rarely, stop a late group from settling. Tied peers always plan different moves, but if their ranges differ or one hears later, they can land within the window again each time.
 - A report whose first copy was lost counts as late if it's the newest that we have from that neighbor, since a peer can't tell the two apart. So does a turn that's repeated after `forget`. Any other repeat leaves the plans as they'd be without it.
 - With a tie window of seconds, tied peers whose ranges differ can keep landing within it even if their news is prompt, whether or not they're quick.
-- Peers that are put off until the same time go together, or only microseconds apart if they know that they're tied. They spread from the turn after that.
+- Peers that are put off until the same time go together, or only microseconds apart if they agree that they're tied. They spread from the turn after that.
 - A row of ties only microseconds apart may take quick peers longer than periods 8 and 15. A tied peer goes at most halfway to its other neighbors, so if the ties are fewer microseconds apart than each has peers, the inner ones tie again, and the row only comes apart from its ends. Twenty pairs a microsecond apart overlap until period 18, and fifty until period 48.
 - A quick peer may stop passing its neighbors in a group that stays tangled, as given above. Otherwise some groups would never settle: one quick peer with a task of 29s would circle forever past seven others that aren't quick.

@@ -30,6 +30,7 @@ In your own loop, wait for `next_start()` or for news of another peer, whichever
 | `next_start()` | Says when to take the next turn. If that has passed, take it now. |
 | `record_turn(turn)` | Records a turn of your own, and removes neighbors that have been silent too long. |
 | `observe(id, turn, now)` | Reports another peer's turn. Reports may be late, repeated or out of order. The first of each turn should come within a period and a half of its start. |
+| `put_off(until)` | [Puts off the next turn](#putting-off-a-turn) until that time, as far as your range allows. |
 | `status()` | Returns `:settling`, `:settled`, or `:overfull` if the tasks add up to more than the period. |
 | `shift()` | Says how far your last turn is from your place in the whole group, which is negative if that's earlier, or none if you have no place. It works whether or not you're quick. |
 | `forget(id)` | Removes a neighbor that you know has left. |
@@ -58,14 +59,23 @@ Unless peers are quick, settling takes longer with the square of the group's siz
 
 With a `tie_window`, late peers can, rarely, keep landing within it of each other. Of 550,000 runs of 2 to 6 peers with late news, 22 never settled: 19 with a window of 1s, 3 with 30ms, and none with 0s.
 
-`next_start` and `status` look at every neighbor, which took under 0.1s with a million. `shift` and a quick peer's `next_start` also sort them, and took under 0.2s.
+`next_start` and `status` look at every neighbor, which took under 0.1s with a million. `shift` and a quick peer's `next_start` also sort them, and took about 0.2s. Putting off the turn added under 0.05s.
 
 [demo/main.stet](demo/main.stet) is a whole program to start from. It draws peers that tie, spread out, overfill the period and recover. Build it with `stet build demo/main.stet -o tmp/demo`, and run `tmp/demo`. [NOTES.md](NOTES.md) has the finer rules.
+
+## Putting off a turn
+If a server says to retry later, or your radio is busy, call `put_off(until)` once. The next start is then the later of that time and what the peer would have planned anyway, whatever it hears or forgets meanwhile. It works before the first turn too.
+
+Another call replaces the time, so one that has passed cancels it. Recording a turn ends it, even if that turn was early, and the next is planned as usual. The status, the shift and the neighbors don't change. A turn that's put off may pass or overlap a neighbor's, and the group then spreads again.
+
+There are two exceptions:
+- **The next start can be before your time.** After the first turn, it's never beyond `longest`, or a period and a half after your last turn, since the neighbors could otherwise take you to have left. With a range of 45s to 75s and a turn at 0s, putting off until 100s gives 75s. So compare `next_start()` with your time, and if you really mustn't go, wait. A late turn is accepted, but one miss may then be enough for a neighbor to remove you.
+- **Tied peers still move differently,** even if they're given the same time. Each may go up to a microsecond later for every other peer in the tie, or that much earlier at the end of its range.
 
 ## Quick spreading
 A peer's *place* is where its turn lands if the group's turns keep their order, and are shifted so that each is followed by the same idle time and the shifts add up to zero. A peer with `is_quick: true` moves toward its place. There's no place before the first turn, while the peer is tied or waiting, while any neighbor's news is late, or if the tasks don't fit. A quick peer then plans like any other.
 
-**Choose it** for a group of about ten or more whose turns are reported promptly, above all if they may start together, as after a power cut. Take up to 100 quick peers with a period of 60s, a range of 45s to 75s, the other defaults and tasks that fill at most half the period, whose turns are reported as they start or end. No turns overlap from period 8 on, and all are settled from period 15. The same counts hold from the last arrival, or from when everyone has removed the last peer to leave. The one exception that we know of is a row of ties only microseconds apart (see NOTES.md).
+**Choose it** for a group of about ten or more whose turns are reported promptly, above all if they may start together, as after a power cut. Take up to 100 quick peers with a period of 60s, a range of 45s to 75s, the other defaults and tasks that fill at most half the period, whose turns are reported as they start or end. No turns overlap from period 8 on, and all are settled from period 15. The same counts hold from the last arrival, or from when everyone has removed the last peer to leave. Unless turns are put off, the one exception that we know of is a row of ties only microseconds apart (see NOTES.md).
 
 Other groups still settle, so you can turn it on a few machines at a time. **It gains little:**
 - In a group of five or fewer, which settles about as soon without it.
@@ -78,27 +88,28 @@ It gains less if peers start within a `tie_window` of each other, since tied pee
 ## What's proved
 The proofs are about what a peer has been told. Reporting turns truly, and taking your own on time, is up to you.
 
-- **Range.** The next turn is always planned within the permitted range of the last, whatever was observed. It never moves by more than half a period. It's after the end of your last task, if that was shorter than the period by over a microsecond (or one for each peer in a tie).
+- **Range.** The next turn is always planned within the permitted range of the last, whatever was observed and however long it's put off. It never moves by more than half a period. It's after the end of your last task, if that was shorter than the period by over a microsecond (or one for each peer in a tie).
 - **Misses.** One missed observation never removes a neighbor. That holds if its turns are no further apart than your `longest` or a period and a half, which is the most that any peer plans, and you hear of the other turns within that long of their starts. If its tasks are all reported to take longer still, its turns may be that far apart, and announced as they end.
 - **Departures.** A neighbor is removed at your first turn after the silence limit, and repeating turns that ended before it left can't put that off. The limit is exactly the one in NOTES.md, usually four and a half periods, up to the 36,000 years that a Duration holds. `forget` removes the neighbor that it's given, and restarts a quick peer's eight periods. It changes nothing else.
 - **Noticing a tie.** A tie, exact or within `tie_window`, is noticed if it's reported before your next turn is recorded, and within the silence limit. The report may come before you record your own turn, as long as no more than one later turn of that neighbor's does too. A neighbor only counts as tied if it was reported to share one of your turns, or its place in the period is within the window of yours.
 - **A late tie.** A new neighbor's tie is noticed if it's reported within a period and a half, however many turns you've taken since, unless its task outlasts yours and is reported by its end. You then plan for after the report, if your range allows. The only turns of your own that are kept are from the last two periods.
-- **Breaking a tie.** Peers that agree on who was tied never plan the same interval, even with different ranges, durations and neighbors. Each needs a microsecond of range, within half a period of the period, for every peer in the tie. If each has that much after its own task has ended, then two of them also move differently when either task holds them up.
+- **Breaking a tie.** Peers that agree on who was tied never plan the same interval, even with different ranges, durations and neighbors, and whichever are put off. Each needs a microsecond of range, within half a period of the period, for every peer in the tie. If each has that much after its own task has ended, then two of them also move differently when either task holds them up.
 - **Moving.** For a peer that isn't tied, and isn't a quick one with a place, `next_start` moves toward the middle of the gap between its nearest neighbors and never past it, and goes less than a quarter of the way to any neighbor's start. It only stays still if it's alone, at the middle or waiting, or its range or a very close neighbor is in the way. Only a late report can make it wait, and a repeat of a known turn never counts as one. The middle leaves equal idle time on each side, or shares the gap in proportion if the tasks don't fit. The proof includes which of a neighbor's turns the plan goes by, and its place in the period.
 - **The shift.** It's none exactly when there's no place, as listed above. Otherwise it's less than a microsecond short of the exact shift, and never past it.
 - **Moving quickly.** A quick peer with a place never moves away from it or past it. It only stays still if it's there, its range is in the way, or it has stopped passing its neighbors and is within 4 microseconds of a tie. It never stops passing them unless some turns overlap.
 - **No collisions.** Take two quick peers with the same period and range, that each have a place and go by the same turns in the same order. If none of those overlap, and one peer's is the next after the other's, then the first one's planned turn ends by the time that the second's starts. That holds for each such pair around the period.
+- **Putting off.** It never makes the next start earlier. The start is the later of the given time and the usual plan, apart from the two exceptions above. If the given time is the later, **Moving** and **Moving quickly** don't apply to that turn, and it may run into the next peer's. Another call replaces the time, a recorded turn ends it, and no other call changes it. The status, the shift, the neighbors and the ties are those of a peer that got the same calls and was never put off. Once both have recorded a turn, they're exactly alike.
 - **Overfull.** The status is `:overfull` exactly when the latest known durations add up to more than the period.
 - **Settled.** Otherwise it's `:settled` exactly when you've listened for a period, you're neither tied nor at a neighbor's last known place, and every peer's latest known turn is followed by an equal share of the idle time, within the tolerance. Your last task and a neighbor's latest then overlap by no more than the tolerance. A tie that you haven't heard of yet can't count.
 - **Refusals.** `Peer.new` accepts exactly the settings that NOTES.md allows. A turn or a report that's refused changes nothing, and no call on a peer panics.
 
 ## What's only tested
-- That groups do spread evenly and settle, in simulations with arrivals, departures, ties, lost reports, turns that are announced and recorded as they end, late news, mixed ranges, full periods, and clocks that disagree, and with all, some or none of the peers quick.
+- That groups do spread evenly and settle, in simulations with arrivals, departures, ties, turns that are put off, lost reports, turns that are announced and recorded as they end, late news, mixed ranges, full periods, and clocks that disagree, and with all, some or none of the peers quick.
 - How soon quick groups spread, and when a quick peer stops passing its neighbors.
 - That a quick peer with no place plans exactly the same start as one that isn't quick.
 - How far a move goes: three quarters of the way to the middle if nothing is in the way, and no closer to a neighbor than three tie windows.
 - When a peer with late news waits, that it stops waiting, and that it goes at most an eighth of the way to a neighbor.
 - That a late tie with a known neighbor is broken, and that repeating a prompt report changes no plan.
-- Where tied peers go: in order of their ids if their ranges and tasks are alike and they hear together, and no more than halfway to their other neighbors if their tasks end, and they hear, within a period.
+- Where tied peers go, unless they're put off: in order of their ids if their ranges and tasks are alike and they hear together, and no more than halfway to their other neighbors if their tasks end, and they hear, within a period.
 - That peers which missed different parts of a tie still move differently. That's very likely, but not certain.
 - Which reason a refusal gives, and just where the clock's range ends.
