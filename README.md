@@ -86,30 +86,30 @@ Other groups still settle, so you can turn it on a few machines at a time. **It 
 It gains less if peers start within a `tie_window` of each other, since tied peers move as usual. And if tasks of very different lengths still overlap eight periods after the last arrival or departure, a quick peer stops passing its neighbors until they don't. Otherwise some groups would never settle.
 
 ## What's proved
-The proofs are about what a peer has been told. Reporting turns truly, and taking your own on time, is up to you.
+The proofs are about what a peer has been told. Reporting turns truly, and taking your own on time, is up to you. **Moving**, **Moving quickly** and **No collisions** don't cover a turn that's later because it was put off.
 
 - **Range.** The next turn is always planned within the permitted range of the last, whatever was observed and however long it's put off. It never moves by more than half a period. It's after the end of your last task, if that was shorter than the period by over a microsecond (or one for each peer in a tie).
-- **Misses.** One missed observation never removes a neighbor. That holds if its turns are no further apart than your `longest` or a period and a half, which is the most that any peer plans, and you hear of the other turns within that long of their starts. If its tasks are all reported to take longer still, its turns may be that far apart, and announced as they end.
-- **Departures.** A neighbor is removed at your first turn after the silence limit, and repeating turns that ended before it left can't put that off. The limit is exactly the one in NOTES.md, usually four and a half periods, up to the 36,000 years that a Duration holds. `forget` removes the neighbor that it's given, and restarts a quick peer's eight periods. It changes nothing else.
+- **Misses.** One missed observation never removes a neighbor. That holds if its turns are no further apart than your `longest` or a period and a half, which is the most that any peer plans, and you hear of the other turns within that long of their starts. If all its tasks are reported to take longer than that, the length of a task is the limit instead.
+- **Departures.** A neighbor is removed at your first turn after the silence limit in NOTES.md, which is usually four and a half periods. Repeating a report can delay that, but the limit never counts from later than the end of the neighbor's last turn. `forget` removes the neighbor that it's given, and restarts a quick peer's eight periods. It changes nothing else.
 - **Noticing a tie.** A tie, exact or within `tie_window`, is noticed if it's reported before your next turn is recorded, and within the silence limit. The report may come before you record your own turn, as long as no more than one later turn of that neighbor's does too. A neighbor only counts as tied if it was reported to share one of your turns, or its place in the period is within the window of yours.
 - **A late tie.** A new neighbor's tie is noticed if it's reported within a period and a half, however many turns you've taken since, unless its task outlasts yours and is reported by its end. You then plan for after the report, if your range allows. The only turns of your own that are kept are from the last two periods.
-- **Breaking a tie.** Peers that agree on who was tied never plan the same interval, even with different ranges, durations and neighbors, and whichever are put off. Each needs a microsecond of range, within half a period of the period, for every peer in the tie. If each has that much after its own task has ended, then two of them also move differently when either task holds them up.
+- **Breaking a tie.** Peers that agree on who was tied never plan the same interval, even with different ranges, durations and neighbors, and whichever are put off. The intervals may differ by just a microsecond. Each peer's range needs a microsecond for every peer in the tie, not counting moves of over half a period. If that much is left after its own task ends, two peers also move differently when they have to wait for either one's task.
 - **Moving.** For a peer that isn't tied, and isn't a quick one with a place, `next_start` moves toward the middle of the gap between its nearest neighbors and never past it, and goes less than a quarter of the way to any neighbor's start. It only stays still if it's alone, at the middle or waiting, or its range or a very close neighbor is in the way. Only a late report can make it wait, and a repeat of a known turn never counts as one. The middle leaves equal idle time on each side, or shares the gap in proportion if the tasks don't fit. The proof includes which of a neighbor's turns the plan goes by, and its place in the period.
 - **The shift.** It's none exactly when there's no place, as listed above. Otherwise it's less than a microsecond short of the exact shift, and never past it.
 - **Moving quickly.** A quick peer with a place never moves away from it or past it. It only stays still if it's there, its range is in the way, or it has stopped passing its neighbors and is within 4 microseconds of a tie. It never stops passing them unless some turns overlap.
-- **No collisions.** Take two quick peers with the same period and range, that each have a place and go by the same turns in the same order. If none of those overlap, and one peer's is the next after the other's, then the first one's planned turn ends by the time that the second's starts. That holds for each such pair around the period.
-- **Putting off.** It never makes the next start earlier. The start is the later of the given time and the usual plan, apart from the two exceptions above. If the given time is the later, **Moving** and **Moving quickly** don't apply to that turn, and it may run into the next peer's. Another call replaces the time, a recorded turn ends it, and no other call changes it. The status, the shift, the neighbors and the ties are those of a peer that got the same calls and was never put off. Once both have recorded a turn, they're exactly alike.
+- **No collisions.** Take two quick peers with the same period and range, that each have a place and go by the same turns in the same order. If none of those overlap, and one peer's is the next after the other's, then the first one's planned turn ends by the time that the second's starts. That holds for each such pair around the period. Peers can still collide while they go by different turns, as they may after an arrival or a departure.
+- **Putting off.** It never makes the next start earlier. The start is the later of the given time and the usual plan, but never beyond `longest` or a period and a half after your last turn. A tied peer's may be off by a microsecond for every other peer in the tie. Another call replaces the time, a recorded turn ends it, and no other call changes it. The status, the shift, the neighbors and the ties are those of a peer that got the same calls and was never put off. Once both have recorded a turn, they're exactly alike.
 - **Overfull.** The status is `:overfull` exactly when the latest known durations add up to more than the period.
 - **Settled.** Otherwise it's `:settled` exactly when you've listened for a period, you're neither tied nor at a neighbor's last known place, and every peer's latest known turn is followed by an equal share of the idle time, within the tolerance. Your last task and a neighbor's latest then overlap by no more than the tolerance. A tie that you haven't heard of yet can't count.
 - **Refusals.** `Peer.new` accepts exactly the settings that NOTES.md allows. A turn or a report that's refused changes nothing, and no call on a peer panics.
 
 ## What's only tested
-- That groups do spread evenly and settle, in simulations with arrivals, departures, ties, turns that are put off, lost reports, turns that are announced and recorded as they end, late news, mixed ranges, full periods, and clocks that disagree, and with all, some or none of the peers quick.
+- That groups do spread evenly and settle, in simulations with arrivals, departures, ties, turns that are put off, lost reports, turns that are announced and recorded as they end, late news, mixed ranges, full periods, and clocks that disagree but run at the same rate, and with all, some or none of the peers quick.
 - How soon quick groups spread, and when a quick peer stops passing its neighbors.
 - That a quick peer with no place plans exactly the same start as one that isn't quick.
 - How far a move goes: three quarters of the way to the middle if nothing is in the way, and no closer to a neighbor than three tie windows.
 - When a peer with late news waits, that it stops waiting, and that it goes at most an eighth of the way to a neighbor.
-- That a late tie with a known neighbor is broken, and that repeating a prompt report changes no plan.
+- That a late tie with a known neighbor is broken, and that repeating a prompt report of an instant task changes no plan. With a longer task, a repeat can keep a departed neighbor for longer (see [REVIEWS.md](REVIEWS.md)).
 - Where tied peers go, unless they're put off: in order of their ids if their ranges and tasks are alike and they hear together, and no more than halfway to their other neighbors if their tasks end, and they hear, within a period.
-- That peers which missed different parts of a tie still move differently. That's very likely, but not certain.
+- That peers which missed different parts of a tie still move differently. That's very likely, unless they're put off until the same time.
 - Which reason a refusal gives, and just where the clock's range ends.
