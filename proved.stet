@@ -51,6 +51,20 @@ pub fn tie_two(edit a: Peer, edit b: Peer, a_turn: Turn, b_turn: Turn) {
 
 pub data Report { id: u64, turn: Turn, now: MonotonicTime }
 
+// A peer isn't yet overdue when a report comes. If it's tied afterward, the report hasn't made it
+// overdue, so it takes its turn just when it plans to, and no two peers plan the same.
+pub fn report_leaves_tied_peer_on_time(edit peer: Peer, report: Report) {
+  proved require peer.next_start() >= report.now
+
+  claim if peer.last_turn is some(last)
+      and peer.tied_ids().size > 1
+      and peer.settings.can_separate_after(report.now - last.start - 1us, peer.tied_ids().size) {
+    peer.next_start() >= report.now
+  }
+
+  peer.observe(report.id, report.turn, report.now)
+}
+
 // We hear of a tie while our task runs, among other reports, and only then record our turn. The tie
 // is noticed, even if that neighbor has gone again, at `next`.
 pub fn tie_before_recording(

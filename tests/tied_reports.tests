@@ -1,6 +1,7 @@
 // Reports that arrive while tied peers are waiting for their next turns.
 
-import ./helpers { at }
+import turns { Peer, Settings }
+import ./helpers { at, minute, turn }
 import ./network { Conditions, Network }
 
 // Peers 1 to count tie at 0s, and the next peer starts a turn at 1s.
@@ -44,4 +45,65 @@ test "a long task that's reported as it ends doesn't make tied peers go at once"
   var network = tie_and_one_more(4, 1s, 54s, Conditions { reports_at_end: true })
   starts = second_turns(edit network)
   expect Set.of(starts).size == 4 and starts.all(start => 45s <= start <= 75s)
+}
+
+type Seconds = Int where 0 <= it <= 59
+type Lateness = Int where 0 <= it <= 90
+type Longest = Int where 60 <= it <= 90
+type OtherId = u64 where 10 <= it <= 12
+
+// The report comes so long after the one before. Peers whose bits are set miss it.
+data News { wait: Seconds, missed_by: u8, id: OtherId, lateness: Lateness, length: Seconds }
+type Lengths = List<Seconds> where 2 <= it.size <= 8
+type Tie = exact | staggered | put_off(Lateness)
+
+// Peers that took tasks of these lengths at 0s, or a millisecond apart, and know that they're tied.
+fn Tie.peers(self, lengths: Lengths, longest: Duration) -> List<Peer> {
+  (stagger, tie_window) = if self == :staggered { (1ms, 20ms) } else { (0s, 0s) }
+  turns = List.filled_by(lengths.size, i => turn(i * stagger, lengths[i] * 1s))
+  List.filled_by(turns.size, i => {
+    var peer = Peer.new(u64(i), Settings { ..minute, longest, tie_window }, at(0s))
+    peer.record_turn(turns[i])
+    for id, other in turns { peer.observe(u64(id), other, at(turns.size * stagger)) }
+    if self is :put_off(until) { peer.put_off(at(until * 1s)) }
+    peer
+  })
+}
+
+// When a peer really goes, if it takes its turn when that's due or at once if it has passed. The
+// reports come on whole seconds, so any that it hears leaves plenty of its range.
+fn next_turn(edit peer: Peer, reports: [News]) -> MonotonicTime {
+  var now = 0s
+  for news in reports {
+    arrives = now + news.wait * 1s
+    if peer.next_start() <= at(arrives) { break }
+    now = arrives
+    if ((news.missed_by >> Int(peer.id)) & 1) == 1 { continue }
+    peer.observe(news.id, turn(now - news.lateness * 1s, news.length * 1s), at(now))
+  }
+
+  max(peer.next_start(), at(now))
+}
+
+test "peers that agree that they're tied go at different instants, whatever they hear meanwhile" (
+  lengths: Lengths,
+  tie: Tie,
+  longest: Longest,
+  reports: List<News>,
+  last: News,
+) {
+  // A last report is tried at every second that's left, of a turn just after the tie.
+  before = reports.first_items(each(0, 1, 4))
+  elapsed = before.sum(news => news.wait)
+  for wait in 0..60 {
+    if not (45 <= elapsed + wait <= 90) { continue }
+    closing = News { ..last, wait, lateness: elapsed + wait - 1 }
+    var peers = tie.peers(lengths, longest * 1s), taken = Set<(List<u64>, Int)>()
+    for edit peer in peers {
+      start = next_turn(edit peer, before + [closing])
+      move = (peer.tied_ids(), (start - at(0s)).micros())
+      expect not taken.has(move)
+      taken.add(move)
+    }
+  }
 }
