@@ -3,6 +3,7 @@
 ## Open questions
 - **May a turn be put off beyond the permitted range, or by more than half a period?** The ticket says that the next start is the later of the given time and the usual plan, but doesn't lift rule 1 or rule 2. Neighbors count on nobody planning more than a period and a half, or one miss could remove it. We kept both rules, so the next start can be before the given time: after a turn at 0s, with a range of 45s to 75s, a peer that's put off until 100s plans 75s. A program that mustn't go then still has to keep that time itself.
 - **May tied peers that are put off make the same move?** One server could give them all the same time, and the ticket doesn't lift rule 3. We kept it, so a tied peer's next start can be a few microseconds from the given time, as given below.
+- **Do tied peers need different instants even if their last turns started apart,** as they can with a tie window or a late tie? They always plan different intervals, and a microsecond each isn't room enough to promise both. We kept the intervals. The instants can then be the same if the peers are put off until one time, or have only microseconds to divide, and otherwise by a chance of about one in the microseconds that they divide.
 
 ## Rules that must always hold
 1. My next turn is never planned outside my permitted range of the last, whatever I hear, and however long it's put off.
@@ -14,6 +15,7 @@
 7. Hurrying never causes a collision among peers that agree. If all are quick, have the same range, have a place, and go by the same turns, none of which overlap around the period, then their planned turns keep that order and don't overlap either, apart from 2 microseconds of rounding. That leaves out a turn that's later because it was put off.
 8. Putting off a turn never makes it earlier than it would have been.
 9. Putting off a turn affects that turn only. Once a turn is recorded, I answer just like a peer that took the same turns and was never put off.
+10. Peers that agree that they're tied never take their next turns at the same instant because of a report, if their range has room. See the open question.
 
 ## Other rules
 - A peer's place is found from its last turn and each neighbor's turn that its plan goes by. They keep their order around the period, with the shorter first of two at the same point. They're shifted so that each is followed by the same idle time, and the shifts add up to zero.
@@ -34,6 +36,7 @@
 - A neighbor whose turn was missed is taken to be at the same place in the period, for ties too. If its news is late, being at that place isn't a tie, but the status isn't `:settled`.
 - Tied peers divide the time around them in order of their ids, lowest first, going up to halfway to their other neighbors. Each divides its own range, so if their ranges differ, the order may too.
 - A tied peer leaves out the part of its range in which its own task is still running, or it hadn't yet heard of the tie, unless too little would be left. If that fills the period, it takes no account of its other neighbors.
+- If a report changes what a tied peer's plan goes by, and the plan would then be in the past, the peer divides what's left of its range in the same way. That's its usual plan, so it may be later than a time that it was put off until. With less than a microsecond left for each peer in the tie, the plan stays in the past.
 - A report is compared with our turns from the two periods up to our last. A tie with any of them counts in `tied_ids` until we start a turn after hearing of it. That move answers for every earlier tie with the same neighbor, even those that are still to be reported.
 - A tie that we hear of when our next turn could already have started counts for one more move.
 - If a tied task that fits in the period outlasts ours, and is reported by its end, the tie only counts for the move right after that turn.

@@ -24,6 +24,8 @@ fn main() {
 
 In your own loop, wait for `next_start()` or for news of another peer, whichever comes first. If it's time, run your task, announce it and call `record_turn`. If it's news, call `observe`. Then ask for `next_start()` again, since it may have changed.
 
+A report can move the next start into the past, unless the peer is tied and its range still has room. `forget`, `put_off` and `record_turn` aren't given the present time, so they can do that even then, and tied peers may then go at the same instant.
+
 | Call | What it does |
 |-|-|
 | `Peer.new(id, settings, first_start)` | Makes a peer. Its id is a u64 that no other peer has. |
@@ -94,6 +96,7 @@ The proofs are about what a peer has been told. Reporting turns truly, and takin
 - **Noticing a tie.** A tie, exact or within `tie_window`, is noticed if it's reported before your next turn is recorded, and within the silence limit. The report may come before you record your own turn, as long as no more than one later turn of that neighbor's does too. A neighbor only counts as tied if it was reported to share one of your turns, or its place in the period is within the window of yours.
 - **A late tie.** A new neighbor's tie is noticed if it's reported within a period and a half, however many turns you've taken since, unless its task outlasts yours and is reported by its end. You then plan for after the report, if your range allows. The only turns of your own that are kept are from the last two periods.
 - **Breaking a tie.** Peers that agree on who was tied never plan the same interval, even with different ranges, durations and neighbors, and whichever are put off. The intervals may differ by just a microsecond. Each peer's range needs a microsecond for every peer in the tie, not counting moves of over half a period. If that much is left after its own task ends, two peers also move differently when they have to wait for either one's task.
+- **Reports during a tie.** No report makes a tied peer overdue, if its range from then on has a microsecond for every peer in the tie. So peers that agree on a tie, and whose last turns started at the same instant, aren't sent together by anything that they hear.
 - **Moving.** For a peer that isn't tied, and isn't a quick one with a place, `next_start` moves toward the middle of the gap between its nearest neighbors and never past it, and goes less than a quarter of the way to any neighbor's start. It only stays still if it's alone, at the middle or waiting, or its range or a very close neighbor is in the way. Only a late report can make it wait, and a repeat of a known turn never counts as one. The middle leaves equal idle time on each side, or shares the gap in proportion if the tasks don't fit. The proof includes which of a neighbor's turns the plan goes by, and its place in the period.
 - **The shift.** It's none exactly when there's no place, as listed above. Otherwise it's less than a microsecond short of the exact shift, and never past it.
 - **Moving quickly.** A quick peer with a place never moves away from it or past it. It only stays still if it's there, its range is in the way, or it has stopped passing its neighbors and is within 4 microseconds of a tie. It never stops passing them unless some turns overlap.
@@ -110,6 +113,7 @@ The proofs are about what a peer has been told. Reporting turns truly, and takin
 - How far a move goes: three quarters of the way to the middle if nothing is in the way, and no closer to a neighbor than three tie windows.
 - When a peer with late news waits, that it stops waiting, and that it goes at most an eighth of the way to a neighbor.
 - That a late tie with a known neighbor is broken, and that repeating a prompt report of an instant task changes no plan. With a longer task, a repeat can keep a departed neighbor for longer (see [REVIEWS.md](REVIEWS.md)).
-- Where tied peers go, unless they're put off: in order of their ids if their ranges and tasks are alike and they hear together, and no more than halfway to their other neighbors if their tasks end, and they hear, within a period.
+- That tied peers whose last turns started a little apart go at different instants. It's their intervals that are proved to differ (see NOTES.md).
+- Where tied peers go, unless they're put off: in order of their ids if their ranges and tasks are alike, they hear together and no report would have made one overdue, and no more than halfway to their other neighbors if their tasks end, and they hear, within a period.
 - That peers which missed different parts of a tie still move differently. That's very likely, unless they're put off until the same time.
 - Which reason a refusal gives, and just where the clock's range ends.

@@ -30,6 +30,9 @@ pub data Neighbor {
     and (previous?.duration else 0s) >= 0s
     and (nearest?.duration else 0s) >= 0s
 
+// All that our plan takes from this neighbor.
+pub fn Neighbor.basis(self) -> (Turn?, MonotonicTime?, Bool) { (@nearest, @tie_heard_at, @is_late) }
+
 // Whether either of its last two turns started together with ours.
 pub spec fn Neighbor.has_turn_with(self, own: Turn, settings: Settings) -> Bool {
   start_together(own, @latest, settings)

@@ -62,7 +62,13 @@ pub fn report_leaves_tied_peer_on_time(edit peer: Peer, report: Report) {
     peer.next_start() >= report.now
   }
 
+  spec before = peer
   peer.observe(report.id, report.turn, report.now)
+  prove if peer.plans_like(before) and peer.tied_ids().size > 1 {
+    peer.next_start() == before.next_start()
+  } by {
+    turns.tied_plans_agree(peer, before)
+  }
 }
 
 // We hear of a tie while our task runs, among other reports, and only then record our turn. The tie

@@ -67,8 +67,12 @@ pub fn put_off_interval(wanted: Duration, rank: Size, count: Size, settings: Set
 // Peers that are held up past their plans, by a task or by late news, would all go at once and tie
 // again. So a peer plans for after that, if it leaves an interval for each of them.
 fn earliest_interval(held_for: Duration, count: Size, settings: Settings) -> Duration {
-  has_room = (settings.max_interval() - held_for).micros() >= count
-  if has_room { max(settings.min_interval(), held_for + 1us) } else { settings.min_interval() }
+  if not has_room_after(held_for, count, settings) { return settings.min_interval() }
+  max(settings.min_interval(), held_for + 1us)
+}
+
+pub fn has_room_after(held_for: Duration, count: Size, settings: Settings) -> Bool {
+  (settings.max_interval() - held_for).micros() >= count
 }
 
 // Returns a place near the middle of a share. Peers that missed different parts of a tie can choose

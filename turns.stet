@@ -6,6 +6,8 @@
 
 pub module
 
+part proofs/turns
+
 must not panic
 
 import ./evenness
@@ -61,6 +63,9 @@ pub type Peer {
 
   // The last turn of ours at which we had overtaken a late neighbor's last known place.
   overtook_at: MonotonicTime? = none,
+
+  // When a report last changed what our plan goes by. That can move the plan into the past.
+  replanned_at: MonotonicTime = MonotonicTime.distant_past(),
 
   // Our first turn since a neighbor was last added or removed, if we've taken one.
   same_group_since: MonotonicTime? = none,
@@ -264,6 +269,7 @@ pub fn Peer.observe(edit self, id: u64, turn: Turn, now: MonotonicTime) fails Ba
     ..old self,
     neighbors: @neighbors,
     overtook_at: @overtook_at,
+    replanned_at: @replanned_at,
     same_group_since: if @neighbors.size == old @neighbors.size {
       old @same_group_since
     } else {
@@ -281,6 +287,8 @@ pub fn Peer.observe(edit self, id: u64, turn: Turn, now: MonotonicTime) fails Ba
     }
 
   claim @overtook_at == old @overtook_at or (@overtook_at == @last_turn?.start and @is_late(id))
+
+  claim @replanned_at == now or @plans_like(old self)
 
   // A tie that's reported in time is noticed, and no later report hides it.
   claim if succeeds
@@ -309,11 +317,13 @@ pub fn Peer.observe(edit self, id: u64, turn: Turn, now: MonotonicTime) fails Ba
   is_late = is_late_report(turn, now, @settings.period)
   edit other =
     @neighbors.get_or_insert(id, Neighbor { latest: turn, last_present: present, is_late })
+  planned_by = other.basis()
   if turn.start > other.latest.start { other.is_late = is_late }
   other.last_present = max(other.last_present, present)
   other.hear(turn, @last_turn, @settings.period)
   other.look_for_tie(turn, now, @recent_turns, @settings)
   if other.is_overtaken(@recent_turns, @settings) { @overtook_at = @last_turn?.start }
+  if other.basis() != planned_by { @replanned_at = now }
   if @neighbors.size > known { @same_group_since = none }
 }
 
@@ -400,6 +410,13 @@ pub fn Peer.next_start(self) -> MonotonicTime {
       and @tied_ids().size > 1
       and @settings.can_separate_after(@tie_heard_after(last), @tied_ids().size) {
     result - last.start > @tie_heard_after(last)
+  }
+
+  // Nor is it planned for before the last report that changed the plan.
+  claim if @last_turn is some(last)
+      and @tied_ids().size > 1
+      and @settings.can_separate_after(@replanned_at - last.start - 1us, @tied_ids().size) {
+    result >= @replanned_at
   }
 
   usual = @usual_start()
@@ -509,9 +526,10 @@ internal fn Peer.tie_heard_after(self, last: Turn) -> Duration {
     if @tie_heard_at(id) is some(time) { time - last.start <= result }
   }
 
-  claim result == 0s or any id in @neighbors.keys() {
-    @tie_heard_at(id) is some(time) and time - last.start == result
-  }
+  claim (result == 0s and every id: u64 { @tie_heard_at(id) is none })
+    or any id in @neighbors.keys() {
+      @tie_heard_at(id) is some(time) and time - last.start == result
+    }
 
   (@neighbors.filter_map((_, other) => other.tie_heard_at).max() else last.start) - last.start
 }
@@ -618,10 +636,16 @@ fn Peer.interval_after(self, last: Turn) -> Duration {
 
   tied = @tied_ids()
   if tied.size > 1 {
-    apart = @slots().filter(slot => not @is_tied_with(slot.id))
-    gap = spacing.gap_around(apart, @settings.period)
+    gap = spacing.gap_around(@untied_slots(), @settings.period)
     rank = tied.find(@id) else never
-    return tie.interval(@id, rank, tied.size, gap, last.duration, @tie_heard_after(last), @settings)
+    planned =
+      tie.interval(@id, rank, tied.size, gap, last.duration, @tie_heard_after(last), @settings)
+
+    // Peers whose plans a report has moved into the past would all go at once. So they divide what
+    // was left of the range, as if they'd only then heard of the tie.
+    passed = @replanned_at - last.start - 1us
+    if planned > passed or not tie.has_room_after(passed, tied.size, @settings) { return planned }
+    return tie.interval(@id, rank, tied.size, gap, last.duration, passed, @settings)
   }
 
   prove if @is_waiting(last) { @place() is none }
@@ -751,6 +775,14 @@ internal fn Peer.slots(self) -> List<Slot> {
 
   last = @last_turn else return []
   @neighbors.filter_map((id, other) => slot_of(id, try other.nearest, last.start, @settings.period))
+}
+
+fn Peer.untied_slots(self) -> List<Slot> {
+  claim every slot: Slot {
+    result.has(slot) == (@slot(slot.id) == slot and not @is_tied_with(slot.id))
+  }
+
+  @slots().filter(slot => not @is_tied_with(slot.id))
 }
 
 // A neighbor's place in this round, or none if it doesn't count in it.

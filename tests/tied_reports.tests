@@ -1,7 +1,7 @@
 // Reports that arrive while tied peers are waiting for their next turns.
 
 import turns { Peer, Settings }
-import ./helpers { at, minute, turn }
+import ./helpers { at, hear, heard_each_other, minute, started, turn }
 import ./network { Conditions, Network }
 
 // Peers 1 to count tie at 0s, and the next peer starts a turn at 1s.
@@ -106,4 +106,38 @@ test "peers that agree that they're tied go at different instants, whatever they
       taken.add(move)
     }
   }
+}
+
+// Of three peers that tied at 0s, the one that goes last.
+fn last_of_three() -> Peer { heard_each_other([(0s, 2s), (0s, 2s), (0s, 2s)])[2] }
+
+test "a report that moves a tied peer's plan, but not into the past, doesn't hold it back" {
+  var peer = last_of_three()
+  peer.observe(4, turn(1s, 2s), at(each(1s, 50s, 57_748_295us)))
+  expect peer.next_start() == at(57_748_295us)
+}
+
+test "a plan that was moved out of the past stays short of the next neighbor, and stays put" {
+  var peer = last_of_three()
+  peer.observe(4, turn(1s, 2s), at(59s))
+  planned = peer.next_start()
+  expect at(60s) < planned < at(60500ms)
+
+  // Neither the other tied peers' next turns nor a repeat changes what it goes by.
+  hear(edit peer, 2, 59750ms, 2s)
+  peer.observe(4, turn(1s, 2s), at(60s))
+  expect peer.next_start() == planned
+}
+
+test "one microsecond each after a report is enough, and with less they go at once" {
+  (now, expected) = each((75s - 2us, [-2us, -1us, 0us]), (75s - 1us, [-1us, -1us, -1us]))
+  var peers = heard_each_other([(0s, 2s), (0s, 2s), (0s, 2s)])
+  for edit peer in peers { peer.observe(4, turn(1s, 2s), at(now)) }
+  expect peers.map(peer => max(peer.next_start(), at(now)) - at(75s)).sorted() == expected
+}
+
+test "a report can still move the plan of a peer that isn't tied into the past" {
+  var peer = started(1, minute, 2s)
+  peer.observe(4, turn(1s, 2s), at(59s))
+  expect peer.next_start() == at(52_625_001us)
 }

@@ -1,0 +1,36 @@
+// Lemmas about a peer's plan, which proved.stet uses.
+
+part of turns
+
+// Whether two peers have the same things to go by, if they're tied.
+internal spec fn Peer.plans_like(self, other: Peer) -> Bool {
+  @id == other.id
+    and @settings == other.settings
+    and @last_turn == other.last_turn
+    and @replanned_at == other.replanned_at
+    and @put_off_until == other.put_off_until
+    and every id: u64 {
+      @slot(id) == other.slot(id)
+        and @tie_heard_at(id) == other.tie_heard_at(id)
+        and @is_tied_with(id) == other.is_tied_with(id)
+    }
+}
+
+internal proof fn tied_plans_agree(a: Peer, b: Peer) {
+  require a.plans_like(b) and a.tied_ids().size > 1
+
+  claim a.next_start() == b.next_start()
+
+  last = a.last_turn else return
+  prove every id: u64 { a.tied_ids().has(id) == b.tied_ids().has(id) }
+  prove a.tied_ids() == b.tied_ids() by {
+    same_members_sorted(a.tied_ids(), b.tied_ids(), (x, y) => x < y)
+  }
+
+  prove a.tie_heard_after(last) == b.tie_heard_after(last)
+  prove every slot in a.untied_slots() { b.untied_slots().has(slot) }
+  prove every slot in b.untied_slots() { a.untied_slots().has(slot) }
+  period = a.settings.period
+  prove spacing.gap_around(a.untied_slots(), period) == spacing.gap_around(b.untied_slots(), period)
+  prove a.interval_after(last) == b.interval_after(last)
+}
