@@ -58,6 +58,39 @@ test "a quick peer that's put off past its neighbor takes a new place, with no o
   expect network.last_overlap < at(0s)
 }
 
+// Peers that booted 50ms apart, twenty minutes ago. The first half have long tasks.
+fn long_and_short(count: Int, long: Duration) -> Network {
+  var network = Network.new()
+  for id in 0..count {
+    network.join(u64(id), id * 50ms, if id < count / 2 { long } else { 10ms }, quick)
+  }
+
+  run_to(edit network, 20m)
+  network
+}
+
+test "a quick group spreads as soon after it's all put off" {
+  set_time_limit(120s)
+  (count, long) = each((100, 580ms), (40, 1450ms))
+  var network = long_and_short(count, long)
+  for i in 0..count { network.put_off(i, at(1230s)) }
+  expect_settled(edit network, 2130s, 3010s)
+  expect network.last_overlap < at(1710s)
+}
+
+test "a quick group spreads as soon after half of it reboots with the same ids" {
+  set_time_limit(120s)
+  var network = long_and_short(100, 580ms)
+  for id in 0..50 { network.leave(u64(id)) }
+  for id in 0..50 {
+    run_to(edit network, 1275s + id * 50ms)
+    network.join(u64(id), 0s, 580ms, quick)
+  }
+
+  expect_settled(edit network, 2180s, 3000s)
+  expect network.last_overlap < at(1760s)
+}
+
 test "a group settles if only every other peer is quick" {
   var network = Network.new()
   for id in 0..10 {
