@@ -154,20 +154,86 @@ type Bunches = List<Bunch> where 1 <= it.size <= 5
 
 fn Bunch.weight(self) -> Int { 4.pow(@power) - 1 }
 
+// Each peer's first turn and duration. The tasks fill half the period.
+fn layout(bunches: Bunches) -> List<(Duration, Duration)> {
+  total = 1 + bunches.sum(bunch => bunch.count * bunch.weight())
+  bunches.flat_map(bunch => List.filled_by(bunch.count, i => {
+    ((bunch.start * 1s + i * bunch.stagger.time) % 60s, 30s * bunch.weight() / total)
+  }))
+}
+
 test "any quick bunches that fill half the period spread as soon" (
   bunches: Bunches,
   reports_at_end: Bool,
   records_at_end: Bool,
 ) {
   var network = Network.new(Conditions { reports_at_end, records_at_end })
-  total = 1 + bunches.sum(bunch => bunch.count * bunch.weight())
-  for bunch in bunches {
-    for i in 0..bunch.count {
-      start = (bunch.start * 1s + i * bunch.stagger.time) % 60s
-      network.join(u64(network.members.size), start, 30s * bunch.weight() / total, quick)
+  for id, (start, duration) in layout(bunches) { network.join(u64(id), start, duration, quick) }
+  expect_settled(edit network, 15m, 17m)
+  expect network.last_overlap < at(8m)
+}
+
+// What happens to a run of peers, and until how long after it begins. The longest reboots come back
+// after they've been removed.
+type Wait = Int where 0 <= it <= 90
+type Downtime = Int where 0 <= it <= 360
+type Upset = nothing | put_off(Wait) | reboot(Downtime, Stagger)
+type Upsets = List<Upset> where 1 <= it.size <= 4
+type Minutes = Int where 0 <= it <= 20
+
+fn run_until_settled(edit network: Network, deadline: MonotonicTime) {
+  while not network.members.all(member => member.peer.status() == :settled) {
+    expect network.now < deadline
+    network.run(5s)
+  }
+}
+
+// Upsets equal runs of the members, and returns when the last turn that this delays is taken.
+fn upset(edit network: Network, upsets: Upsets) -> Duration {
+  began = network.now - at(0s)
+  var last = began, returns = List<(Duration, u64, Duration)>()
+  for i, member in copy network.members {
+    match upsets[i * upsets.size / network.members.size] {
+      :nothing => {}
+      :put_off(wait) => {
+        network.put_off(i, at(began + wait * 1s))
+        last = max(last, began + min(wait * 1s, 75s))
+      }
+      :reboot(downtime, stagger) =>
+        returns.push((began + downtime * 1s + i * stagger.time, member.peer.id, member.duration))
     }
   }
 
-  expect_settled(edit network, 15m, 17m)
-  expect network.last_overlap < at(8m)
+  for (_, id, _) in returns { network.leave(id) }
+  for (time, id, duration) in returns.sorted() {
+    run_to(edit network, time)
+    network.join(id, 0s, duration, quick)
+    last = max(last, time)
+  }
+
+  last
+}
+
+test "quick bunches that have settled spread as soon, whichever are put off or reboot" (
+  bunches: Bunches,
+  rounds: [(Minutes, Upsets); 2],
+  reports_at_end: Bool,
+  records_at_end: Bool,
+) {
+  set_time_limit(120s)
+  var network = Network.new(Conditions { reports_at_end, records_at_end })
+  for id, (start, duration) in layout(bunches) { network.join(u64(id), start, duration, quick) }
+
+  // Each upset may come as soon as the group has settled.
+  var last = 0s
+  for (rest, upsets) in rounds {
+    run_until_settled(edit network, at(last + 15m))
+    network.run(rest * 1m)
+    expect network.last_overlap < at(last + 8m)
+    last = upset(edit network, upsets)
+    run_to(edit network, last + 75s)
+  }
+
+  expect_settled(edit network, last + 15m, last + 17m)
+  expect network.last_overlap < at(last + 8m)
 }
