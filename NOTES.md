@@ -21,7 +21,8 @@
 - A peer's place is found from its last turn and each neighbor's turn that its plan goes by. They keep their order around the period, with the shorter first of two at the same point. They're shifted so that each is followed by the same idle time, and the shifts add up to zero.
 - There's no place before the first turn, while tied or waiting, while any neighbor's news is late, or if those turns' tasks don't fit in the period. A quick peer with no place plans as if it weren't quick.
 - A quick peer's move covers three quarters of the way to its place. That replaces the rules below about the middle of the gap and approaching a neighbor. The range, the limit of half a period and waiting for its own task still apply.
-- A group is tangled if some of those turns overlap, and two tasks differ by at least the idle time that each should get. A quick peer takes no notice of that for eight periods, from its first turn and again from its first after it adds or removes a neighbor. After that, while the group is tangled, it goes less than a quarter of the way to any neighbor's start. Within three tie windows of that neighbor it moves a microsecond a turn, and it stops 4 microseconds short of a tie.
+- A group is tangled if some of those turns overlap, and two tasks differ by at least the idle time that each should get. A quick peer takes no notice of that for eight periods, from its first turn and again from its first after it adds or removes a neighbor. At any other turn that ends a round in which the group was spread out, it starts fifteen periods instead. After that, while the group is tangled, it goes less than a quarter of the way to any neighbor's start. Within three tie windows of that neighbor it moves a microsecond a turn, and it stops 4 microseconds short of a tie.
+- A group is spread out if each turn that the plan goes by, and our own, is followed by idle time of at least a quarter of the period divided by the number of peers, and of more than three tie windows. So a group that's over three quarters full never is, and may be slow to recover from an outage or a reboot.
 - A move covers three quarters of the way to the middle, unless the range or a neighbor is in the way. It goes less than a quarter of the way to any neighbor's start, however wide the range, or an eighth while any neighbor's news is late.
 - A neighbor's news is late if the first report of its latest turn came after that turn ended, and over a quarter of a period after it started.
 - A peer that has reached or passed a late neighbor's last known place since that turn waits, by planning exactly a period, unless it's tied. It goes on waiting until two and a half periods after the last turn at which that was so.

@@ -77,7 +77,7 @@ There are two exceptions:
 ## Quick spreading
 A peer's *place* is where its turn lands if the group's turns keep their order, and are shifted so that each is followed by the same idle time and the shifts add up to zero. A peer with `is_quick: true` moves toward its place. There's no place before the first turn, while the peer is tied or waiting, while any neighbor's news is late, or if the tasks don't fit. A quick peer then plans like any other.
 
-**Choose it** for a group of about ten or more whose turns are reported promptly, above all if they may start together, as after a power cut. Take up to 100 quick peers with a period of 60s, a range of 45s to 75s, the other defaults and tasks that fill at most half the period, whose turns are reported as they start or end. No turns overlap from period 8 on, and all are settled from period 15. The same counts hold from the last arrival, or from when everyone has removed the last peer to leave. Unless turns are put off, the one exception that we know of is a row of ties only microseconds apart (see NOTES.md).
+**Choose it** for a group of about ten or more whose turns are reported promptly, above all if they may start together, as after a power cut. Take up to 100 quick peers with a period of 60s, a range of 45s to 75s, the other defaults and tasks that fill at most half the period, whose turns are reported as they start or end. No turns overlap from period 8 on, and all are settled from period 15. The same counts hold from the last arrival, or from when everyone has removed the last peer to leave. Once the group has settled, any of its peers may be put off, or reboot with their old ids. The counts then hold from the last turn that was put off, or from the first turn of the last peer to come back, unless it's disturbed again before it has settled. The one exception that we know of is a row of ties only microseconds apart (see NOTES.md).
 
 Other groups still settle, so you can turn it on a few machines at a time. **It gains little:**
 - In a group of five or fewer, which settles about as soon without it.
@@ -85,7 +85,7 @@ Other groups still settle, so you can turn it on a few machines at a time. **It 
 - Until many peers are quick. With one in ten, 40 peers still take over 400 periods.
 - If the period is overfull, or the range is so narrow that it's what limits each move.
 
-It gains less if peers start within a `tie_window` of each other, since tied peers move as usual. And if tasks of very different lengths still overlap eight periods after the last arrival or departure, a quick peer stops passing its neighbors until they don't. Otherwise some groups would never settle.
+It gains less if peers start within a `tie_window` of each other, since tied peers move as usual. And if tasks of very different lengths still overlap eight periods after the last arrival or departure, and fifteen after the group was last spread out, a quick peer stops passing its neighbors until they don't. Otherwise some groups would never settle.
 
 ## What's proved
 The proofs are about what a peer has been told. Reporting turns truly, and taking your own on time, is up to you. **Moving**, **Moving quickly** and **No collisions** don't cover a turn that's later because it was put off.
@@ -108,7 +108,7 @@ The proofs are about what a peer has been told. Reporting turns truly, and takin
 
 ## What's only tested
 - That groups do spread evenly and settle, in simulations with arrivals, departures, ties, turns that are put off, lost reports, turns that are announced and recorded as they end, late news, mixed ranges, full periods, and clocks that disagree but run at the same rate, and with all, some or none of the peers quick.
-- How soon quick groups spread, and when a quick peer stops passing its neighbors.
+- How soon quick groups spread, from boot and after peers arrive, leave, are put off or reboot, and when a quick peer stops passing its neighbors.
 - That a quick peer with no place plans exactly the same start as one that isn't quick.
 - How far a move goes: three quarters of the way to the middle if nothing is in the way, and no closer to a neighbor than three tie windows.
 - When a peer with late news waits, that it stops waiting, and that it goes at most an eighth of the way to a neighbor.

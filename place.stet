@@ -41,20 +41,22 @@ pub fn of_first(ring: [Slot], period: Duration) -> Place? {
   shift = Int((2 * total_idle - (count - 1) * spare.micros()) / (2 * count)) * 1us
 
   difference = (durations.max() else never) - (durations.min() else never)
-  Place { shift, is_tangled: has_overlap(ring, period) and difference >= spare / ring.size }
+  has_overlap = not has_idle_times(ring, 0s, period)
+  Place { shift, is_tangled: has_overlap and difference >= spare / ring.size }
 }
 
-fn has_overlap(ring: [Slot], period: Duration) -> Bool {
+// Whether every turn is followed by at least so much idle time.
+pub fn has_idle_times(ring: [Slot], least: Duration, period: Duration) -> Bool {
   proved require ring.all(slot => slot.phase < period)
 
-  claim result == not is_apart(ring, period)
+  claim if least == 0s { result == is_apart(ring, period) }
 
   for i, slot in ring {
     next_start = ring.get(i + 1)?.phase else period
-    if next_start - slot.phase < slot.duration { return true }
+    if next_start - slot.phase - slot.duration < least { return false }
   }
 
-  false
+  true
 }
 
 pub spec fn Place.is_of_first(self, ring: [Slot], period: Duration) -> Bool {

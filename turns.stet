@@ -44,6 +44,10 @@ pub type Status =
 // A group of quick peers has stopped overlapping this many periods after an arrival or a departure.
 const periods_to_hurry = 8
 
+// A peer that reboots isn't an arrival unless it was removed, so the last may come back about seven
+// periods after we last saw the group spread out. It then needs as long as after an arrival.
+const periods_to_recover = 7 + periods_to_hurry
+
 // One peer's view of the period.
 pub type Peer {
   pub readonly id: u64,
@@ -67,8 +71,9 @@ pub type Peer {
   // When a report last changed what our plan goes by. That can move the plan into the past.
   replanned_at: MonotonicTime = MonotonicTime.distant_past(),
 
-  // Our first turn since a neighbor was last added or removed, if we've taken one.
-  same_group_since: MonotonicTime? = none,
+  // Until when we may pass our neighbors in a tangle, if we're quick. It's none if we've taken no
+  // turn since a neighbor was last added or forgotten.
+  hurries_until: MonotonicTime? = none,
 
   // The time that our next turn has been put off until. Only `next_start` looks at it.
   put_off_until: MonotonicTime? = none,
@@ -140,10 +145,12 @@ pub fn Peer.record_turn(edit self, turn: Turn) fails BadTurn {
   }
 
   claim if succeeds {
-    if old @same_group_since is none or @neighbors.size != old @neighbors.size {
-      @same_group_since == turn.start
+    if old @hurries_until is none or @neighbors.size != old @neighbors.size {
+      @hurries_until == turn.start + @settings.period * periods_to_hurry
+    } else if @settings.is_quick and (old self).is_spread_out() {
+      @hurries_until == turn.start + @settings.period * periods_to_recover
     } else {
-      @same_group_since == old @same_group_since
+      @hurries_until == old @hurries_until
     }
   }
 
@@ -197,12 +204,19 @@ pub fn Peer.record_turn(edit self, turn: Turn) fails BadTurn {
   if @last_turn is some(last) and turn.start <= last.start { fail :out_of_order }
   if not has_time_after(turn, @settings) { fail :clock_exhausted }
 
+  // We can't tell when a neighbor is put off or reboots, so we stay ready while all is well.
+  may_hurry_again = @settings.is_quick and @is_spread_out()
+
   known = @neighbors.size
   @neighbors.retain(
     (_, other) => turn.start - other.last_present <= @settings.silence_limit(other.latest.duration)
   )
   if @last_turn is none or @neighbors.size < known { @listening_since = turn.start }
-  if @same_group_since is none or @neighbors.size < known { @same_group_since = turn.start }
+  if @hurries_until is none or @neighbors.size < known {
+    @hurries_until = turn.start + @settings.period * periods_to_hurry
+  } else if may_hurry_again {
+    @hurries_until = turn.start + @settings.period * periods_to_recover
+  }
 
   free_at = @free_at(turn)
   begin_round(edit @neighbors, turn, free_at, @settings)
@@ -270,11 +284,7 @@ pub fn Peer.observe(edit self, id: u64, turn: Turn, now: MonotonicTime) fails Ba
     neighbors: @neighbors,
     overtook_at: @overtook_at,
     replanned_at: @replanned_at,
-    same_group_since: if @neighbors.size == old @neighbors.size {
-      old @same_group_since
-    } else {
-      none
-    },
+    hurries_until: if @neighbors.size == old @neighbors.size { old @hurries_until } else { none },
   })
 
   // A neighbor's news is late if the first report of its latest turn was, whatever is repeated.
@@ -324,7 +334,7 @@ pub fn Peer.observe(edit self, id: u64, turn: Turn, now: MonotonicTime) fails Ba
   other.look_for_tie(turn, now, @recent_turns, @settings)
   if other.is_overtaken(@recent_turns, @settings) { @overtook_at = @last_turn?.start }
   if other.basis() != planned_by { @replanned_at = now }
-  if @neighbors.size > known { @same_group_since = none }
+  if @neighbors.size > known { @hurries_until = none }
 }
 
 // Removes a neighbor at once, for when you know that it has left.
@@ -337,10 +347,10 @@ pub fn Peer.forget(edit self, id: u64) {
   claim identical(self, Peer {
     ..old self,
     neighbors: @neighbors,
-    same_group_since: if (old @neighbors).has(id) { none } else { old @same_group_since },
+    hurries_until: if (old @neighbors).has(id) { none } else { old @hurries_until },
   })
 
-  if @neighbors.swap_remove(id) is not none { @same_group_since = none }
+  if @neighbors.swap_remove(id) is not none { @hurries_until = none }
 }
 
 // Puts off the next turn until the given time, unless it's due later anyway. Another call replaces
@@ -684,8 +694,18 @@ fn Peer.quick_step(self, last: Turn, target: Place, around: Gap) -> Duration {
 }
 
 fn Peer.is_hurrying(self, last: Turn) -> Bool {
-  since = @same_group_since else return true
-  last.start - since < @settings.period * periods_to_hurry
+  until = @hurries_until else return true
+  last.start < until
+}
+
+// Whether there's plenty of room after every turn that our plan goes by. That's far less than being
+// settled, so we see it even if the group is upset as soon as it settles. But it's enough that the
+// group won't tangle again by itself, as it may in a nearly full period or with a wide tie window.
+fn Peer.is_spread_out(self) -> Bool {
+  last = @last_turn else return false
+  ring = @ring(last)
+  least = max(@settings.period / ring.size / 4, @settings.clearance())
+  place.has_idle_times(ring, least, @settings.period)
 }
 
 // Two peers that each see the other's old place behind them would run on together forever. So the

@@ -69,10 +69,15 @@ fn Model.forget(edit self, id: u64) {
 }
 
 fn Model.take_turn(edit self, own: Heard) {
+  was_spread_out = @is_spread_out()
   silent = @present.keys().filter(id => own.start - @present[id] > 270)
   for id in silent { @forget(id) }
   if @own is none or not silent.is_empty() { @listening_since = own.start }
-  if @hurries_until is none { @hurries_until = own.start + 480 }
+  if @hurries_until is none {
+    @hurries_until = own.start + 480
+  } else if was_spread_out {
+    @hurries_until = own.start + 900
+  }
 
   @reports = @reports.filter(heard => @turns_after(heard) < 2)
   for heard in copy @reports {
@@ -86,6 +91,16 @@ fn Model.take_turn(edit self, own: Heard) {
   @not_before = -1000
   @own_turns = (@own_turns + [own]).filter(other => other.start >= own.start - 120)
   @wait_if_overtaken()
+}
+
+// Whether each turn in the round is followed by a quarter of the spacing, and over three windows.
+fn Model.is_spread_out(self) -> Bool {
+  own = @own else return false
+  turns = @places(own) + [Heard { ..own, start: 0 }]
+  turns.all(a => turns.all(b => {
+    idle = (if a.id == b.id { 60 } else { (b.start - a.start).floor_mod(60) }) - a.length
+    4 * idle * turns.size >= 60 and idle > 3 * @window
+  }))
 }
 
 fn Model.turns_after(self, heard: Heard) -> Int {

@@ -64,6 +64,30 @@ test "a quick peer stops passing its neighbors once they've been tangled for eig
   expect interval(tangled_for(8)) == 58500ms + 1us
 }
 
+// The same peer, but for ten periods before that, its task was followed by this much idle time.
+fn tangled_after(idle: Duration, periods: Int, settings: Settings = quick) -> Peer {
+  var peer = Peer.new(1, settings, at(0s))
+  for period in -10..=periods {
+    peer.record_turn(turn(period * 60s, if period < 0 { 9s - idle } else { 30s }))
+    hear(edit peer, 2, period * 60s + 9s)
+    hear(edit peer, 3, period * 60s + 54s)
+  }
+
+  peer
+}
+
+test "it passes its neighbors for fifteen periods after the group was last spread out" {
+  expect interval(tangled_after(5s, each(0, 14))) == 53250ms
+  expect interval(tangled_after(5s, 15)) == 58500ms + 1us
+}
+
+test "a group isn't spread out if a gap is under a quarter of the spacing, or three tie windows" {
+  expect interval(tangled_after(5s - 1us, 0)) == 58500ms + 1us
+  expect interval(tangled_after(5400ms + 1us, 0, Settings { ..quick, tie_window: 1800ms }))
+    == 53250ms
+  expect interval(tangled_after(5400ms, 0, Settings { ..quick, tie_window: 1800ms })) > 59s
+}
+
 type Phase = Int where 1 <= it <= 59
 type Length = Int where 0 <= it <= 3
 type Others = List<(Phase, Length)> where 2 <= it.size <= 10
