@@ -89,6 +89,18 @@ test "a task that nearly fills the period doesn't keep tying with one that waits
   expect network.is_spread(500ms)
 }
 
+test "a long task and an instant one that tie settle with a tie window, whichever id is lower" {
+  (long_id, long) = (each(0, 1), each(56s, 58s, 59500ms))
+  var network = Network.new(Conditions { reports_at_end: true })
+  for id in 0..2 {
+    duration = if id == long_id { long } else { 0s }
+    network.join(u64(id), 0s, duration, Settings { ..minute, tie_window: 20ms })
+  }
+
+  network.run(2h)
+  expect network.is_spread((60s - long) / 2)
+}
+
 test "peers spread even if a fifth of the observations are missed" {
   var network = bunched(6, Conditions { loss_percent: 20 })
   network.run(2h)
