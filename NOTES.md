@@ -3,7 +3,7 @@
 ## Open questions
 - **May a turn be put off beyond the permitted range, or by more than half a period?** The ticket says that the next start is the later of the given time and the usual plan, but doesn't lift rule 1 or rule 2. Neighbors count on nobody planning more than a period and a half, or one miss could remove it. We kept both rules, so the next start can be before the given time: after a turn at 0s, with a range of 45s to 75s, a peer that's put off until 100s plans 75s. A program that mustn't go then still has to keep that time itself.
 - **May tied peers that are put off make the same move?** One server could give them all the same time, and the ticket doesn't lift rule 3. We kept it, so a tied peer's next start can be a few microseconds from the given time, as given below.
-- **Do tied peers need different instants even if their last turns started apart,** as they can with a tie window or a late tie? They always plan different intervals, and a microsecond each isn't room enough to promise both. We kept the intervals. The instants can then be the same if the peers are put off until one time, or have only microseconds to divide, and otherwise by a chance of about one in the microseconds that they divide.
+- **Do tied peers need different instants even if their last turns started apart,** as they can with a tie window or a late tie? They always plan different intervals, and a microsecond each isn't room enough to promise both. We kept the intervals. Those that one report would have sent at once go in order, unless it came in the last microseconds of their range. Otherwise two can meet by chance, which is only likely if they're put off until one time or have just microseconds to divide.
 
 ## Rules that must always hold
 1. My next turn is never planned outside my permitted range of the last, whatever I hear, and however long it's put off.
@@ -37,7 +37,7 @@
 - A neighbor whose turn was missed is taken to be at the same place in the period, for ties too. If its news is late, being at that place isn't a tie, but the status isn't `:settled`.
 - Tied peers divide the time around them in order of their ids, lowest first, going up to halfway to their other neighbors. Each divides its own range, so if their ranges differ, the order may too.
 - A tied peer leaves out the part of its range in which its own task is still running, or it hadn't yet heard of the tie, unless too little would be left. If that fills the period, it takes no account of its other neighbors.
-- If a report changes what a tied peer's plan goes by, and the plan would then be in the past, the peer divides what's left of its range in the same way. That's its usual plan, so it may be later than a time that it was put off until. With less than a microsecond left for each peer in the tie, the plan stays in the past.
+- If a report changes what a tied peer's plan goes by, and the plan would then be in the past, the peer goes just after that report instead. Tied peers do that in order of their ids, each with as many microseconds as there are peers in the tie, or else take the last microseconds of their range.
 - A report is compared with our turns from the two periods up to our last. A tie with any of them counts in `tied_ids` until we start a turn after hearing of it. That move answers for every earlier tie with the same neighbor, even those that are still to be reported.
 - A tie that we hear of when our next turn could already have started counts for one more move.
 - If a tied task that fits in the period outlasts ours, and is reported by its end, the tie only counts for the move right after that turn.
@@ -62,6 +62,7 @@
 - A tie window may, rarely, stop a late group from settling. Tied peers always plan different moves, but if their ranges differ or one hears later, they can land within the window again each time.
 - A report whose first copy was lost counts as late if it's the newest that we have from that neighbor, since a peer can't tell the two apart. So does a turn that's repeated after `forget`. Any other repeat leaves the plans as they'd be without it.
 - With a tie window of seconds, tied peers whose ranges differ can keep landing within it even if their news is prompt, whether or not they're quick.
+- Tied peers that a report would have sent at once go only microseconds apart, so their tasks still overlap on that turn. With a `tie_window` they tie again, and without one they spread from there, which took peers that aren't quick two or three periods longer than a new tie did.
 - Peers that are put off until the same time go together, or only microseconds apart if they agree that they're tied. They spread from the turn after that.
 - A row of ties only microseconds apart may take quick peers longer than periods 8 and 15. A tied peer goes at most halfway to its other neighbors, so if the ties are fewer microseconds apart than each has peers, the inner ones tie again, and the row only comes apart from its ends. Twenty pairs a microsecond apart overlap until period 18, and fifty until period 48.
 - A quick peer may stop passing its neighbors in a group that stays tangled, as given above. Otherwise some groups would never settle: one quick peer with a task of 29s would circle forever past seven others that aren't quick.

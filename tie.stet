@@ -64,15 +64,30 @@ pub fn put_off_interval(wanted: Duration, rank: Size, count: Size, settings: Set
   marked_with_rank(latest, rank, count, settings.min_interval(), settings.max_interval())
 }
 
+// Peers whose plans a report has moved into the past would all go at once. Instead they go as soon
+// as they can, in order. Each has `count` microseconds to find its mark in, so they keep that order
+// even if their last turns started apart. They don't divide the rest of the range, since a peer
+// that has waited for the end of a long task would miss the only gap, and might tie again forever.
+pub fn after_report(
+  planned: Duration,
+  reported_after: Duration,
+  rank: Size,
+  count: Size,
+  settings: Settings,
+) -> Duration {
+  require rank < count and settings.problem() is none
+  require settings.min_interval() <= planned <= settings.max_interval()
+
+  if planned >= reported_after { return planned }
+  wanted = min(reported_after + count * 1us * rank, settings.max_interval())
+  max(planned, put_off_interval(wanted, rank, count, settings))
+}
+
 // Peers that are held up past their plans, by a task or by late news, would all go at once and tie
 // again. So a peer plans for after that, if it leaves an interval for each of them.
 fn earliest_interval(held_for: Duration, count: Size, settings: Settings) -> Duration {
-  if not has_room_after(held_for, count, settings) { return settings.min_interval() }
-  max(settings.min_interval(), held_for + 1us)
-}
-
-pub fn has_room_after(held_for: Duration, count: Size, settings: Settings) -> Bool {
-  (settings.max_interval() - held_for).micros() >= count
+  has_room = (settings.max_interval() - held_for).micros() >= count
+  if has_room { max(settings.min_interval(), held_for + 1us) } else { settings.min_interval() }
 }
 
 // Returns a place near the middle of a share. Peers that missed different parts of a tie can choose

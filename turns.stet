@@ -650,12 +650,7 @@ fn Peer.interval_after(self, last: Turn) -> Duration {
     rank = tied.find(@id) else never
     planned =
       tie.interval(@id, rank, tied.size, gap, last.duration, @tie_heard_after(last), @settings)
-
-    // Peers whose plans a report has moved into the past would all go at once. So they divide what
-    // was left of the range, as if they'd only then heard of the tie.
-    passed = @replanned_at - last.start - 1us
-    if planned > passed or not tie.has_room_after(passed, tied.size, @settings) { return planned }
-    return tie.interval(@id, rank, tied.size, gap, last.duration, passed, @settings)
+    return tie.after_report(planned, @replanned_at - last.start, rank, tied.size, @settings)
   }
 
   prove if @is_waiting(last) { @place() is none }

@@ -117,23 +117,32 @@ test "a report that moves a tied peer's plan, but not into the past, doesn't hol
   expect peer.next_start() == at(57_748_295us)
 }
 
-test "a plan that was moved out of the past stays short of the next neighbor, and stays put" {
+test "a plan that would be in the past is just after the report, and stays there" {
   var peer = last_of_three()
   peer.observe(4, turn(1s, 2s), at(59s))
   planned = peer.next_start()
-  expect at(60s) < planned < at(60500ms)
+  expect at(59s + 6us) <= planned < at(59s + 9us)
 
   // Neither the other tied peers' next turns nor a repeat changes what it goes by.
-  hear(edit peer, 2, 59750ms, 2s)
-  peer.observe(4, turn(1s, 2s), at(60s))
+  hear(edit peer, 2, 59s + 4us, 2s)
+  peer.observe(4, turn(1s, 2s), at(each(59s + 5us, 60s)))
   expect peer.next_start() == planned
 }
 
-test "one microsecond each after a report is enough, and with less they go at once" {
-  (now, expected) = each((75s - 2us, [-2us, -1us, 0us]), (75s - 1us, [-1us, -1us, -1us]))
+test "one microsecond each after a report is enough, and with less they stay in their range" {
+  (now, expected) = each((75s - 2us, [-2us, -1us, 0us]), (75s - 1us, [-1us, -1us, 0us]))
   var peers = heard_each_other([(0s, 2s), (0s, 2s), (0s, 2s)])
   for edit peer in peers { peer.observe(4, turn(1s, 2s), at(now)) }
   expect peers.map(peer => max(peer.next_start(), at(now)) - at(75s)).sorted() == expected
+}
+
+test "peers whose tied turns were microseconds apart go in order after a report" {
+  stagger = each(0..8) * 1us
+  turns = List.filled_by(4, i => (i * stagger, 2s))
+  var peers = heard_each_other(turns, Settings { ..minute, tie_window: 20ms })
+  for edit peer in peers { peer.observe(9, turn(1s, 2s), at(59s)) }
+  starts = peers.map(peer => peer.next_start())
+  expect at(59s) <= starts[0] < starts[1] < starts[2] < starts[3]
 }
 
 test "a report can still move the plan of a peer that isn't tied into the past" {
