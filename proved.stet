@@ -382,6 +382,39 @@ pub fn outlast_departure(
   peer.record_turn(last)
 }
 
+// We hear a report, and anything else happens but a different duration for that turn. If the
+// neighbor is still there, a repeat changes neither of the things that its removal goes by: when it
+// was last present, and its latest turn.
+pub fn repeat_a_report(
+  edit peer: Peer,
+  report: Report,
+  events: [Event],
+  again_at: MonotonicTime,
+) -> ProofOnly<Bool> {
+  require report.id != peer.id and report.turn.duration >= 0s
+  require 0s <= report.now - report.turn.start <= peer.settings.silence_limit()
+  proved require every event in events {
+    if event is :report(id, turn, _) and id == report.id and turn.start == report.turn.start {
+      turn == report.turn
+    }
+  }
+
+  claim if succeeds { result }
+
+  peer.observe(report.id, report.turn, report.now)
+  for event in events {
+    apply(edit peer, event)
+    if peer.last_present(report.id) is none { return proof_only(true) }
+  }
+
+  spec before = peer
+  peer.observe(report.id, report.turn, again_at)
+  proof_only(
+    peer.last_present(report.id) == before.last_present(report.id)
+      and peer.latest_turn(report.id) == before.latest_turn(report.id)
+  )
+}
+
 // Being put off changes no answer but the next start, and never makes that earlier.
 pub proof fn putting_off_only_delays(peer: Peer, plain: Peer) {
   require peer.is_like(plain) and not plain.is_put_off()
