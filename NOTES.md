@@ -16,6 +16,7 @@
 8. Putting off a turn never makes it earlier than it would have been.
 9. Putting off a turn affects that turn only. Once a turn is recorded, I answer just like a peer that took the same turns and was never put off.
 10. Peers that agree that they're tied never take their next turns at the same instant because of a report, if their range has room. See the open question.
+11. A repeated report never delays a neighbor's removal.
 
 ## Other rules
 - A peer's place is found from its last turn and each neighbor's turn that its plan goes by. They keep their order around the period, with the shorter first of two at the same point. They're shifted so that each is followed by the same idle time, and the shifts add up to zero.
@@ -41,7 +42,7 @@
 - A report is compared with our turns from the two periods up to our last. A tie with any of them counts in `tied_ids` until we start a turn after hearing of it. That move answers for every earlier tie with the same neighbor, even those that are still to be reported.
 - A tie that we hear of when our next turn could already have started counts for one more move.
 - If a tied task that fits in the period outlasts ours, and is reported by its end, the tie only counts for the move right after that turn.
-- The silence limit is `misses_allowed + 2` times the greatest of `longest`, a period and a half, and the neighbor's latest duration. That's usually four and a half periods. It counts from the end of the last turn that was heard, or from its report if that's earlier. A report is ignored if it's already past the limit for an instant task.
+- The silence limit is `misses_allowed + 2` times the greatest of `longest`, a period and a half, and the neighbor's latest duration. That's usually four and a half periods. It counts from the end of the last turn that was heard, or from its first report with that duration if that's earlier. A report is ignored if it's already past the limit for an instant task.
 - The status goes by each neighbor's latest turn, even while the plan goes by an earlier one. Of turns that start together, the shorter counts as going first.
 - The status isn't `:settled` until a period after the first turn, or after a silent neighbor is removed. Then a peer that's alone is settled.
 - A period that's exactly full isn't overfull, so settled turns may overlap by up to the tolerance.
@@ -60,7 +61,7 @@
 - Spreading is only promised if each turn is first reported within a period and a half of its start. Late news can leave a group in a different order than prompt news would, so one that's at risk from one-sided ranges or a wide tie window may be stuck where it otherwise wouldn't.
 - A tie that a peer hasn't heard of can't affect its status. Peers that all start together and hear nothing for over a period each look alone, and are `:settled` from their second turn until the first report comes.
 - A tie window may, rarely, stop a late group from settling. Tied peers always plan different moves, but if their ranges differ or one hears later, they can land within the window again each time.
-- A report whose first copy was lost counts as late if it's the newest that we have from that neighbor, since a peer can't tell the two apart. So does a turn that's repeated after `forget`. Any other repeat leaves the plans as they'd be without it.
+- A report whose first copy was lost counts as late if it's the newest that we have from that neighbor, since a peer can't tell the two apart. So does a turn that's repeated after its neighbor was forgotten or removed. Any other repeat leaves the plans as they'd be without it.
 - With a tie window of seconds, tied peers whose ranges differ can keep landing within it even if their news is prompt, whether or not they're quick.
 - Tied peers that a report would have sent at once go only microseconds apart, so their tasks still overlap on that turn. With a `tie_window` they tie again, and without one they spread from there, which took peers that aren't quick two or three periods longer than a new tie did.
 - Peers that are put off until the same time go together, or only microseconds apart if they agree that they're tied. They spread from the turn after that.

@@ -47,6 +47,8 @@ A report can move the next start into the past, unless the peer is tied and its 
 | `tolerance_percent` | 2 | How far a gap may be from even and count as settled, as a percentage of the period divided by the number of peers. |
 | `is_quick` | false | Whether this peer goes by the whole group, and not just by its two nearest neighbors. |
 
+Repeating a report doesn't keep a neighbor for longer, but two things can't be told from new reports. A repeat that comes after its neighbor was removed can bring it back. And if reports of one turn give different durations, the last to arrive wins, even if it's the older one.
+
 Late news works, as long as each turn is first reported within a period and a half of its start. Peers can read each other's turns from a shared log when they take their own, and some may be prompt while others are late. Beyond that limit, a group may never spread.
 
 Unless peers are quick, settling takes longer with the square of the group's size, and about one and a half to two times as long with late news, since a peer then moves less or waits. It does neither if turns are reported by the time they end, or within a quarter of a period of their starts. These are the periods that it took from one bunch, with a range of 45s to 75s:
@@ -61,7 +63,7 @@ Unless peers are quick, settling takes longer with the square of the group's siz
 
 With a `tie_window`, late peers can, rarely, keep landing within it of each other. Of 550,000 runs of 2 to 6 peers with late news, 22 never settled: 19 with a window of 1s, 3 with 30ms, and none with 0s.
 
-`next_start` and `status` look at every neighbor, which took under 0.1s with a million. `shift` and a quick peer's `next_start` also sort them, and took about 0.2s. Putting off the turn added under 0.05s.
+`next_start` and `status` look at every neighbor, which took under 0.1s with a million. `shift`, and a quick peer's `next_start` and `record_turn`, also sort them, and took up to about 0.2s. Putting off the turn added under 0.05s.
 
 [demo/main.stet](demo/main.stet) is a whole program to start from. It draws peers that tie, spread out, overfill the period and recover. Build it with `stet build demo/main.stet -o tmp/demo`, and run `tmp/demo`. [NOTES.md](NOTES.md) has the finer rules.
 
@@ -92,7 +94,8 @@ The proofs are about what a peer has been told. Reporting turns truly, and takin
 
 - **Range.** The next turn is always planned within the permitted range of the last, whatever was observed and however long it's put off. It never moves by more than half a period. It's after the end of your last task, if that was shorter than the period by over a microsecond (or one for each peer in a tie).
 - **Misses.** One missed observation never removes a neighbor. That holds if its turns are no further apart than your `longest` or a period and a half, which is the most that any peer plans, and you hear of the other turns within that long of their starts. If all its tasks are reported to take longer than that, the length of a task is the limit instead.
-- **Departures.** A neighbor is removed at your first turn after the silence limit in NOTES.md, which is usually four and a half periods. Repeating a report can delay that, but the limit never counts from later than the end of the neighbor's last turn. `forget` removes the neighbor that it's given, and restarts a quick peer's eight periods. It changes nothing else.
+- **Departures.** A neighbor is removed at your first turn after the silence limit in NOTES.md, which is usually four and a half periods. The limit never counts from later than the end of the neighbor's last turn. `forget` removes the neighbor that it's given, and restarts a quick peer's eight periods. It changes nothing else.
+- **Repeats.** Repeating a current neighbor's report, with the same start and duration, changes neither when it was last present nor its latest turn, so it doesn't delay its removal. That holds whatever came between, other than a different duration for that turn.
 - **Noticing a tie.** A tie, exact or within `tie_window`, is noticed if it's reported before your next turn is recorded, and within the silence limit. The report may come before you record your own turn, as long as no more than one later turn of that neighbor's does too. A neighbor only counts as tied if it was reported to share one of your turns, or its place in the period is within the window of yours.
 - **A late tie.** A new neighbor's tie is noticed if it's reported within a period and a half, however many turns you've taken since, unless its task outlasts yours and is reported by its end. You then plan for after the report, if your range allows. The only turns of your own that are kept are from the last two periods.
 - **Breaking a tie.** Peers that agree on who was tied never plan the same interval, even with different ranges, durations and neighbors, and whichever are put off. The intervals may differ by just a microsecond. Each peer's range needs a microsecond for every peer in the tie, not counting moves of over half a period. If that much is left after its own task ends, two peers also move differently when they have to wait for either one's task.
@@ -112,7 +115,7 @@ The proofs are about what a peer has been told. Reporting turns truly, and takin
 - That a quick peer with no place plans exactly the same start as one that isn't quick.
 - How far a move goes: three quarters of the way to the middle if nothing is in the way, and no closer to a neighbor than three tie windows.
 - When a peer with late news waits, that it stops waiting, and that it goes at most an eighth of the way to a neighbor.
-- That a late tie with a known neighbor is broken, and that repeating a prompt report of an instant task changes no plan. With a longer task, a repeat can keep a departed neighbor for longer (see [REVIEWS.md](REVIEWS.md)).
+- That a late tie with a known neighbor is broken, and that repeating a current neighbor's report changes no plan.
 - That tied peers whose last turns started a little apart go at different instants. It's their intervals that are proved to differ (see NOTES.md).
 - Where tied peers go, unless they're put off: in order of their ids if their ranges and tasks are alike, they hear together and no report would have made one overdue, and no more than halfway to their other neighbors if their tasks end, and they hear, within a period.
 - That peers which missed different parts of a tie still move differently. That's very likely, unless they're put off until the same time.

@@ -14,6 +14,10 @@ pub data Neighbor {
   // The last time that it's known to have been there.
   last_present: MonotonicTime,
 
+  // The reported turns that end after that time, so that a repeat of one isn't taken for news. A
+  // repeat of any other shows nothing later. There's at most one, unless its turns overlap.
+  unfinished: List<Turn> = [],
+
   // The turn that's nearest to our own last one, which is what our next is planned from. If the
   // plan followed `latest`, it would keep changing up to the moment that it was due. This is none
   // if the neighbor arrived too late to count in this round.
@@ -134,6 +138,17 @@ pub fn Neighbor.is_overtaken(self, own_turns: [Turn], settings: Settings) -> Boo
   lead_now = @latest.start - own_turns[own_turns.size - 1].start + settings.period * turns_since
   min(lead_then, lead_now) <= settings.tie_window
     and max(lead_then, lead_now) >= -settings.tie_window
+}
+
+// A report shows that it was there until `present`, unless we've had that report already.
+pub fn Neighbor.mark_present(edit self, turn: Turn, present: MonotonicTime) {
+  if @unfinished.has(turn) { return }
+
+  @last_present = max(@last_present, present)
+  @unfinished.retain(
+    other => other.start != turn.start and other.start + other.duration > @last_present
+  )
+  if turn.start + turn.duration > @last_present { @unfinished.push(turn) }
 }
 
 // Takes in a report, which may be repeated or out of order. A second report of a turn replaces the

@@ -403,6 +403,10 @@ pub fn repeat_a_report(
 
   peer.observe(report.id, report.turn, report.now)
   for event in events {
+    invariant peer.has_heard(report.id, report.turn)
+    invariant peer.latest_turn(report.id) is some(latest)
+      and (latest == report.turn or latest.start > report.turn.start)
+
     apply(edit peer, event)
     if peer.last_present(report.id) is none { return proof_only(true) }
   }

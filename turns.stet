@@ -89,6 +89,9 @@ pub type Peer {
   claim not @neighbors.has(@id)
   claim every _, other in @neighbors { other.latest.start <= other.last_present }
   claim every _, other in @neighbors {
+    every turn in other.unfinished { turn.start <= other.last_present }
+  }
+  claim every _, other in @neighbors {
     if other.previous is some(turn) { turn.start < other.latest.start }
   }
   claim every _, other in @neighbors {
@@ -132,7 +135,9 @@ pub fn Peer.record_turn(edit self, turn: Turn) fails BadTurn {
   }
 
   claim every id: u64 {
-    not @neighbors.has(id) or @last_present(id) == (old self).last_present(id)
+    not @neighbors.has(id)
+      or (@last_present(id) == (old self).last_present(id)
+        and @neighbors.get(id)?.unfinished == (old @neighbors).get(id)?.unfinished)
   }
 
   // Listening starts again at our first turn, and whenever a neighbor is removed.
@@ -264,10 +269,16 @@ pub fn Peer.observe(edit self, id: u64, turn: Turn, now: MonotonicTime) fails Ba
   }
 
   // A report that's in time updates that neighbor, and nothing else. It only shows that the
-  // neighbor was there until that turn ended.
+  // neighbor was there until that turn ended, and a repeat shows nothing new.
   spec there_until = min(turn.start + turn.duration, now)
   claim if succeeds and id != @id and now - there_until <= @settings.silence_limit() {
-    @last_present(id) == max(there_until, (old self).last_present(id) else there_until)
+    @last_present(id)
+        == if (old self).has_heard(id, turn) {
+          (old self).last_present(id)
+        } else {
+          max(there_until, (old self).last_present(id) else there_until)
+        }
+      and @has_heard(id, turn)
       and @neighbors.get(id) is some(other)
       and other.has_taken_in(turn, (old @neighbors).get(id), @last_turn, @settings.period)
       and other.has_looked_for_tie((old self).tie_heard_at(id), turn, now, @recent_turns, @settings)
@@ -297,6 +308,11 @@ pub fn Peer.observe(edit self, id: u64, turn: Turn, now: MonotonicTime) fails Ba
     }
 
   claim @overtook_at == old @overtook_at or (@overtook_at == @last_turn?.start and @is_late(id))
+
+  // An earlier report is still known for a repeat, unless this one corrects it.
+  claim every earlier: Turn {
+    if (old self).has_heard(id, earlier) and earlier.start != turn.start { @has_heard(id, earlier) }
+  }
 
   claim @replanned_at == now or @plans_like(old self)
 
@@ -329,7 +345,7 @@ pub fn Peer.observe(edit self, id: u64, turn: Turn, now: MonotonicTime) fails Ba
     @neighbors.get_or_insert(id, Neighbor { latest: turn, last_present: present, is_late })
   planned_by = other.basis()
   if turn.start > other.latest.start { other.is_late = is_late }
-  other.last_present = max(other.last_present, present)
+  other.mark_present(turn, present)
   other.hear(turn, @last_turn, @settings.period)
   other.look_for_tie(turn, now, @recent_turns, @settings)
   if other.is_overtaken(@recent_turns, @settings) { @overtook_at = @last_turn?.start }
@@ -547,6 +563,12 @@ internal fn Peer.tie_heard_after(self, last: Turn) -> Duration {
 // The latest turn that's known of a neighbor, and the one before it.
 pub spec fn Peer.latest_turn(self, id: u64) -> Turn? { @neighbors.get(id)?.latest }
 pub spec fn Peer.previous_turn(self, id: u64) -> Turn? { @neighbors.get(id)?.previous }
+
+// Whether a report of this turn has nothing to add to when that neighbor was last present.
+internal spec fn Peer.has_heard(self, id: u64, turn: Turn) -> Bool {
+  @neighbors.get(id) is some(other)
+    and (other.unfinished.has(turn) or turn.start + turn.duration <= other.last_present)
+}
 
 internal spec fn Peer.tie_heard_at(self, id: u64) -> MonotonicTime? {
   @neighbors.get(id)?.tie_heard_at

@@ -42,7 +42,10 @@ test "neighbors and overfullness agree with a plain list of reports" (steps: Lis
         heard = turn(start, seconds * 1s)
         peer.observe(u64(id), heard, at(now))
         there = min(start + heard.duration, now)
-        if now - there <= 270s { reports.push((u64(id), heard, there)) }
+        same_turn =
+          reports.last_where(report => report.0 == u64(id) and report.1.start == at(start))
+        is_repeat = same_turn is some(report) and report.1 == heard
+        if now - there <= 270s and not is_repeat { reports.push((u64(id), heard, there)) }
       }
       :forget(id) => {
         peer.forget(u64(id))
@@ -57,6 +60,11 @@ test "neighbors and overfullness agree with a plain list of reports" (steps: Lis
 
     for _, duration in durations { needed += duration }
     expect peer.neighbor_ids().sorted() == durations.keys().sorted()
+    for id in durations.keys() {
+      times = reports.filter(report => report.0 == id).map(report => at(report.2))
+      expect peer.last_present(id) == times.max()
+    }
+
     expect (peer.status() == :overfull) == (needed > 60s)
   }
 }

@@ -11,6 +11,7 @@ type Model {
   own: Heard? = none,
   reports: List<Heard> = [],
   present: Map<u64, Int> = Map(),
+  lengths: Map<(u64, Int), Int> = Map(),  // The last that was reported for each id and start.
   listening_since: Int = 0,
   own_turns: List<Heard> = [],
   tie_heard: Map<u64, Int> = Map(),
@@ -26,7 +27,11 @@ fn Model.hear(edit self, heard: Heard, now: Int) {
   if now - there > 270 { return }
 
   if not @present.has(heard.id) { @hurries_until = none }
-  @present[heard.id] = max(@present.get(heard.id) else there, there)
+  if @lengths.get((heard.id, heard.start)) != heard.length {
+    @present[heard.id] = max(@present.get(heard.id) else there, there)
+  }
+
+  @lengths[(heard.id, heard.start)] = heard.length
   if @reports.all(other => other.id != heard.id or other.start < heard.start) {
     @late[heard.id] = now > heard.start + max(heard.length, 15)
   }
@@ -64,6 +69,7 @@ fn Model.count_tie(edit self, id: u64, time: Int) {
 fn Model.forget(edit self, id: u64) {
   if @present.has(id) { @hurries_until = none }
   @present.retain((other, _) => other != id)
+  @lengths.retain((key, _) => key.0 != id)
   @reports.retain(heard => heard.id != id)
   @tie_heard.retain((other, _) => other != id)
 }

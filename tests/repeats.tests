@@ -9,7 +9,7 @@ type Tens = Int where 0 <= it <= 9
 // A turn started so many tens of seconds ago, and takes so many.
 type Step = take_turn | hear(Id, Tens, Tens) | forget(Id)
 
-test "a peer that gets every report again after each step keeps its neighbors no longer" (
+test "a peer that gets every report again and again answers like one that gets each once" (
   steps: List<(Tens, Step)>,
 ) {
   var plain = started(0), repeated = started(0), now = 0s
@@ -39,6 +39,7 @@ test "a peer that gets every report again after each step keeps its neighbors no
     for key, report in heard { repeated.observe(key.0, report, at(now)) }
 
     expect repeated.neighbor_ids() == plain.neighbor_ids() and repeated.status() == plain.status()
+    expect repeated.next_start() == plain.next_start()
     for id in plain.neighbor_ids() { expect repeated.last_present(id) == plain.last_present(id) }
   }
 }
