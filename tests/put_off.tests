@@ -30,6 +30,17 @@ test "a turn that's taken early ends it, but one that's refused doesn't" {
   expect peer.next_start() == at(60s)
 }
 
+test "a retry time that's learned during a task has to be given after that turn is recorded" {
+  var too_soon = Peer.new(1, minute, at(0s))
+  too_soon.put_off(at(70s))
+  too_soon.record_turn(turn(0s, 2s))
+  expect too_soon.next_start() == at(60s)
+
+  var afterward = started(1, minute, 2s)
+  afterward.put_off(at(70s))
+  expect afterward.next_start() == at(70s)
+}
+
 test "reports and forgetting still change the plan, but don't bring it before that time" {
   var peer = started(1, minute, 2s)
   hear(edit peer, 2, 22s, 2s)
