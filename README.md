@@ -22,7 +22,7 @@ fn main() {
 }
 ```
 
-In your own loop, wait for `next_start()` or for news of another peer, whichever comes first. If it's time, run your task, announce it and call `record_turn`. If it's news, call `observe`. Then ask for `next_start()` again, since it may have changed.
+In your own loop, wait for `next_start()` or for news of another peer, whichever comes first. If it's time, run your task, announce it and call `record_turn`, and only then `put_off` if the task gave you a [retry time](#putting-off-a-turn). If it's news, call `observe`. Then ask for `next_start()` again, since it may have changed.
 
 A report can move the next start into the past, unless the peer is tied and its range still has room. `forget`, `put_off` and `record_turn` aren't given the present time, so they can do that even then, and tied peers may then go at the same instant.
 
@@ -72,9 +72,40 @@ If a server says to retry later, or your radio is busy, call `put_off(until)` on
 
 Another call replaces the time, so one that has passed cancels it. Recording a turn ends it, even if that turn was early, and the next is planned as usual. The status, the shift and the neighbors don't change. A turn that's put off may pass or overlap a neighbor's, and the group then spreads again.
 
-There are two exceptions:
-- **The next start can be before your time.** After the first turn, it's never beyond `longest`, or a period and a half after your last turn, since the neighbors could otherwise take you to have left. With a range of 45s to 75s and a turn at 0s, putting off until 100s gives 75s. So compare `next_start()` with your time, and if you really mustn't go, wait. A late turn is accepted, but one miss may then be enough for a neighbor to remove you.
-- **Tied peers still move differently,** even if they're given the same time. Each may go up to a microsecond later for every other peer in the tie, or that much earlier at the end of its range.
+So if you learn of a retry time during a task, **keep it, and call `put_off` after `record_turn`.** Wait for it yourself as well, in case it's beyond your range:
+
+```stet
+import local/turns { Peer, Settings, Turn }
+
+// Takes three turns of 2s. During the first, the server says not to come back before `retry_after`.
+fn take_turns(retry_after: Duration) -> List<Duration> {
+  origin = Clock.monotonic()
+  var peer = Peer.new(7, Settings { period: 60s, shortest: 45s, longest: 75s }, origin)
+  var retry_at = origin, starts = List<Duration>()
+  for round in 0..3 {
+    // A real loop waits until this time, or for news, and then reads the clock.
+    start = max(peer.next_start(), retry_at)
+
+    // The task runs here, and only notes what the server said.
+    starts.push(start - origin)
+    if round == 0 { retry_at = origin + retry_after }
+
+    peer.record_turn(Turn { start, duration: 2s })
+    peer.put_off(retry_at)  // A time that has passed does nothing.
+  }
+
+  starts
+}
+
+fn main() {
+  Console.print("{take_turns(70s)}")   // [0s, 70s, 130s]
+  Console.print("{take_turns(100s)}")  // [0s, 100s, 160s]
+}
+```
+
+Putting off has two limits:
+- **The next start can be before your time.** After the first turn, it's never beyond `longest`, or a period and a half after your last turn, since the neighbors could otherwise take you to have left. With a range of 45s to 75s and a turn at 0s, putting off until 100s gives 75s. If you really mustn't go, wait as the loop above does. A late turn is accepted, but one miss may then be enough for a neighbor to remove you.
+- **Tied peers still move differently,** even if they're given the same time. Each may go up to a microsecond later for every other peer in the tie, or that much earlier at the end of its range. Those that missed part of the tie may well go together, and so may those that all wait for a time beyond their range.
 
 ## Quick spreading
 A peer's *place* is where its turn lands if the group's turns keep their order, and are shifted so that each is followed by the same idle time and the shifts add up to zero. A peer with `is_quick: true` moves toward its place. There's no place before the first turn, while the peer is tied or waiting, while any neighbor's news is late, or if the tasks don't fit. A quick peer then plans like any other.
@@ -119,4 +150,5 @@ The proofs are about what a peer has been told. Reporting turns truly, and takin
 - That tied peers whose last turns started a little apart go at different instants. It's their intervals that are proved to differ (see NOTES.md).
 - Where tied peers go, unless they're put off: in order of their ids if their ranges and tasks are alike, they hear together and no report would have made one overdue, and no more than halfway to their other neighbors if their tasks end, and they hear, within a period.
 - That peers which missed different parts of a tie still move differently. That's very likely, unless they're put off until the same time.
+- That the examples here print what they say.
 - Which reason a refusal gives, and just where the clock's range ends.
