@@ -1,8 +1,6 @@
 # Notes
 
 ## Open questions
-- **May a turn be put off beyond the permitted range, or by more than half a period?** The ticket says that the next start is the later of the given time and the usual plan, but doesn't lift rule 1 or rule 2. Neighbors count on nobody planning more than a period and a half, or one miss could remove it. We kept both rules, so the next start can be before the given time: after a turn at 0s, with a range of 45s to 75s, a peer that's put off until 100s plans 75s. A program that mustn't go then still has to keep that time itself.
-- **May tied peers that are put off make the same move?** One server could give them all the same time, and the ticket doesn't lift rule 3. We kept it, so a tied peer's next start can be a few microseconds from the given time, as given below.
 - **Do tied peers need different instants even if their last turns started apart,** as they can with a tie window or a late tie? They always plan different intervals, and a microsecond each isn't room enough to promise both. We kept the intervals. Those that one report would have sent at once go in order, unless it came in the last microseconds of their range. Otherwise two can meet by chance, which is only likely if they're put off until one time or have just microseconds to divide.
 
 ## Rules that must always hold
@@ -64,6 +62,7 @@
 - A report whose first copy was lost counts as late if it's the newest that we have from that neighbor, since a peer can't tell the two apart. So does a turn that's repeated after its neighbor was forgotten or removed. Any other repeat leaves the plans as they'd be without it.
 - With a tie window of seconds, tied peers whose ranges differ can keep landing within it even if their news is prompt, whether or not they're quick.
 - Tied peers that a report would have sent at once go only microseconds apart, so their tasks still overlap on that turn. With a `tie_window` they tie again, and without one they spread from there, which took peers that aren't quick two or three periods longer than a new tie did.
-- Peers that are put off until the same time go together, or only microseconds apart if they agree that they're tied. They spread from the turn after that.
+- A turn is put off no further than the range, or a period and a half after the last, since one miss could otherwise remove its peer (rules 1 and 2). A program that mustn't go until later keeps that time itself.
+- Peers that are put off until the same time go together, or only microseconds apart if they agree that they're tied (rule 3). Those that missed part of the tie may well go together. They spread from the turn after that.
 - A row of ties only microseconds apart may take quick peers longer than periods 8 and 15. A tied peer goes at most halfway to its other neighbors, so if the ties are fewer microseconds apart than each has peers, the inner ones tie again, and the row only comes apart from its ends. Twenty pairs a microsecond apart overlap until period 18, and fifty until period 48.
 - A quick peer may stop passing its neighbors in a group that stays tangled, as given above. Otherwise some groups would never settle: one quick peer with a task of 29s would circle forever past seven others that aren't quick.
