@@ -126,7 +126,7 @@ The proofs are about what a peer has been told. Reporting turns truly, and takin
 - **Range.** The next turn is always planned within the permitted range of the last, whatever was observed and however long it's put off. It never moves by more than half a period. It's after the end of your last task, if that was shorter than the period by over a microsecond (or one for each peer in a tie).
 - **Misses.** One missed observation never removes a neighbor. That holds if its turns are no further apart than your `longest` or a period and a half, which is the most that any peer plans, and you hear of the other turns within that long of their starts. If all its tasks are reported to take longer than that, the length of a task is the limit instead.
 - **Departures.** A neighbor is removed at your first turn after the silence limit in NOTES.md, which is usually four and a half periods. The limit never counts from later than the end of the neighbor's last turn. `forget` removes the neighbor that it's given, and restarts a quick peer's eight periods. It changes nothing else.
-- **Repeats.** Repeating a current neighbor's report, with the same start and duration, changes neither when it was last present nor its latest turn, so it doesn't delay its removal. That holds whatever came between, other than a different duration for that turn.
+- **Repeats.** Repeating a current neighbor's report, with the same start and duration, changes neither when it was last present nor its latest turn, so it doesn't delay its removal. That holds whatever came between, other than that neighbor's removal or a different duration for that turn.
 - **Noticing a tie.** A tie, exact or within `tie_window`, is noticed if it's reported before your next turn is recorded, and within the silence limit. The report may come before you record your own turn, as long as no more than one later turn of that neighbor's does too. A neighbor only counts as tied if it was reported to share one of your turns, or its place in the period is within the window of yours.
 - **A late tie.** A new neighbor's tie is noticed if it's reported within a period and a half, however many turns you've taken since, unless its task outlasts yours and is reported by its end. You then plan for after the report, if your range allows. The only turns of your own that are kept are from the last two periods.
 - **Breaking a tie.** Peers that agree on who was tied never plan the same interval, even with different ranges, durations and neighbors, and whichever are put off. The intervals may differ by just a microsecond. Each peer's range needs a microsecond for every peer in the tie, not counting moves of over half a period. If that much is left after its own task ends, two peers also move differently when they have to wait for either one's task.

@@ -392,7 +392,7 @@ pub fn repeat_a_report(
   again_at: MonotonicTime,
 ) -> ProofOnly<Bool> {
   require report.id != peer.id and report.turn.duration >= 0s
-  require 0s <= report.now - report.turn.start <= peer.settings.silence_limit()
+  require report.now - (report.turn.start + report.turn.duration) <= peer.settings.silence_limit()
   proved require every event in events {
     if event is :report(id, turn, _) and id == report.id and turn.start == report.turn.start {
       turn == report.turn
