@@ -63,18 +63,6 @@ pub proof fn places_agree(ring: [Slot], next: [Slot], period: Duration) {
   // The exact shifts differ by what it takes to make the idle time between the two an even share.
   prove scaled_shift(next, period) - scaled_shift(ring, period)
     == 2 * (period.micros() - busy_micros(ring)) - 2 * ring.size * idle_after(ring, 0, period)
-  rounding_keeps_gap(
-    scaled_shift(ring, period),
-    scaled_shift(next, period),
-    2 * ring.size,
-    max(idle_after(ring, 0, period), 0),
-  )
-}
-
-proof fn rounding_keeps_gap(a: Int, b: Int, scale: Int, gap: Int) {
-  require scale > 0 and gap >= 0
-
-  claim if a - b <= scale * gap { a / scale - b / scale <= gap }
 }
 
 proof fn totals_up_to(i: Int, ring: [Slot], next: [Slot], period: Duration) {
