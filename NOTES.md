@@ -1,20 +1,14 @@
 # Notes
 
-## Open questions
-- **Do tied peers need different instants even if their last turns started apart,** as they can with a tie window or a late tie? They always plan different intervals, and a microsecond each isn't room enough to promise both. We kept the intervals. Those that one report would have sent at once go in order, unless it came in the last microseconds of their range. Otherwise two can meet by chance, which is only likely if they're put off until one time or have just microseconds to divide.
-
 ## Rules that must always hold
-1. My next turn is never planned outside my permitted range of the last, whatever I hear, and however long it's put off.
-2. One missed observation never removes a neighbor, even if the other reports are up to a period and a half late.
-3. Peers that took a turn at the same instant never make the same move once they know it, whether all, some or none are quick or put off. If they learn it up to a period and a half late, they don't go on making the same move.
-4. If I'm quick and have a place, my turn never moves away from it or past it. Otherwise, unless I'm tied or waiting for late news, my turn moves toward the middle of the gap between my nearest neighbors, and never past it. Neither applies to a turn that's later because it was put off.
-5. A neighbor that has left doesn't keep its room forever.
-6. I'm told that the period is overfull exactly when the tasks can't fit in it, and that the spacing has settled only when it's even and I'm not tied.
-7. Hurrying never causes a collision among peers that agree. If all are quick, have the same range, have a place, and go by the same turns, none of which overlap around the period, then their planned turns keep that order and don't overlap either, apart from 2 microseconds of rounding. That leaves out a turn that's later because it was put off.
-8. Putting off a turn never makes it earlier than it would have been.
-9. Putting off a turn affects that turn only. Once a turn is recorded, I answer just like a peer that took the same turns and was never put off.
-10. Peers that agree that they're tied never take their next turns at the same instant because of a report, if their range has room. See the open question.
-11. A repeated report never delays a neighbor's removal.
+1. **Range.** My next turn is never planned outside my permitted range of the last, whatever I hear, and however long it's put off.
+2. **Misses.** One missed observation never removes a neighbor, even if the other reports are up to a period and a half late.
+3. **Ties.** Peers that took a turn at the same instant never make the same move once they know it, and no report sends them at the same instant if their range has room. If they learn it up to a period and a half late, they don't go on making the same move.
+4. **Moving.** If I'm quick and have a place, my turn never moves away from it or past it. Otherwise, unless I'm tied or waiting for late news, my turn moves toward the middle of the gap between my nearest neighbors, and never past it. Neither applies to a turn that's later because it was put off.
+5. **Departures.** A neighbor that has left doesn't keep its room forever, and a repeated report never delays its removal.
+6. **Status.** I'm told that the period is overfull exactly when the tasks can't fit in it, and that the spacing has settled only when it's even and I'm not tied.
+7. **No collisions.** Hurrying never causes a collision among peers that agree. If all are quick, have the same range, have a place, and go by the same turns, none of which overlap around the period, then their planned turns keep that order and don't overlap either, apart from 2 microseconds of rounding. That leaves out a turn that's later because it was put off.
+8. **Putting off.** Putting off a turn never makes it earlier, and affects that turn only. Once a turn is recorded, I answer just like a peer that took the same turns and was never put off.
 
 ## Other rules
 - A peer's place is found from its last turn and each neighbor's turn that its plan goes by. They keep their order around the period, with the shorter first of two at the same point. They're shifted so that each is followed by the same idle time, and the shifts add up to zero.
@@ -24,7 +18,7 @@
 - A group is spread out if each turn that the plan goes by, and our own, is followed by idle time of at least a quarter of the period divided by the number of peers, and of more than three tie windows. So a group that's over three quarters full never is, and may be slow to recover from an outage or a reboot.
 - A move covers three quarters of the way to the middle, unless the range or a neighbor is in the way. It goes less than a quarter of the way to any neighbor's start, however wide the range, or an eighth while any neighbor's news is late.
 - A neighbor's news is late if the first report of its latest turn came after that turn ended, and over a quarter of a period after it started.
-- A peer that has reached or passed a late neighbor's last known place since that turn waits, by planning exactly a period, unless it's tied. It goes on waiting until two and a half periods after the last turn at which that was so.
+- A peer waits, by planning exactly a period, if its own moves have taken it to or past a late neighbor's latest turn, unless it's tied. The moves count from the nearest to that turn of the turns that it remembers, and coming within the tie window is enough. So a peer whose first turn is exactly a period after that neighbor's doesn't wait. Waiting lasts until two and a half periods after the last turn at which that was so.
 - A move stops a microsecond after the end of our own task. A task that fills the period, to within a microsecond, may be due again before it has ended.
 - A peer that isn't tied moves no closer to a neighbor's start than three tie windows and a microsecond.
 - If a task and the one before it don't fit in the gap, they share it in proportion to their durations.
@@ -53,6 +47,7 @@
 
 ### Limits
 - A tie has to be heard to be broken, so rule 3 is promised for peers whose `tied_ids` agree. Peers that miss each other may, rarely, make the same move: with a range of 45s to 75s, ids 233 and 56382 do if each hears only a third, higher id. Radios that are deaf while they send have to learn of a tie some other way.
+- Tied peers whose last turns started apart, as they can with a tie window or a late tie, are promised different intervals, and not different instants. Those that one report would have sent at once go in order, unless it came in the last microseconds of their range. Otherwise two can meet, which is only likely if they're put off until one time or have just microseconds to divide.
 - The range wins over spreading, and even over breaking a tie. Peers stay tied for a while if there are more of them than the range has microseconds, and for good if their tasks are equal and outlast any interval that they can plan. Nobody goes the long way round, so a peer that can only move later stays just before one that can only move earlier.
 - Keeping a slow neighbor (rule 2) matters more than soon dropping one that has left (rule 5), and there's no setting for the group's slowest interval. With a `longest` that means "no limit", only `forget` removes a neighbor, and one that leaves after a task of an hour keeps the period overfull for three. Yet one miss can still remove a neighbor with a wider range than ours, if it's suddenly much slower than it planned.
 - Everyone is taken to hear everyone, apart from missed observations. Peers that each hear a different part of a network still move apart, but may never report that they've settled.
@@ -64,5 +59,7 @@
 - Tied peers that a report would have sent at once go only microseconds apart, so their tasks still overlap on that turn. With a `tie_window` they tie again, and without one they spread from there, which took peers that aren't quick two or three periods longer than a new tie did.
 - A turn is put off no further than the range, or a period and a half after the last, since one miss could otherwise remove its peer (rules 1 and 2). A program that mustn't go until later keeps that time itself.
 - Peers that are put off until the same time go together, or only microseconds apart if they agree that they're tied (rule 3). Those that missed part of the tie may well go together. They spread from the turn after that.
+- Tied peers that aren't quick and are all put off spread much more slowly without a tie window. Forty with tasks of 750ms overlapped for 150 periods, and for 28 with a window of 1ms.
+- Peers that can only move earlier may not settle if turns are timed by their messages.
 - A row of ties only microseconds apart may take quick peers longer than periods 8 and 15. A tied peer goes at most halfway to its other neighbors, so if the ties are fewer microseconds apart than each has peers, the inner ones tie again, and the row only comes apart from its ends. Twenty pairs a microsecond apart overlap until period 18, and fifty until period 48.
 - A quick peer may stop passing its neighbors in a group that stays tangled, as given above. Otherwise some groups would never settle: one quick peer with a task of 29s would circle forever past seven others that aren't quick.
