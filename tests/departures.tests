@@ -1,4 +1,4 @@
-import turns { Settings }
+import turns { Peer, Settings }
 import ./helpers { at, hear, interval, minute, started, turn }
 import ./network { Network }
 
@@ -42,6 +42,15 @@ test "a silent neighbor is removed at our first turn after the limit" {
   expect peer.neighbor_ids() == [2]
   peer.record_turn(turn(10s + limit + 1us))
   expect peer.neighbor_ids().is_empty() and interval(peer) == 60s
+}
+
+test "a peer that only listens keeps a silent neighbor until its own first turn" {
+  var peer = Peer.new(1, minute, at(3622s))
+  hear(edit peer, 2, 0s, 2s)
+  hear(edit peer, 3, 3600s, 2s)
+  expect peer.neighbor_ids() == [2, 3]
+  peer.record_turn(turn(3622s, 2s))
+  expect peer.neighbor_ids() == [3] and peer.next_start() == at(3688s)
 }
 
 test "a very long task raises the limit, but only while it's the neighbor's latest" {

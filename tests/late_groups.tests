@@ -97,6 +97,15 @@ test "a late neighbor's old place isn't a tie, but isn't settled either" {
   expect peer.tied_ids() == [1] and peer.status() == :settling and interval(peer) == 60s
 }
 
+test "a peer only waits at a late neighbor's phase if its own moves took it there" {
+  (has_moved, planned) = each((false, 112_500_001us), (true, 120s))
+  var peer = Peer.new(1, minute, at(5s))
+  if has_moved { peer.record_turn(turn(5s, 2s)) }
+  peer.record_turn(turn(60s, 2s))
+  peer.observe(2, turn(0s, 2s), at(62s))
+  expect peer.tied_ids() == [1] and peer.next_start() == at(planned)
+}
+
 type Seconds = Int where 0 <= it <= 59
 type Id = u64 where 1 <= it <= 3
 type Step = take_turn | hear(Id, Seconds) | tie(Id) | repeat(Size)

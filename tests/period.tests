@@ -46,3 +46,27 @@ test "a turn is accepted as long as the clock has room for any interval that cou
   peer.record_turn(Turn { start, duration: 0s })
   expect peer.next_start() == start + 60s
 }
+
+test "settings that are wrong in several ways are refused for the first" {
+  strict = Settings { ..minute, misses_allowed: 0 }
+  expect Peer.new(1, Settings { ..strict, shortest: 0s }, at(0s)) fails :not_positive
+  blurred = Settings { ..strict, tie_window: 30s, tolerance_percent: 0 }
+  expect Peer.new(1, blurred, at(0s)) fails :bad_tie_window
+}
+
+test "a negative duration is refused first, and even an echo of our own turn is checked" {
+  var peer = started(1, minute, 2s)
+  expect peer.record_turn(turn(0s, -1us)) fails :negative_duration
+  expect peer.observe(1, turn(5s, -1us), at(4s)) fails :negative_duration
+  expect peer.observe(1, turn(5s), at(4s)) fails :in_the_future
+}
+
+test "a refusal can be shown as text" {
+  var peer = started(1, minute, 2s), messages = List<Text>()
+  peer.record_turn(turn(0s, 2s)) catch e { messages.push("{e}") }
+  _ = Peer.new(1, Settings { ..minute, longest: 59s }, at(0s)) catch e { messages.push("{e}") }
+  expect messages == [
+    "a peer's turn has to start after its last one did",
+    "period has to be between shortest and longest",
+  ]
+}

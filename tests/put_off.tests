@@ -142,6 +142,18 @@ test "a tie that's heard after a turn was put off is still broken" {
   expect peers.map(interval) == [70s, 70s + 1us]
 }
 
+test "tied peers whose turns started apart plan different intervals, but may go at one instant" {
+  turns = [turn(0s, 2s), turn(1us, 2s)]
+  for i, planned in [70s, 70s - 1us] {
+    var peer = Peer.new(u64(i + 1), Settings { ..minute, tie_window: 20ms }, turns[i].start)
+    peer.record_turn(turns[i])
+    peer.observe(3 - peer.id, turns[1 - i], at(1s))
+    expect peer.tied_ids() == [1, 2]
+    peer.put_off(at(70s))
+    expect interval(peer) == planned and peer.next_start() == at(70s)
+  }
+}
+
 type Micros = Int where 0 <= it <= 12
 type Delays = List<Micros> where 2 <= it.size <= 8
 

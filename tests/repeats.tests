@@ -1,7 +1,18 @@
 // Reports that are given more than once.
 
 import turns { Turn }
-import ./helpers { at, minute, started, turn }
+import ./helpers { at, hear, minute, quick, started, turn }
+
+test "a repeat has to give the very same start, or it's a new turn whose news is late" {
+  var peer = started(1, quick, 2s)
+  hear(edit peer, 2, 1s, 2s)
+  hear(edit peer, 3, 2s, 2s)
+  expect peer.shift() == -19s and peer.next_start() == at(45750ms)
+  peer.observe(3, turn(2s, 2s), at(30s))
+  expect peer.shift() == -19s and peer.next_start() == at(45750ms)
+  peer.observe(3, turn(2s + 1us, 2s), at(30s))
+  expect peer.shift() is none and peer.next_start() == at(52_750_001us)
+}
 
 type Id = u64 where 1 <= it <= 2
 type Tens = Int where 0 <= it <= 9

@@ -40,6 +40,12 @@ test "a gap may be off by the tolerance, and no more" {
   expect close.status() == :settled and far.status() == :settling
 }
 
+test "in a large group, the tolerance has to allow for a message's delay" {
+  (tolerance_percent, status) = each((2, Status.settling), (3, Status.settled))
+  heard = List.filled_by(99, i => ((i + 1) * 600ms + 15ms, 100ms))
+  expect after_a_period(heard, 100ms, Settings { ..minute, tolerance_percent }).status() == status
+}
+
 test "it's the idle times that have to be even, and not the starts" {
   expect after_a_period([(30s, 0s)], 20s).status() == :settling
   expect after_a_period([(40s, 0s)], 20s).status() == :settled

@@ -129,6 +129,15 @@ test "a plan that would be in the past is just after the report, and stays there
   expect peer.next_start() == planned
 }
 
+test "forgetting the peer whose report held back a tied peer restores its plan" {
+  var peer = copy heard_each_other([(0s, 2s), (0s, 2s), (0s, 2s)])[1]
+  expect peer.next_start() == at(59_965_201us)
+  peer.observe(4, turn(1s, 2s), at(59s))
+  expect peer.next_start() == at(59_000_005us)
+  peer.forget(4)
+  expect peer.next_start() == at(59_965_201us)
+}
+
 test "one microsecond each after a report is enough, and with less they stay in their range" {
   (now, expected) = each((75s - 2us, [-2us, -1us, 0us]), (75s - 1us, [-1us, -1us, 0us]))
   var peers = heard_each_other([(0s, 2s), (0s, 2s), (0s, 2s)])
