@@ -3,9 +3,14 @@
 // The package reads no clock and sends nothing. Its caller reports the turns that it takes and
 // hears, and asks when to take the next. All times are on the caller's own monotonic clock, so the
 // peers' clocks needn't agree.
+//
+// This file has the types and calls that a program uses. Their helpers are in peer/, and the terms
+// that their claims use are in specs/.
 
 pub module
 
+part peer/planning, peer/round, peer/status
+part specs/planning, specs/state, specs/status
 part proofs/turns
 
 must not panic
@@ -238,22 +243,6 @@ pub fn Peer.record_turn(edit self, turn: Turn) fails BadTurn {
   }
 }
 
-// This is a function of its own so that a proof can see that it does the same to two peers alike.
-fn begin_round(
-  edit neighbors: Map<u64, Neighbor>,
-  own: Turn,
-  free_at: MonotonicTime,
-  settings: Settings,
-) {
-  for _, edit other in neighbors { other.begin_round(own, free_at, settings) }
-}
-
-// The earliest that a plan could have had us start the turn after our last, which is `next`.
-fn Peer.free_at(self, next: Turn) -> MonotonicTime {
-  last = @last_turn else return next.start
-  last.start + max(@settings.min_interval(), last.duration)
-}
-
 // Reports a turn of the peer with the given id, as soon as you learn of it. Reports may be late,
 // repeated or out of order, but a turn's first should come within a period and a half of its start.
 // An echo of this peer's own turn is ignored.
@@ -379,17 +368,6 @@ pub fn Peer.put_off(edit self, until: MonotonicTime) {
   @put_off_until = until
 }
 
-// Returns the last time that a neighbor is known to have been there, or none if it isn't a
-// neighbor.
-pub fn Peer.last_present(self, id: u64) -> MonotonicTime? { @neighbors.get(id)?.last_present }
-
-// Returns the ids of the other peers that this one makes room for.
-pub fn Peer.neighbor_ids(self) -> List<u64> {
-  claim every id: u64 { result.has(id) == @neighbors.has(id) }
-
-  @neighbors.keys()
-}
-
 // Returns when this peer's next turn should start. An observation can change the answer, so ask
 // again after each one. If the time has already passed, take the turn at once.
 pub fn Peer.next_start(self) -> MonotonicTime {
@@ -457,33 +435,14 @@ pub fn Peer.next_start(self) -> MonotonicTime {
   max(usual, last.start + tie.put_off_interval(wanted, rank, tied.size, @settings))
 }
 
-// When the next turn would start if it weren't put off.
-internal fn Peer.usual_start(self) -> MonotonicTime {
-  last = @last_turn else return @first_start
-  last.start + @interval_after(last)
-}
+// Says how the spacing stands, going by the latest turn that's known of each peer.
+pub fn Peer.status(self) -> Status {
+  claim (result == :overfull) == (@micros_needed() > @settings.period.micros())
+  claim (result == :settled)
+    == (result != :overfull and @has_listened() and not @may_be_tied() and @is_evenly_spaced())
 
-// Whether two peers are in the same state, apart from having been put off.
-pub spec fn Peer.is_like(self, other: Peer) -> Bool {
-  identical(self, Peer { ..other, put_off_until: @put_off_until })
-}
-
-// Whether the next turn has been put off until after it would have started.
-pub spec fn Peer.is_put_off(self) -> Bool {
-  @put_off_until is some(until) and until > @usual_start()
-}
-
-// Whether a start is at the time that it was put off until, or else as late as the range and a
-// period and a half allow. A tied peer's may be off by less than a microsecond for each in the tie,
-// and is only early if it's that close to the limit.
-spec fn Peer.is_put_off_start(self, start: MonotonicTime) -> Bool {
-  until = @put_off_until else return false
-  last = @last_turn else return start == until
-
-  limit = min(@settings.longest.micros(), 3 * @settings.period.micros() / 2)
-  wanted = min((until - last.start).micros(), limit)
-  slack = @tied_ids().size - 1
-  min(wanted, limit - slack) <= (start - last.start).micros() <= wanted + slack
+  spare = @spare_time() else return :overfull
+  if @is_settled(spare) { :settled } else { :settling }
 }
 
 // Returns how far this peer's last turn is from its place, which is negative if that's earlier. Its
@@ -492,38 +451,16 @@ spec fn Peer.is_put_off_start(self, start: MonotonicTime) -> Bool {
 // any neighbor's news is late, or if the tasks don't fit.
 pub fn Peer.shift(self) -> Duration? { @place()?.shift }
 
-internal fn Peer.place(self) -> Place? {
-  claim (result is not none)
-    == (@last_turn is some(last)
-      and @tied_ids().size == 1
-      and not @is_waiting(last)
-      and (every id: u64 { not @is_late(id) })
-      and place.busy_micros(@ring(last)) <= @settings.period.micros())
-  claim if result is some(found) and @last_turn is some(last) {
-    found.is_of_first(@ring(last), @settings.period)
-  }
+// Returns the ids of the other peers that this one makes room for.
+pub fn Peer.neighbor_ids(self) -> List<u64> {
+  claim every id: u64 { result.has(id) == @neighbors.has(id) }
 
-  last = try @last_turn
-  if @tied_ids().size > 1 or @is_waiting(last) or @has_late_news() { return none }
-  place.of_first(@ring(last), @settings.period)
+  @neighbors.keys()
 }
 
-// Our last turn, and then the turns that our plan goes by, in their order around the period.
-internal fn Peer.ring(self, last: Turn) -> List<Slot> {
-  require last.duration >= 0s
-
-  claim result.first() == Slot { id: @id, phase: 0s, duration: last.duration }
-  claim is_permutation(result[1..], @slots())
-  claim result.all(slot => slot.phase < @settings.period)
-  claim every i in 2..result.size {
-    (result[i - 1].phase, result[i - 1].duration) <= (result[i].phase, result[i].duration)
-  }
-
-  var ring = @slots()
-  ring.sort_by(slot => (slot.phase, slot.duration))
-  ring.insert(0, Slot { id: @id, phase: 0s, duration: last.duration })
-  ring
-}
+// Returns the last time that a neighbor is known to have been there, or none if it isn't a
+// neighbor.
+pub fn Peer.last_present(self, id: u64) -> MonotonicTime? { @neighbors.get(id)?.last_present }
 
 // Returns the ids of the peers that took our last turn together, in order and including our own. A
 // peer that shared an earlier turn counts too, if we heard of that too late to move away in time.
@@ -540,291 +477,6 @@ pub fn Peer.tied_ids(self) -> List<u64> {
   ids.push(@id)
   ids.sort()
   ids
-}
-
-fn Peer.is_tied_with(self, id: u64) -> Bool {
-  @last_turn is some(last) and @neighbors.get(id) is some(other) and other.is_tied(last, @settings)
-}
-
-// How long after the start of our last turn we last learned of a tie.
-internal fn Peer.tie_heard_after(self, last: Turn) -> Duration {
-  claim every id: u64 {
-    if @tie_heard_at(id) is some(time) { time - last.start <= result }
-  }
-
-  claim (result == 0s and every id: u64 { @tie_heard_at(id) is none })
-    or any id in @neighbors.keys() {
-      @tie_heard_at(id) is some(time) and time - last.start == result
-    }
-
-  (@neighbors.filter_map((_, other) => other.tie_heard_at).max() else last.start) - last.start
-}
-
-// The latest turn that's known of a neighbor, and the one before it.
-pub spec fn Peer.latest_turn(self, id: u64) -> Turn? { @neighbors.get(id)?.latest }
-pub spec fn Peer.previous_turn(self, id: u64) -> Turn? { @neighbors.get(id)?.previous }
-
-// Whether a report of this turn has nothing to add to when that neighbor was last present.
-internal spec fn Peer.has_heard(self, id: u64, turn: Turn) -> Bool {
-  @neighbors.get(id) is some(other)
-    and (other.unfinished.has(turn) or turn.start + turn.duration <= other.last_present)
-}
-
-internal spec fn Peer.tie_heard_at(self, id: u64) -> MonotonicTime? {
-  @neighbors.get(id)?.tie_heard_at
-}
-
-internal spec fn Peer.is_late(self, id: u64) -> Bool { @neighbors.get(id)?.is_late else false }
-
-// Whether a report would still be compared with this turn of ours.
-pub spec fn Peer.remembers(self, own: Turn) -> Bool { @recent_turns.has(own) }
-
-// Whether we've heard of a tie with this neighbor, and have still to move away from it.
-pub spec fn Peer.heard_tie(self, id: u64) -> Bool {
-  @last_turn is some(last) and @neighbors.get(id) is some(other) and other.has_tie_since(last.start)
-}
-
-// Whether a neighbor's place in this round is within the tie window of ours.
-internal spec fn Peer.shares_place(self, id: u64) -> Bool {
-  @slot(id) is some(slot) and min(slot.phase, @settings.period - slot.phase) <= @settings.tie_window
-}
-
-pub spec fn start_together(a: Turn, b: Turn, settings: Settings) -> Bool {
-  (a.start - b.start).abs() <= settings.tie_window
-}
-
-// Says how the spacing stands, going by the latest turn that's known of each peer.
-pub fn Peer.status(self) -> Status {
-  claim (result == :overfull) == (@micros_needed() > @settings.period.micros())
-  claim (result == :settled)
-    == (result != :overfull and @has_listened() and not @may_be_tied() and @is_evenly_spaced())
-
-  period = @settings.period
-  var durations = @neighbors.map((_, other) => other.latest.duration)
-  if @last_turn is some(own) { durations.push(own.duration) }
-  spare = evenness.spare_time(durations, period) else return :overfull
-
-  last = @last_turn else return :settling
-  if last.start - @listening_since < period or @may_be_tied() { return :settling }
-
-  var slots = @neighbors.map((id, other) => slot_of(id, other.latest, last.start, period))
-  slots.push(Slot { id: @id, phase: 0s, duration: last.duration })
-  idle = spare / slots.size
-  tolerance = @settings.tolerance(slots.size)
-  prove identical(slots, @latest_slots())
-  prove slots.size == @neighbors.size + 1
-  prove idle.micros() == (period.micros() - @micros_needed()) / slots.size
-  if evenness.is_even(slots, period, idle, tolerance) { :settled } else { :settling }
-}
-
-// Whether we're tied, or at the last known place of a neighbor whose news is late.
-fn Peer.may_be_tied(self) -> Bool {
-  claim result == any id in @neighbors.keys() { @heard_tie(id) or @shares_place(id) }
-
-  last = @last_turn else return false
-  @neighbors.any(
-    (_, other) => other.has_tie_since(last.start) or other.is_at_our_place(last, @settings)
-  )
-}
-
-// Whether we've listened for long enough to know who's there.
-pub spec fn Peer.has_listened(self) -> Bool {
-  @last_turn is some(last) and last.start - @listening_since >= @settings.period
-}
-
-// Whether every peer's latest turn, including our own, is followed by an equal share of the time
-// that no task needs, to within the tolerance.
-pub spec fn Peer.is_evenly_spaced(self) -> Bool {
-  count = @neighbors.size + 1
-  period = @settings.period.micros()
-  share = (period - @micros_needed()) / count
-  tolerance = period / count * @settings.tolerance_percent / 100
-  evenness.has_even_gaps(@latest_slots(), @settings.period, share, tolerance)
-}
-
-spec fn Peer.latest_slots(self) -> [Slot] {
-  last = @last_turn else return []
-  @neighbors.entry_list()
-      .map(entry => slot_of(entry.key, entry.value.latest, last.start, @settings.period))
-    + [Slot { id: @id, phase: 0s, duration: last.duration }]
-}
-
-// The total of every peer's latest duration, including our own.
-pub spec fn Peer.micros_needed(self) -> Int {
-  @neighbors.values().sum(other => other.latest.duration.micros())
-    + (@last_turn?.duration else 0s).micros()
-}
-
-fn Peer.interval_after(self, last: Turn) -> Duration {
-  require last.duration >= 0s
-  proved require @last_turn == last
-
-  claim if @tied_ids().size == 1 { @is_untied_move(last, result - @settings.period) }
-  claim if @tied_ids().size > 1 { @is_tied_move(result) }
-  claim @is_full_step_if_free(last, result)
-  claim if last.duration.micros() + @tied_ids().size < @settings.period.micros() {
-    result > last.duration
-  }
-
-  tied = @tied_ids()
-  if tied.size > 1 {
-    gap = spacing.gap_around(@untied_slots(), @settings.period)
-    rank = tied.find(@id) else never
-    planned =
-      tie.interval(@id, rank, tied.size, gap, last.duration, @tie_heard_after(last), @settings)
-    return tie.after_report(planned, @replanned_at - last.start, rank, tied.size, @settings)
-  }
-
-  prove if @is_waiting(last) { @place() is none }
-  if @is_waiting(last) { return @settings.period }
-
-  around = spacing.gap_around(@slots(), @settings.period) else return @settings.period
-  step = if @settings.is_quick and @place() is some(target) {
-    @quick_step(last, target, around)
-  } else {
-    around.step_toward(around.middle(last.duration), @settings.clearance(), @has_late_news())
-  }
-
-  wanted = @settings.period + step
-
-  // Wait for our own task to end, unless it's so long that we could then never move earlier.
-  free = last.duration + 1us
-  possible = if free < @settings.period { max(wanted, free) } else { wanted }
-  possible.clamp(@settings.min_interval(), @settings.max_interval())
-}
-
-// A quick peer counts on its neighbors to get out of its way. If they're slower, it passes them,
-// and a tangled group may then go on changing its order forever. So once a quick group would have
-// come apart, a peer that still sees a tangle stays between its neighbors.
-fn Peer.quick_step(self, last: Turn, target: Place, around: Gap) -> Duration {
-  if @is_hurrying(last) or not target.is_tangled { return spacing.full_step(target.shift) }
-
-  step = around.step_toward(target.shift, @settings.clearance(), has_late_news: false)
-  if step != 0s { return step }
-
-  // The clearance mustn't stop a peer that has a place, so it creeps on until it's about to tie.
-  around.step_toward(
-    target.shift.clamp(-1us, 1us),
-    @settings.tie_window + 1us,
-    has_late_news: false,
-  )
-}
-
-fn Peer.is_hurrying(self, last: Turn) -> Bool {
-  until = @hurries_until else return true
-  last.start < until
-}
-
-// Whether there's plenty of room after every turn that our plan goes by. That's far less than being
-// settled, so we see it even if the group is upset as soon as it settles. But it's enough that the
-// group won't tangle again by itself, as it may in a nearly full period or with a wide tie window.
-fn Peer.is_spread_out(self) -> Bool {
-  last = @last_turn else return false
-  ring = @ring(last)
-  least = max(@settings.period / ring.size / 4, @settings.clearance())
-  place.has_idle_times(ring, least, @settings.period)
-}
-
-// Two peers that each see the other's old place behind them would run on together forever. So the
-// one that has overtaken stays put for three turns: long enough for the other to hear where it is,
-// and for news of the other's answer to come back.
-fn Peer.is_waiting(self, last: Turn) -> Bool {
-  @overtook_at is some(time) and last.start - time < @settings.period * 2 + @settings.period / 2
-}
-
-fn Peer.has_late_news(self) -> Bool { @neighbors.any((_, other) => other.is_late) }
-
-// Whether dividing an interval by the number of tied peers leaves our rank, if the range has room.
-spec fn Peer.is_tied_move(self, interval: Duration) -> Bool {
-  tied = @tied_ids()
-  not @settings.can_separate(tied.size) or tied.get(interval.micros() % tied.size) == @id
-}
-
-// Whether a move is toward our place and not past it, if we're quick and have one. Otherwise it has
-// to be toward the middle of our gap and not past it, or be 0s if we're alone or waiting. Nor may
-// it then go a quarter of the way to any neighbor, which may be coming toward us.
-spec fn Peer.is_untied_move(self, last: Turn, move: Duration) -> Bool {
-  require last.duration >= 0s
-
-  if @settings.is_quick and @place() is some(target) { return @is_quick_move(last, target, move) }
-  if @is_waiting(last) { return move == 0s }
-  gap = spacing.gap_around(@slots(), @settings.period) else return move == 0s
-  is_step_toward(gap, gap.middle(last.duration), move, @has_late_news(), @settings)
-    and (move == 0s or @slots().all(slot => slot.phase - @settings.period < move * 4 < slot.phase))
-}
-
-// A quick peer only stays still if it's at its place, its range is in the way, or it has stopped
-// hurrying and is about to tie.
-spec fn Peer.is_quick_move(self, last: Turn, target: Place, move: Duration) -> Bool {
-  close = @settings.tie_window + 4us
-  is_careful = target.is_tangled and not @is_hurrying(last)
-  is_blocked_later = is_careful and @slots().any(slot => slot.phase <= close)
-  is_blocked_earlier = is_careful and @slots().any(slot => @settings.period - slot.phase <= close)
-  if target.shift > 0s and @settings.longest > @settings.period and not is_blocked_later {
-    0s < move <= target.shift
-  } else if target.shift < 0s and @settings.shortest < @settings.period and not is_blocked_earlier {
-    target.shift <= move < 0s
-  } else {
-    move == 0s
-  }
-}
-
-// Whether a quick peer goes three quarters of the way to its place, as far as its range allows,
-// unless a tangle or its own task may hold it back.
-spec fn Peer.is_full_step_if_free(self, last: Turn, interval: Duration) -> Bool {
-  target = @place() else return true
-  if not @settings.is_quick or (target.is_tangled and not @is_hurrying(last)) { return true }
-
-  shift = target.shift.micros()
-  wanted = @settings.period.micros() + shift - shift / 4
-  (shift < 0 and wanted <= last.duration.micros())
-    or interval.micros()
-      == min(max(wanted, @settings.min_interval().micros()), @settings.max_interval().micros())
-}
-
-// A peer only stays still if it's at the middle, or its range or a close neighbor is in the way.
-spec fn is_step_toward(
-  gap: Gap,
-  middle: Duration,
-  move: Duration,
-  has_late_news: Bool,
-  settings: Settings,
-) -> Bool {
-  close = settings.tie_window * 3 + if has_late_news { 8us } else { 4us }
-  if middle > 0s and settings.longest > settings.period and gap.next_start > close {
-    0s < move <= middle
-  } else if middle < 0s and settings.shortest < settings.period and gap.previous_start < -close {
-    middle <= move < 0s
-  } else {
-    move == 0s
-  }
-}
-
-// The neighbors' places in the round that began with our last turn.
-internal fn Peer.slots(self) -> List<Slot> {
-  claim result.all(slot => slot.phase < @settings.period)
-  claim result.all(slot => @slot(slot.id) == slot)
-  claim every id: u64 {
-    if @slot(id) is some(slot) { result.has(slot) }
-  }
-
-  claim result.all_distinct(slot => slot.id)
-
-  last = @last_turn else return []
-  @neighbors.filter_map((id, other) => slot_of(id, try other.nearest, last.start, @settings.period))
-}
-
-fn Peer.untied_slots(self) -> List<Slot> {
-  claim every slot: Slot {
-    result.has(slot) == (@slot(slot.id) == slot and not @is_tied_with(slot.id))
-  }
-
-  @slots().filter(slot => not @is_tied_with(slot.id))
-}
-
-// A neighbor's place in this round, or none if it doesn't count in it.
-internal spec fn Peer.slot(self, id: u64) -> Slot? {
-  slot_of(id, try @neighbors.get(id)?.nearest, (try @last_turn).start, @settings.period)
 }
 
 // Times stop at the end of the clock's range, which would cut an interval short.
