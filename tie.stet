@@ -1,6 +1,8 @@
 // How peers that took a turn together get apart. They all see the same gap, so they'd all move to
 // the same middle. Instead they divide the time around them into shares, in order of their ids.
 
+part proofs/tie
+
 import ./settings { Settings }
 import ./spacing { Gap }
 
@@ -13,74 +15,78 @@ pub fn is_tied(phase: Duration, settings: Settings) -> Bool {
   phase <= settings.tie_window or phase >= settings.period - settings.tie_window
 }
 
-// Returns the interval for the peer that has the given rank among `count` tied peers. The gap is
-// between the nearest neighbors that aren't in the tie, and task_time is how long this peer took.
-// It learned of the tie at heard_after, which counts from the start of its last turn.
-pub fn interval(
+// All that one tied peer's plan goes by. Its times count from the start of that peer's last turn.
+pub data Tie {
   id: u64,
+
+  // The peer's position among the tied peers, in order of their ids, and how many there are.
   rank: Size,
   count: Size,
+
+  // The gap between the nearest neighbors that aren't in the tie.
   gap: Gap?,
+
+  // When its task ended, when it learned of the tie, and when a report last changed any of this.
   task_time: Duration,
   heard_after: Duration,
-  settings: Settings,
-) -> Duration {
-  require rank < count and settings.problem() is none
+  replanned_after: Duration,
+} where rank < count
 
-  claim settings.min_interval() <= result <= settings.max_interval()
-  claim if settings.can_separate(count) { result.micros() % count == rank }
-  claim if task_time.micros() + count <= settings.max_interval().micros() { result > task_time }
-  claim if heard_after.micros() + count <= settings.max_interval().micros() { result > heard_after }
+// Returns the time from the peer's last turn to its next, which has been put off until not_before.
+pub fn Tie.interval(self, not_before: Duration, settings: Settings) -> Duration {
+  require settings.problem() is none
+
+  spec limit = settings.max_interval()
+  claim settings.min_interval() <= result <= limit
+  claim if settings.can_separate(@count) { result.micros() % @count == @rank }
+  claim if @task_time.micros() + @count <= limit.micros() { result > @task_time }
+  claim if @heard_after.micros() + @count <= limit.micros() { result > @heard_after }
+  claim if @replanned_after.micros() + @count <= limit.micros() + 1 { result >= @replanned_after }
+
+  in_share = @interval_in_share(settings)
+  wanted = if in_share < @replanned_after { @just_after_report() } else { in_share }
+  @first_marked_from(max(wanted, not_before), settings)
+}
+
+// An interval near the middle of the peer's share, which is marked with its rank.
+fn Tie.interval_in_share(self, settings: Settings) -> Duration {
+  require settings.problem() is none
 
   // The tie takes only the nearer half of each side, since the neighbors may be tied too. It's cut
   // to the permitted range before it's divided, or several peers would stop at the range's edge.
   period = settings.period
   earliest = max(
-    earliest_interval(task_time, count, settings),
-    earliest_interval(heard_after, count, settings),
+    earliest_interval(@task_time, @count, settings),
+    earliest_interval(@heard_after, @count, settings),
   )
-  low = max(period + (gap?.previous_start else -period) / 2, earliest)
+  low = max(period + (@gap?.previous_start else -period) / 2, earliest)
 
   // A task that fills the period runs into every neighbor, wherever it starts. A peer that hears
   // of the tie that late may already be past its next neighbor.
-  ahead = if earliest > period { period } else { gap?.next_start else period }
+  ahead = if earliest > period { period } else { @gap?.next_start else period }
   high = min(period + ahead / 2, settings.max_interval())
 
-  share = (high - low).micros() / count
-  wanted = low.micros() + share * rank + place_in_share(id, share)
-  marked_with_rank(wanted, rank, count, earliest, settings.max_interval())
+  share = (high - low).micros() / @count
+  wanted = low.micros() + share * @rank + place_in_share(@id, share)
+  marked_with_rank(wanted, @rank, @count, earliest, settings.max_interval())
 }
 
-// Tied peers may all be put off until the same time. So each takes the first interval from there on
-// that's marked with its rank, or the last in its range. With a count of 1, that's the one wanted.
-pub fn put_off_interval(wanted: Duration, rank: Size, count: Size, settings: Settings) -> Duration {
-  require rank < count and settings.problem() is none
-  require settings.min_interval() <= wanted <= settings.max_interval()
-
-  claim settings.min_interval() <= result <= settings.max_interval()
-  claim if settings.can_separate(count) { result.micros() % count == rank }
-
-  latest = min(wanted.micros() + count - 1, settings.max_interval().micros())
-  marked_with_rank(latest, rank, count, settings.min_interval(), settings.max_interval())
-}
-
-// Peers whose plans a report has moved into the past would all go at once. Instead they go as soon
+// Peers whose shares a report has moved into the past would all go at once. Instead they go as soon
 // as they can, in order. Each has `count` microseconds to find its mark in, so they keep that order
 // even if their last turns started apart. They don't divide the rest of the range, since a peer
 // that has waited for the end of a long task would miss the only gap, and might tie again forever.
-pub fn after_report(
-  planned: Duration,
-  reported_after: Duration,
-  rank: Size,
-  count: Size,
-  settings: Settings,
-) -> Duration {
-  require rank < count and settings.problem() is none
-  require settings.min_interval() <= planned <= settings.max_interval()
+fn Tie.just_after_report(self) -> Duration { @replanned_after + @count * 1us * @rank }
 
-  if planned >= reported_after { return planned }
-  wanted = min(reported_after + count * 1us * rank, settings.max_interval())
-  max(planned, put_off_interval(wanted, rank, count, settings))
+// Tied peers may all want the same interval, as when they're put off until one time. So each takes
+// the first from there on that's marked with its rank, or else the last such one in its range.
+fn Tie.first_marked_from(self, wanted: Duration, settings: Settings) -> Duration {
+  require settings.problem() is none and wanted >= settings.min_interval()
+
+  claim settings.min_interval() <= result <= settings.max_interval()
+  claim if settings.can_separate(@count) { result.micros() % @count == @rank }
+
+  latest = min(wanted.micros() + @count - 1, settings.max_interval().micros())
+  marked_with_rank(latest, @rank, @count, settings.min_interval(), settings.max_interval())
 }
 
 // Peers that are held up past their plans, by a task or by late news, would all go at once and tie

@@ -20,7 +20,7 @@ import ./neighbor { Neighbor, is_late_report, is_nearest_of, slot_of }
 import ./place { Place }
 import ./settings as config
 import ./spacing { Gap, Slot }
-import ./tie
+import ./tie { Tie }
 
 pub type Settings = config.Settings
 pub type BadSettings = config.BadSettings
@@ -423,16 +423,8 @@ pub fn Peer.next_start(self) -> MonotonicTime {
     result >= @replanned_at
   }
 
-  usual = @usual_start()
-  until = @put_off_until else return usual
-  if until <= usual { return usual }
-  last = @last_turn else return until
-
-  // Even if our range goes further, the neighbors only allow for a period and a half.
-  wanted = min(until - last.start, @settings.max_interval())
-  tied = @tied_ids()
-  rank = tied.find(@id) else never
-  max(usual, last.start + tie.put_off_interval(wanted, rank, tied.size, @settings))
+  proof putting_off_tied_peer(self)
+  @planned_start(@put_off_until)
 }
 
 // Says how the spacing stands, going by the latest turn that's known of each peer.

@@ -2,48 +2,61 @@
 
 part of turns
 
-// When the next turn would start if it weren't put off.
-internal fn Peer.usual_start(self) -> MonotonicTime {
-  last = @last_turn else return @first_start
-  last.start + @interval_after(last)
+// When the next turn starts if it's put off until the given time, or isn't put off.
+fn Peer.planned_start(self, put_off_until: MonotonicTime?) -> MonotonicTime {
+  last = @last_turn else return max(@first_start, put_off_until else @first_start)
+  last.start + @interval_after(last, not_before: (put_off_until else last.start) - last.start)
 }
 
-fn Peer.interval_after(self, last: Turn) -> Duration {
+// The time from our last turn to our next. If that isn't put off, not_before is 0s.
+fn Peer.interval_after(self, last: Turn, not_before: Duration) -> Duration {
   require last.duration >= 0s
   proved require @last_turn == last
 
-  claim if @tied_ids().size == 1 { @is_untied_move(last, result - @settings.period) }
   claim if @tied_ids().size > 1 { @is_tied_move(result) }
-  claim @is_full_step_if_free(last, result)
+  claim if not_before == 0s and @tied_ids().size == 1 {
+    @is_untied_move(last, result - @settings.period)
+  }
+
+  claim if not_before == 0s { @is_full_step_if_free(last, result) }
   claim if last.duration.micros() + @tied_ids().size < @settings.period.micros() {
     result > last.duration
   }
 
-  tied = @tied_ids()
-  if tied.size > 1 {
-    gap = spacing.gap_around(@untied_slots(), @settings.period)
-    rank = tied.find(@id) else never
-    planned =
-      tie.interval(@id, rank, tied.size, gap, last.duration, @tie_heard_after(last), @settings)
-    return tie.after_report(planned, @replanned_at - last.start, rank, tied.size, @settings)
+  match @tie_to_break(last) {
+    some(found) => found.interval(not_before, @settings)
+    none => untied_interval(@step(last), last.duration, not_before, @settings)
   }
+}
 
-  prove if @is_waiting(last) { @place() is none }
-  if @is_waiting(last) { return @settings.period }
+// The interval that makes a step, as far as our task, being put off and the range allow.
+fn untied_interval(
+  step: Duration,
+  task_time: Duration,
+  not_before: Duration,
+  settings: Settings,
+) -> Duration {
+  require settings.problem() is none
 
-  around = spacing.gap_around(@slots(), @settings.period) else return @settings.period
-  step = if @settings.is_quick and @place() is some(target) {
-    @quick_step(last, target, around)
-  } else {
-    around.step_toward(around.middle(last.duration), @settings.clearance(), @has_late_news())
-  }
-
-  wanted = @settings.period + step
+  wanted = max(settings.period + step, not_before)
 
   // Wait for our own task to end, unless it's so long that we could then never move earlier.
-  free = last.duration + 1us
-  possible = if free < @settings.period { max(wanted, free) } else { wanted }
-  possible.clamp(@settings.min_interval(), @settings.max_interval())
+  free = task_time + 1us
+  possible = if free < settings.period { max(wanted, free) } else { wanted }
+  possible.clamp(settings.min_interval(), settings.max_interval())
+}
+
+// How far we want to move if we aren't tied, which is negative if that's earlier.
+fn Peer.step(self, last: Turn) -> Duration {
+  require last.duration >= 0s
+  proved require @last_turn == last
+
+  prove if @is_waiting(last) { @place() is none }
+  if @is_waiting(last) { return 0s }
+
+  around = spacing.gap_around(@slots(), @settings.period) else return 0s
+  if @settings.is_quick and @place() is some(target) { return @quick_step(last, target, around) }
+  around.step_toward(around.middle(last.duration), @settings.clearance(), @has_late_news())
 }
 
 // A quick peer counts on its neighbors to get out of its way. If they're slower, it passes them,

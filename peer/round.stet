@@ -33,6 +33,22 @@ internal fn Peer.slots(self) -> List<Slot> {
   @neighbors.filter_map((id, other) => slot_of(id, try other.nearest, last.start, @settings.period))
 }
 
+// The tie that our next move has to break, or none if we aren't tied.
+fn Peer.tie_to_break(self, last: Turn) -> Tie? {
+  tied = @tied_ids()
+  if tied.size == 1 { return none }
+
+  Tie {
+    id: @id,
+    rank: tied.find(@id) else never,
+    count: tied.size,
+    gap: spacing.gap_around(@untied_slots(), @settings.period),
+    task_time: last.duration,
+    heard_after: @tie_heard_after(last),
+    replanned_after: @replanned_at - last.start,
+  }
+}
+
 fn Peer.untied_slots(self) -> List<Slot> {
   claim every slot: Slot {
     result.has(slot) == (@slot(slot.id) == slot and not @is_tied_with(slot.id))

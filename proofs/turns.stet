@@ -32,5 +32,18 @@ internal proof fn tied_plans_agree(a: Peer, b: Peer) {
   prove every slot in b.untied_slots() { a.untied_slots().has(slot) }
   period = a.settings.period
   prove spacing.gap_around(a.untied_slots(), period) == spacing.gap_around(b.untied_slots(), period)
-  prove a.interval_after(last) == b.interval_after(last)
+  prove a.tie_to_break(last) == b.tie_to_break(last)
+}
+
+proof fn putting_off_tied_peer(peer: Peer) {
+  spec start = peer.planned_start(peer.put_off_until)
+  claim if peer.tied_ids().size > 1 {
+    start >= peer.usual_start()
+      and if peer.is_put_off() { peer.is_put_off_start(start) } else { start == peer.usual_start() }
+  }
+
+  last = peer.last_turn else return
+  until = peer.put_off_until else return
+  found = peer.tie_to_break(last) else return
+  tie.putting_off_keeps_or_delays(found, until - last.start, peer.settings)
 }

@@ -3,6 +3,9 @@
 
 part of turns
 
+// When the next turn would start if it weren't put off.
+internal spec fn Peer.usual_start(self) -> MonotonicTime { @planned_start(none) }
+
 // Whether the next turn has been put off until after it would have started.
 pub spec fn Peer.is_put_off(self) -> Bool {
   @put_off_until is some(until) and until > @usual_start()
