@@ -57,7 +57,7 @@ pub fn report_leaves_tied_peer_on_time(edit peer: Peer, report: Report) {
 
   claim if peer.last_turn is some(last)
       and peer.tied_ids().size > 1
-      and peer.settings.can_separate_after(report.now - last.start - 1us, peer.tied_ids().size) {
+      and peer.settings.can_separate_from(report.now - last.start, peer.tied_ids().size) {
     peer.next_start() >= report.now
   }
 
@@ -124,7 +124,7 @@ pub fn tie_heard_late(edit peer: Peer, own: Turn, later: [Turn], tie: Report) {
     peer.tied_ids().has(tie.id)
       and peer.last_turn is some(last)
       and (peer.next_start() > tie.now
-        or not peer.settings.can_separate_after(tie.now - last.start, peer.tied_ids().size))
+        or not peer.settings.can_separate_past(tie.now - last.start, peer.tied_ids().size))
   }
 
   peer.record_turn(own)

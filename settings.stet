@@ -113,8 +113,22 @@ pub spec fn Settings.can_separate(self, count: Int) -> Bool {
   count <= earlier.micros() + later.micros() + 1
 }
 
-// Whether there are still enough, among the intervals that are longer than a task.
+// Whether there are still enough, among the intervals that are at least this long.
+internal spec fn Settings.can_separate_from(self, elapsed: Duration, count: Int) -> Bool {
+  @can_separate(count) and count <= @max_interval_micros() - elapsed.micros() + 1
+}
+
+// The same, among those that are longer.
+internal spec fn Settings.can_separate_past(self, elapsed: Duration, count: Int) -> Bool {
+  @can_separate(count) and count <= @max_interval_micros() - elapsed.micros()
+}
+
+// The same, among those that are longer than a task.
 pub spec fn Settings.can_separate_after(self, task_time: Duration, count: Int) -> Bool {
-  @can_separate(count)
-    and task_time.micros() + count <= min(@longest.micros(), 3 * @period.micros() / 2)
+  @can_separate_past(task_time, count)
+}
+
+// This judges `max_interval`, so it mustn't call it.
+spec fn Settings.max_interval_micros(self) -> Int {
+  min(@longest.micros(), 3 * @period.micros() / 2)
 }

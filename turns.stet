@@ -412,14 +412,14 @@ pub fn Peer.next_start(self) -> MonotonicTime {
 
   claim if @last_turn is some(last)
       and @tied_ids().size > 1
-      and @settings.can_separate_after(@tie_heard_after(last), @tied_ids().size) {
+      and @settings.can_separate_past(@tie_heard_after(last), @tied_ids().size) {
     result - last.start > @tie_heard_after(last)
   }
 
   // Nor is it planned for before the last report that changed the plan.
   claim if @last_turn is some(last)
       and @tied_ids().size > 1
-      and @settings.can_separate_after(@replanned_at - last.start - 1us, @tied_ids().size) {
+      and @settings.can_separate_from(@replanned_at - last.start, @tied_ids().size) {
     result >= @replanned_at
   }
 
