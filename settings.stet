@@ -96,6 +96,27 @@ pub fn Settings.silence_limit(self, task_time: Duration = 0s) -> Duration {
   slowest * @misses_allowed + slowest * 2
 }
 
+// How long a peer remembers a turn of its own. That covers a report that's a period and a half
+// late, and the widest tie window.
+internal fn Settings.memory_time(self) -> Duration {
+  claim result == @period * 2  // The claims that limit a peer's memory rely on this.
+
+  @period * 2
+}
+
+// How long a peer waits after it has overtaken a late neighbor. That's three turns: long enough for
+// the neighbor to hear where it is, and for news of the answer to come back.
+internal fn Settings.waiting_time(self) -> Duration { @period * 2 + @period / 2 }
+
+// How long a quick peer hurries after an arrival or a departure. A group of quick peers has stopped
+// overlapping by then.
+internal fn Settings.hurrying_time(self) -> Duration { @period * 8 }
+
+// How long it hurries after it last saw the group spread out. A peer that reboots isn't an arrival
+// unless it was removed, so the last may come back about seven periods later. It then needs as long
+// as after an arrival.
+internal fn Settings.recovery_time(self) -> Duration { @period * 7 + @hurrying_time() }
+
 // How far a gap may be from even, when there are so many peers.
 internal fn Settings.tolerance(self, peer_count: Int) -> Duration {
   require @problem() is none and peer_count >= 1

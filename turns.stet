@@ -46,14 +46,7 @@ pub type Status =
   | settled   // There's the same idle time after every turn, to within the tolerance.
   | overfull  // The tasks add up to more than the period, so some have to overlap.
 
-// A group of quick peers has stopped overlapping this many periods after an arrival or a departure.
-const periods_to_hurry = 8
-
-// A peer that reboots isn't an arrival unless it was removed, so the last may come back about seven
-// periods after we last saw the group spread out. It then needs as long as after an arrival.
-const periods_to_recover = 7 + periods_to_hurry
-
-// One peer's view of the period.
+// One peer's view of the period. An optional time is none only if there's no such time.
 pub type Peer {
   pub readonly id: u64,
   pub readonly settings: Settings,
@@ -66,29 +59,30 @@ pub type Peer {
   // mistake.
   listening_since: MonotonicTime,
 
-  // Our turns from the two periods up to the last, oldest first, to compare late reports with.
-  // That covers a report that's a period and a half late, and the widest tie window.
+  // Our turns from the `memory_time` up to the last, oldest first, to compare late reports with.
   recent_turns: List<Turn> = [],
 
-  // The last turn of ours at which we had overtaken a late neighbor's last known place.
-  overtook_at: MonotonicTime? = none,
+  // Whether we're new, or a neighbor has been added or forgotten since our last turn.
+  has_group_changed: Bool = true,
 
-  // When a report last changed what our plan goes by. That can move the plan into the past.
-  replanned_at: MonotonicTime = MonotonicTime.distant_past(),
-
-  // Until when we may pass our neighbors in a tangle, if we're quick. It's none if we've taken no
-  // turn since a neighbor was last added or forgotten.
+  // After a turn that starts before this time, we may pass our neighbors in a tangle.
   hurries_until: MonotonicTime? = none,
+
+  // After a turn that starts before this time, we wait for news of a late neighbor.
+  waits_until: MonotonicTime? = none,
 
   // The time that our next turn has been put off until. Only `next_start` looks at it.
   put_off_until: MonotonicTime? = none,
+
+  // When a report last changed what our plan goes by. That can move the plan into the past.
+  replanned_at: MonotonicTime? = none,
 }
   claim @settings.problem() is none
   claim every method { @id == old @id and @settings == old @settings }
   claim if @last_turn is some(last) { last.duration >= 0s and has_time_after(last, @settings) }
   claim if @last_turn is some(last) { @recent_turns.has(last) }
   claim every own in @recent_turns {
-    @last_turn is some(last) and 0s <= last.start - own.start <= @settings.period * 2
+    @last_turn is some(last) and 0s <= last.start - own.start <= @settings.memory_time()
   }
 
   claim not @neighbors.has(@id)
@@ -129,7 +123,7 @@ pub fn Peer.record_turn(edit self, turn: Turn) fails BadTurn {
       or (old @last_turn is some(last) and turn.start <= last.start)
       or not has_time_after(turn, @settings))
   claim if succeeds { @last_turn == turn } else { identical(self, old self) }
-  claim if succeeds { @put_off_until is none }
+  claim if succeeds { @put_off_until is none and not @has_group_changed }
   claim if succeeds {
     every id: u64 {
       @neighbors.has(id)
@@ -155,10 +149,10 @@ pub fn Peer.record_turn(edit self, turn: Turn) fails BadTurn {
   }
 
   claim if succeeds {
-    if old @hurries_until is none or @neighbors.size != old @neighbors.size {
-      @hurries_until == turn.start + @settings.period * periods_to_hurry
+    if old @has_group_changed or @neighbors.size != old @neighbors.size {
+      @hurries_until == turn.start + @settings.hurrying_time()
     } else if @settings.is_quick and (old self).is_spread_out() {
-      @hurries_until == turn.start + @settings.period * periods_to_recover
+      @hurries_until == turn.start + @settings.recovery_time()
     } else {
       @hurries_until == old @hurries_until
     }
@@ -200,12 +194,12 @@ pub fn Peer.record_turn(edit self, turn: Turn) fails BadTurn {
     every own: Turn {
       @remembers(own)
         == (own == turn
-          or ((old self).remembers(own) and turn.start - own.start <= @settings.period * 2))
+          or ((old self).remembers(own) and turn.start - own.start <= @settings.memory_time()))
     }
   }
 
   // Only late news makes us wait.
-  claim @overtook_at == old @overtook_at or (@overtook_at == turn.start and @has_late_news())
+  claim @waits_until == old @waits_until or (@waits_after(turn) and @has_late_news())
   claim every id: u64 {
     not @neighbors.has(id) or @is_late(id) == (old self).is_late(id)
   }
@@ -222,10 +216,10 @@ pub fn Peer.record_turn(edit self, turn: Turn) fails BadTurn {
     (_, other) => turn.start - other.last_present <= @settings.silence_limit(other.latest.duration)
   )
   if @last_turn is none or @neighbors.size < known { @listening_since = turn.start }
-  if @hurries_until is none or @neighbors.size < known {
-    @hurries_until = turn.start + @settings.period * periods_to_hurry
+  if @has_group_changed or @neighbors.size < known {
+    @hurries_until = turn.start + @settings.hurrying_time()
   } else if may_hurry_again {
-    @hurries_until = turn.start + @settings.period * periods_to_recover
+    @hurries_until = turn.start + @settings.recovery_time()
   }
 
   free_at = @free_at(turn)
@@ -236,10 +230,11 @@ pub fn Peer.record_turn(edit self, turn: Turn) fails BadTurn {
 
   @last_turn = turn
   @put_off_until = none
-  @recent_turns.retain(own => turn.start - own.start <= @settings.period * 2)
+  @has_group_changed = false
+  @recent_turns.retain(own => turn.start - own.start <= @settings.memory_time())
   @recent_turns.push(turn)
   if @neighbors.any((_, other) => other.is_overtaken(@recent_turns, @settings)) {
-    @overtook_at = turn.start
+    @waits_until = turn.start + @settings.waiting_time()
   }
 }
 
@@ -282,9 +277,9 @@ pub fn Peer.observe(edit self, id: u64, turn: Turn, now: MonotonicTime) fails Ba
   claim identical(self, Peer {
     ..old self,
     neighbors: @neighbors,
-    overtook_at: @overtook_at,
+    waits_until: @waits_until,
     replanned_at: @replanned_at,
-    hurries_until: if @neighbors.size == old @neighbors.size { old @hurries_until } else { none },
+    has_group_changed: old @has_group_changed or @neighbors.size != old @neighbors.size,
   })
 
   // A neighbor's news is late if the first report of its latest turn was, whatever is repeated.
@@ -296,7 +291,8 @@ pub fn Peer.observe(edit self, id: u64, turn: Turn, now: MonotonicTime) fails Ba
       now - turn.start > turn.duration and now - turn.start > @settings.period / 4
     }
 
-  claim @overtook_at == old @overtook_at or (@overtook_at == @last_turn?.start and @is_late(id))
+  claim @waits_until == old @waits_until
+    or (@last_turn is some(last) and @waits_after(last) and @is_late(id))
 
   // An earlier report is still known for a repeat, unless this one corrects it.
   claim every earlier: Turn {
@@ -337,9 +333,12 @@ pub fn Peer.observe(edit self, id: u64, turn: Turn, now: MonotonicTime) fails Ba
   other.mark_present(turn, present)
   other.hear(turn, @last_turn, @settings.period)
   other.look_for_tie(turn, now, @recent_turns, @settings)
-  if other.is_overtaken(@recent_turns, @settings) { @overtook_at = @last_turn?.start }
+  if other.is_overtaken(@recent_turns, @settings) and @last_turn is some(last) {
+    @waits_until = last.start + @settings.waiting_time()
+  }
+
   if other.basis() != planned_by { @replanned_at = now }
-  if @neighbors.size > known { @hurries_until = none }
+  if @neighbors.size > known { @has_group_changed = true }
 }
 
 // Removes a neighbor at once, for when you know that it has left.
@@ -352,10 +351,10 @@ pub fn Peer.forget(edit self, id: u64) {
   claim identical(self, Peer {
     ..old self,
     neighbors: @neighbors,
-    hurries_until: if (old @neighbors).has(id) { none } else { old @hurries_until },
+    has_group_changed: old @has_group_changed or (old @neighbors).has(id),
   })
 
-  if @neighbors.swap_remove(id) is not none { @hurries_until = none }
+  if @neighbors.swap_remove(id) is not none { @has_group_changed = true }
 }
 
 // Puts off the next turn until the given time, unless it's due later anyway. Another call replaces
@@ -419,8 +418,9 @@ pub fn Peer.next_start(self) -> MonotonicTime {
   // Nor is it planned for before the last report that changed the plan.
   claim if @last_turn is some(last)
       and @tied_ids().size > 1
-      and @settings.can_separate_from(@replanned_at - last.start, @tied_ids().size) {
-    result >= @replanned_at
+      and @replanned_at is some(time)
+      and @settings.can_separate_from(time - last.start, @tied_ids().size) {
+    result >= time
   }
 
   proof putting_off_tied_peer(self)

@@ -76,14 +76,11 @@ fn Peer.quick_step(self, last: Turn, target: Place, around: Gap) -> Duration {
   )
 }
 
+// After a change to the group we hurry at once, though the time only counts from our next turn.
 fn Peer.is_hurrying(self, last: Turn) -> Bool {
-  until = @hurries_until else return true
-  last.start < until
+  @has_group_changed or (@hurries_until is some(end) and last.start < end)
 }
 
 // Two peers that each see the other's old place behind them would run on together forever. So the
-// one that has overtaken stays put for three turns: long enough for the other to hear where it is,
-// and for news of the other's answer to come back.
-fn Peer.is_waiting(self, last: Turn) -> Bool {
-  @overtook_at is some(time) and last.start - time < @settings.period * 2 + @settings.period / 2
-}
+// one that has overtaken stays put for a while.
+fn Peer.is_waiting(self, last: Turn) -> Bool { @waits_until is some(end) and last.start < end }

@@ -45,7 +45,7 @@ fn Peer.tie_to_break(self, last: Turn) -> Tie? {
     gap: spacing.gap_around(@untied_slots(), @settings.period),
     task_time: last.duration,
     heard_after: @tie_heard_after(last),
-    replanned_after: @replanned_at - last.start,
+    replanned_after: (@replanned_at else last.start) - last.start,
   }
 }
 

@@ -15,6 +15,11 @@ internal spec fn Peer.has_heard(self, id: u64, turn: Turn) -> Bool {
 
 internal spec fn Peer.is_late(self, id: u64) -> Bool { @neighbors.get(id)?.is_late else false }
 
+// Whether we last began to wait at this turn.
+spec fn Peer.waits_after(self, own: Turn) -> Bool {
+  @waits_until == own.start + @settings.waiting_time()
+}
+
 // Whether a report would still be compared with this turn of ours.
 pub spec fn Peer.remembers(self, own: Turn) -> Bool { @recent_turns.has(own) }
 
