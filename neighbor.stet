@@ -1,5 +1,7 @@
 // What a peer remembers of another.
 
+part specs/neighbor
+
 import ./spacing { Slot }
 import ./tie
 import ./turns { Settings, Turn, start_together }
@@ -34,13 +36,138 @@ pub data Neighbor {
     and (previous?.duration else 0s) >= 0s
     and (nearest?.duration else 0s) >= 0s
 
-// All that our plan takes from this neighbor.
-pub fn Neighbor.basis(self) -> (Turn?, MonotonicTime?, Bool) { (@nearest, @tie_heard_at, @is_late) }
+// All that our plan takes from a neighbor.
+pub data Basis { nearest: Turn?, tie_heard_at: MonotonicTime?, is_late: Bool }
 
-// Whether either of its last two turns started together with ours.
-pub spec fn Neighbor.has_turn_with(self, own: Turn, settings: Settings) -> Bool {
-  start_together(own, @latest, settings)
-    or (@previous is some(turn) and start_together(own, turn, settings))
+pub fn Neighbor.basis(self) -> Basis {
+  Basis { nearest: @nearest, tie_heard_at: @tie_heard_at, is_late: @is_late }
+}
+
+// Makes a neighbor that's ready to `hear` this report, which is the first of it.
+pub fn Neighbor.new(turn: Turn, now: MonotonicTime, period: Duration) -> Neighbor {
+  require turn.duration >= 0s
+
+  is_late = is_late_report(turn, now, period)
+  Neighbor { latest: turn, last_present: present_until(turn, now), is_late }
+}
+
+// Takes in a report, which may be repeated or out of order.
+pub fn Neighbor.hear(
+  edit self,
+  turn: Turn,
+  now: MonotonicTime,
+  own_last: Turn?,
+  own_turns: [Turn],
+  settings: Settings,
+) {
+  require turn.duration >= 0s
+
+  // No step reads a field that another changes, so their order doesn't matter.
+  @mark_present(turn, present_until(turn, now))
+  @keep_last_two(turn, now, settings.period)
+  if own_last is some(own) {
+    @nearest = nearer(@nearest, turn, own.start, settings.period)
+  }
+
+  @look_for_tie(turn, now, own_turns, settings)
+}
+
+// Until when a report shows that its peer was there. That goes by the turn, or a log that still
+// lists a departed peer's last turn would keep that peer here forever.
+pub fn present_until(turn: Turn, now: MonotonicTime) -> MonotonicTime {
+  min(turn.start + turn.duration, now)
+}
+
+// A report shows that it was there until `present`, unless we've had that report already.
+fn Neighbor.mark_present(edit self, turn: Turn, present: MonotonicTime) {
+  if @unfinished.has(turn) { return }
+
+  @last_present = max(@last_present, present)
+  @unfinished.retain(
+    other => other.start != turn.start and other.start + other.duration > @last_present
+  )
+  if turn.start + turn.duration > @last_present { @unfinished.push(turn) }
+}
+
+// Updates its last two turns, and whether the news of the latest was late. A second report of a
+// turn replaces the first, so that a duration can be corrected.
+fn Neighbor.keep_last_two(edit self, turn: Turn, now: MonotonicTime, period: Duration) {
+  require turn.duration >= 0s
+
+  if turn.start > @latest.start {
+    @previous = @latest
+    @latest = turn
+    @is_late = is_late_report(turn, now, period)
+  } else if turn.start == @latest.start {
+    @latest = turn
+  } else if turn.start >= (@previous?.start else turn.start) {
+    @previous = turn
+  }
+}
+
+// A report that comes by the end of its turn, or within a quarter of a period, is prompt enough for
+// groups to spread without taking any more care.
+fn is_late_report(turn: Turn, now: MonotonicTime, period: Duration) -> Bool {
+  now - turn.start > max(turn.duration, period / 4)
+}
+
+// Compares a report with our recent turns. It leaves out those from before we last learned of a
+// tie, since one move is enough for them all, and a second could bring us round to meet again.
+fn Neighbor.look_for_tie(
+  edit self,
+  turn: Turn,
+  now: MonotonicTime,
+  own_turns: [Turn],
+  settings: Settings,
+) {
+  claim identical(self, Neighbor { ..old self, tie_heard_at: @tie_heard_at })
+  claim @has_looked_for_tie(old @tie_heard_at, turn, now, own_turns, settings)
+
+  shared =
+    own_turns.filter(own => is_together(own, turn, settings) and not @has_tie_since(own.start))
+  if shared.map(own => tie_time(own, turn, now, settings.period)).max() is some(time) {
+    @tie_heard_at = time
+  }
+}
+
+fn is_together(own: Turn, turn: Turn, settings: Settings) -> Bool {
+  -settings.tie_window <= turn.start - own.start <= settings.tie_window
+}
+
+// When we count as having learned of a tie. If a task that fits outlasts ours and is reported by
+// its end, that's as good as at once: its peer hasn't gone again, so it shared no later turn.
+fn tie_time(own: Turn, turn: Turn, now: MonotonicTime, period: Duration) -> MonotonicTime {
+  end = turn.start + turn.duration
+  is_in_time = turn.duration + 1us < period and own.start + own.duration < end and now <= end
+  if is_in_time { own.start } else { max(now, own.start) }
+}
+
+// Called when we've taken a turn of our own.
+pub fn Neighbor.begin_round(edit self, own: Turn, free_at: MonotonicTime, settings: Settings) {
+  claim identical(self, Neighbor { ..old self, nearest: @nearest, tie_heard_at: @tie_heard_at })
+  claim is_nearest_of(@nearest, @previous, @latest, own.start, settings.period)
+  claim @has_tie_since(own.start) == (old self).has_tie_after(own, free_at, settings)
+  claim @tie_heard_at == old @tie_heard_at or @tie_heard_at == own.start
+
+  period = settings.period
+  earlier = if @previous is some(turn) { nearer(none, turn, own.start, period) } else { none }
+  @nearest = nearer(earlier, @latest, own.start, period)
+
+  is_shared = is_together(own, @latest, settings)
+    or (@previous is some(turn) and is_together(own, turn, settings))
+  if is_shared or (@tie_heard_at is some(time) and time > free_at) {
+    @tie_heard_at = max(@tie_heard_at else own.start, own.start)
+  }
+}
+
+// Returns which of two turns to plan by, in the round that begins at origin. If they're equally
+// near, it's the later one, so that the order of their reports doesn't matter.
+fn nearer(best: Turn?, turn: Turn, origin: MonotonicTime, period: Duration) -> Turn? {
+  if turn.start - origin >= period { return best }
+  other = best else return turn
+
+  gain = (other.start - origin).abs() - (turn.start - origin).abs()
+  if gain > 0s or (gain == 0s and turn.start >= other.start) { turn } else { other }
 }
 
 // Whether we learned of a tie with it at this time or later.
@@ -64,68 +191,6 @@ pub fn Neighbor.is_at_our_place(self, last: Turn, settings: Settings) -> Bool {
   tie.is_tied(phase_of(turn, last.start, settings.period), settings)
 }
 
-// Compares a report with our recent turns. It leaves out those from before we last learned of a
-// tie, since one move is enough for them all, and a second could bring us round to meet again.
-pub fn Neighbor.look_for_tie(
-  edit self,
-  turn: Turn,
-  now: MonotonicTime,
-  own_turns: [Turn],
-  settings: Settings,
-) {
-  claim identical(self, Neighbor { ..old self, tie_heard_at: @tie_heard_at })
-  claim @has_looked_for_tie(old @tie_heard_at, turn, now, own_turns, settings)
-
-  shared =
-    own_turns.filter(own => is_together(own, turn, settings) and not @has_tie_since(own.start))
-  if shared.map(own => tie_time(own, turn, now, settings.period)).max() is some(time) {
-    @tie_heard_at = time
-  }
-}
-
-// Whether each new tie in a report counts for as long as it should, and none was lost or made up.
-pub spec fn Neighbor.has_looked_for_tie(
-  self,
-  before: MonotonicTime?,
-  turn: Turn,
-  now: MonotonicTime,
-  own_turns: [Turn],
-  settings: Settings,
-) -> Bool {
-  is_true = @tie_heard_at == before or any own in own_turns {
-    is_new_tie(own, turn, before, settings)
-      and @tie_heard_at == tie_time(own, turn, now, settings.period)
-  }
-
-  is_true and every own in own_turns {
-    if is_new_tie(own, turn, before, settings) {
-      @has_tie_since(tie_time(own, turn, now, settings.period))
-    }
-  }
-}
-
-spec fn is_new_tie(own: Turn, turn: Turn, before: MonotonicTime?, settings: Settings) -> Bool {
-  start_together(own, turn, settings) and not (before is some(time) and time >= own.start)
-}
-
-fn is_together(own: Turn, turn: Turn, settings: Settings) -> Bool {
-  -settings.tie_window <= turn.start - own.start <= settings.tie_window
-}
-
-// When we count as having learned of a tie. If a task that fits outlasts ours and is reported by
-// its end, that's as good as at once: its peer hasn't gone again, so it shared no later turn.
-fn tie_time(own: Turn, turn: Turn, now: MonotonicTime, period: Duration) -> MonotonicTime {
-  end = turn.start + turn.duration
-  is_in_time = turn.duration + 1us < period and own.start + own.duration < end and now <= end
-  if is_in_time { own.start } else { max(now, own.start) }
-}
-
-// A report that comes by the end of its turn, or within a quarter of a period, is prompt enough for
-// groups to spread without taking any more care.
-pub fn is_late_report(turn: Turn, now: MonotonicTime, period: Duration) -> Bool {
-  now - turn.start > max(turn.duration, period / 4)
-}
-
 // Whether its news is late, and we've been at or past its last known place since that turn. It may
 // have kept ahead of us, so we can't tell which side of us it's on. Our turns are oldest first.
 pub fn Neighbor.is_overtaken(self, own_turns: [Turn], settings: Settings) -> Bool {
@@ -138,117 +203,6 @@ pub fn Neighbor.is_overtaken(self, own_turns: [Turn], settings: Settings) -> Boo
   lead_now = @latest.start - own_turns[own_turns.size - 1].start + settings.period * turns_since
   min(lead_then, lead_now) <= settings.tie_window
     and max(lead_then, lead_now) >= -settings.tie_window
-}
-
-// A report shows that it was there until `present`, unless we've had that report already.
-pub fn Neighbor.mark_present(edit self, turn: Turn, present: MonotonicTime) {
-  if @unfinished.has(turn) { return }
-
-  @last_present = max(@last_present, present)
-  @unfinished.retain(
-    other => other.start != turn.start and other.start + other.duration > @last_present
-  )
-  if turn.start + turn.duration > @last_present { @unfinished.push(turn) }
-}
-
-// Takes in a report, which may be repeated or out of order. A second report of a turn replaces the
-// first, so that a duration can be corrected.
-pub fn Neighbor.hear(edit self, turn: Turn, own_turn: Turn?, period: Duration) {
-  require turn.duration >= 0s
-
-  if turn.start >= @latest.start {
-    if turn.start > @latest.start { @previous = @latest }
-    @latest = turn
-  } else if turn.start >= (@previous?.start else turn.start) {
-    @previous = turn
-  }
-
-  if own_turn is some(own) { @nearest = nearer(@nearest, turn, own.start, period) }
-}
-
-// Whether this is what we should know of a neighbor after a report, given what we knew before.
-pub spec fn Neighbor.has_taken_in(
-  self,
-  turn: Turn,
-  before: Neighbor?,
-  own_turn: Turn?,
-  period: Duration,
-) -> Bool {
-  has_last_two = match before {
-    none => @latest == turn and @previous is none
-    some(known) if turn.start > known.latest.start => @latest == turn and @previous == known.latest
-    some(known) if turn.start == known.latest.start =>
-      @latest == turn and @previous == known.previous
-    some(known) => {
-      kept = known.previous else turn
-      @latest == known.latest and @previous == if kept.start > turn.start { kept } else { turn }
-    }
-  }
-
-  if not has_last_two { return false }
-  own = own_turn else return @nearest == before?.nearest
-  is_nearest_of(@nearest, before?.nearest, turn, own.start, period)
-}
-
-// Whether we have a tie to break after a turn of our own. One that we heard of after `free_at`, the
-// earliest that we could have taken that turn, cut into the room for the move, so it still counts.
-pub spec fn Neighbor.has_tie_after(
-  self,
-  own: Turn,
-  free_at: MonotonicTime,
-  settings: Settings,
-) -> Bool {
-  @has_turn_with(own, settings)
-    or (@tie_heard_at is some(time) and (time >= own.start or time > free_at))
-}
-
-// Called when we've taken a turn of our own.
-pub fn Neighbor.begin_round(edit self, own: Turn, free_at: MonotonicTime, settings: Settings) {
-  claim identical(self, Neighbor { ..old self, nearest: @nearest, tie_heard_at: @tie_heard_at })
-  claim is_nearest_of(@nearest, @previous, @latest, own.start, settings.period)
-  claim @has_tie_since(own.start) == (old self).has_tie_after(own, free_at, settings)
-  claim @tie_heard_at == old @tie_heard_at or @tie_heard_at == own.start
-
-  period = settings.period
-  earlier = if @previous is some(turn) { nearer(none, turn, own.start, period) } else { none }
-  @nearest = nearer(earlier, @latest, own.start, period)
-
-  is_shared = is_together(own, @latest, settings)
-    or (@previous is some(turn) and is_together(own, turn, settings))
-  if is_shared or (@tie_heard_at is some(time) and time > free_at) {
-    @tie_heard_at = max(@tie_heard_at else own.start, own.start)
-  }
-}
-
-// Whether `chosen` is the nearer to origin of two turns, leaving out any that's too late to count.
-pub spec fn is_nearest_of(
-  chosen: Turn?,
-  a: Turn?,
-  b: Turn,
-  origin: MonotonicTime,
-  period: Duration,
-) -> Bool {
-  b_counts = b.start - origin < period
-  if a is some(first) and first.start - origin < period {
-    to_a = (first.start - origin).abs()
-    to_b = (b.start - origin).abs()
-    a_wins = not b_counts or to_a < to_b or (to_a == to_b and first.start > b.start)
-    chosen == if a_wins { first } else { b }
-  } else if b_counts {
-    chosen == b
-  } else {
-    chosen is none
-  }
-}
-
-// Returns which of two turns to plan by, in the round that begins at origin. If they're equally
-// near, it's the later one, so that the order of their reports doesn't matter.
-fn nearer(best: Turn?, turn: Turn, origin: MonotonicTime, period: Duration) -> Turn? {
-  if turn.start - origin >= period { return best }
-  other = best else return turn
-
-  gain = (other.start - origin).abs() - (turn.start - origin).abs()
-  if gain > 0s or (gain == 0s and turn.start >= other.start) { turn } else { other }
 }
 
 // Places a turn in the period that begins at origin. A turn from an earlier period stands in for

@@ -16,7 +16,7 @@ part proofs/turns
 must not panic
 
 import ./evenness
-import ./neighbor { Neighbor, is_late_report, is_nearest_of, slot_of }
+import ./neighbor { Neighbor, is_nearest_of, present_until, slot_of }
 import ./place { Place }
 import ./settings as config
 import ./spacing { Gap, Slot }
@@ -318,26 +318,19 @@ pub fn Peer.observe(edit self, id: u64, turn: Turn, now: MonotonicTime) fails Ba
   if turn.start > now { fail :in_the_future }
   if id == @id { return }
 
-  // Presence goes by the turn and not by its report, or a log that still lists a departed peer's
-  // last turn would keep that peer here forever. A long turn gets no extra time here, or it could
-  // bring back a peer whose later, shorter turns are too old to count.
-  present = min(turn.start + turn.duration, now)
-  if now - present > @settings.silence_limit() { return }
+  // A long turn gets no extra time here, or it could bring back a peer whose later, shorter turns
+  // are too old to count.
+  if now - present_until(turn, now) > @settings.silence_limit() { return }
 
   known = @neighbors.size
-  is_late = is_late_report(turn, now, @settings.period)
-  edit other =
-    @neighbors.get_or_insert(id, Neighbor { latest: turn, last_present: present, is_late })
+  edit other = @neighbors.get_or_insert(id, Neighbor.new(turn, now, @settings.period))
   planned_by = other.basis()
-  if turn.start > other.latest.start { other.is_late = is_late }
-  other.mark_present(turn, present)
-  other.hear(turn, @last_turn, @settings.period)
-  other.look_for_tie(turn, now, @recent_turns, @settings)
+  other.hear(turn, now, @last_turn, @recent_turns, @settings)
+  if other.basis() != planned_by { @replanned_at = now }
   if other.is_overtaken(@recent_turns, @settings) and @last_turn is some(last) {
     @waits_until = last.start + @settings.waiting_time()
   }
 
-  if other.basis() != planned_by { @replanned_at = now }
   if @neighbors.size > known { @has_group_changed = true }
 }
 
