@@ -27,7 +27,7 @@
 - A task is expected to take as long as it did last time. A second report of a turn corrects its duration.
 - A plan goes by each neighbor's turn that's nearest to our own last one, or the later of two that are equally near. A turn that starts a period or more after ours counts from our next.
 - Of a neighbor's turns that were reported before our own was recorded, only the latest two count. That's enough if ours is recorded less than a period after it started.
-- A neighbor whose turn was missed is taken to be at the same place in the period, for ties too. If its news is late, being at that place isn't a tie, but the status isn't `:settled`.
+- A neighbor whose turn was missed is taken to be at the same phase, or point in the period, for ties too. If its news is late, being at that phase isn't a tie, but the status isn't `:settled`.
 - Tied peers divide the time around them in order of their ids, lowest first, going up to halfway to their other neighbors. Each divides its own range, so if their ranges differ, the order may too.
 - A tied peer leaves out the part of its range in which its own task is still running, or it hadn't yet heard of the tie, unless too little would be left. If that fills the period, it takes no account of its other neighbors.
 - If a report changes what a tied peer's plan goes by, and the plan would then be in the past, the peer goes just after that report instead. Tied peers do that in order of their ids, each with as many microseconds as there are peers in the tie, or else take the last microseconds of their range.

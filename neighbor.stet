@@ -175,23 +175,23 @@ pub fn Neighbor.has_tie_since(self, time: MonotonicTime) -> Bool {
   @tie_heard_at is some(heard_at) and heard_at >= time
 }
 
-// Whether our next move has to break a tie with it. Being at a late neighbor's old place isn't
+// Whether our next move has to break a tie with it. Being at a late neighbor's old phase isn't
 // enough, since a peer that follows it round could be there at every turn.
 pub fn Neighbor.is_tied(self, last: Turn, settings: Settings) -> Bool {
   require settings.period > 0s
 
-  @has_tie_since(last.start) or (not @is_late and @is_at_our_place(last, settings))
+  @has_tie_since(last.start) or (not @is_late and @is_at_our_phase(last, settings))
 }
 
-// Whether its place in the period is ours, even if that only goes by an earlier turn.
-pub fn Neighbor.is_at_our_place(self, last: Turn, settings: Settings) -> Bool {
+// Whether its phase is ours, even if that only goes by an earlier turn.
+pub fn Neighbor.is_at_our_phase(self, last: Turn, settings: Settings) -> Bool {
   require settings.period > 0s
 
   turn = @nearest else return false
-  tie.is_tied(phase_of(turn, last.start, settings.period), settings)
+  tie.is_in_window(phase_of(turn, last.start, settings.period), settings)
 }
 
-// Whether its news is late, and we've been at or past its last known place since that turn. It may
+// Whether its news is late, and we've been at or past its last known phase since that turn. It may
 // have kept ahead of us, so we can't tell which side of us it's on. Our turns are oldest first.
 pub fn Neighbor.is_overtaken(self, own_turns: [Turn], settings: Settings) -> Bool {
   claim if result { @is_late }
@@ -205,8 +205,8 @@ pub fn Neighbor.is_overtaken(self, own_turns: [Turn], settings: Settings) -> Boo
     and max(lead_then, lead_now) >= -settings.tie_window
 }
 
-// Places a turn in the period that begins at origin. A turn from an earlier period stands in for
-// one that we missed, or that's still to come.
+// Finds a turn's phase in the period that begins at origin. A turn from an earlier period stands in
+// for one that we missed, or that's still to come.
 pub fn slot_of(id: u64, turn: Turn, origin: MonotonicTime, period: Duration) -> Slot {
   require period > 0s and turn.duration >= 0s
 

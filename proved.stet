@@ -191,7 +191,7 @@ pub fn move_between_two(edit peer: Peer, earlier: Report, own: Turn, later: Repo
   prove every id: u64 { id == earlier.id or id == later.id or peer.slot(id) is none }
   prove not peer.heard_tie(earlier.id) and not peer.heard_tie(later.id)
   prove every id: u64 { not peer.heard_tie(id) }
-  prove every id: u64 { not peer.shares_place(id) }
+  prove every id: u64 { not peer.shares_phase(id) }
   prove every id in peer.tied_ids() { id == peer.id }
   prove every slot in peer.slots() { slot == peer.slot(earlier.id) or slot == peer.slot(later.id) }
   spec gap = gap_around(peer.slots(), period)
@@ -258,7 +258,7 @@ proof fn takes_full_step(peer: Peer, last: Turn) {
 }
 
 // What a caller counts on when it's told that the spacing has settled, by the clock and not by
-// places in the period: its task and a neighbor's don't run into each other by more than the
+// phases: its task and a neighbor's don't run into each other by more than the
 // tolerance.
 pub proof fn settled_turns_stay_apart(peer: Peer, id: u64, own: Turn, other: Turn) {
   require peer.status() == :settled and peer.last_turn == own and peer.latest_turn(id) == other

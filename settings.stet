@@ -72,7 +72,7 @@ pub fn Settings.problem(self) -> BadSettings? {
 }
 
 // The shortest and longest intervals that a peer will plan. They stay within half a period of the
-// period even if the permitted range is wider, since any place can be reached that way.
+// period even if the permitted range is wider, since any phase can be reached that way.
 internal fn Settings.min_interval(self) -> Duration { max(@shortest, @period - @period / 2) }
 internal fn Settings.max_interval(self) -> Duration { min(@longest, @period + @period / 2) }
 

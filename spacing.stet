@@ -1,7 +1,7 @@
 // Where a turn belongs between its neighbors. All times here are measured from the start of the
 // peer's own last turn.
 
-// A neighbor's place in the period: its turn starts this long after ours, and takes this long.
+// A neighbor's turn in the period. Its phase is how long after ours it starts.
 pub data Slot { id: u64, phase: Duration, duration: Duration } where phase >= 0s and duration >= 0s
 
 // The turns on either side of ours. With only one neighbor, they're two turns of the same peer.
@@ -72,10 +72,10 @@ pub fn Gap.middle(self, duration: Duration) -> Duration {
 // moving too, so peers that went all the way could overshoot each other back and forth forever.
 pub fn full_step(distance: Duration) -> Duration { distance - distance / 4 }
 
-// Returns how far to move in one turn, while staying inside the gap.
+// Returns how much of a distance to cover in one turn, while staying inside the gap.
 pub fn Gap.step_toward(
   self,
-  middle: Duration,
+  distance: Duration,
   clearance: Duration,
   has_late_news: Bool,
 ) -> Duration {
@@ -87,5 +87,5 @@ pub fn Gap.step_toward(
   parts = if has_late_news { 8 } else { 4 }
   earliest = min((@previous_start + clearance) / parts, 0s)
   latest = max((@next_start - clearance) / parts, 0s)
-  full_step(middle).clamp(earliest, latest)
+  full_step(distance).clamp(earliest, latest)
 }

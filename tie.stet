@@ -6,7 +6,8 @@ part proofs/tie
 import ./settings { Settings }
 import ./spacing { Gap }
 
-pub fn is_tied(phase: Duration, settings: Settings) -> Bool {
+// Whether a phase is within the tie window of our own turn, on either side.
+pub fn is_in_window(phase: Duration, settings: Settings) -> Bool {
   // A turn with this phase comes both after ours and, a period earlier, before it.
   claim if settings.is_valid() and 0s <= phase < settings.period {
     result == (min(phase, settings.period - phase) <= settings.tie_window)
@@ -67,7 +68,7 @@ fn Tie.interval_in_share(self, settings: Settings) -> Duration {
   high = min(period + ahead / 2, settings.max_interval())
 
   share = (high - low).micros() / @count
-  wanted = low.micros() + share * @rank + place_in_share(@id, share)
+  wanted = low.micros() + share * @rank + offset_in_share(@id, share)
   marked_with_rank(wanted, @rank, @count, earliest, settings.max_interval())
 }
 
@@ -96,9 +97,9 @@ fn earliest_interval(held_for: Duration, count: Size, settings: Settings) -> Dur
   if has_room { max(settings.min_interval(), held_for + 1us) } else { settings.min_interval() }
 }
 
-// Returns a place near the middle of a share. Peers that missed different parts of a tie can choose
-// the same share, so the exact place depends on the id.
-fn place_in_share(id: u64, share: Int) -> Int {
+// Returns an offset near the middle of a share. Peers that missed different parts of a tie can
+// choose the same share, so the exact offset depends on the id.
+fn offset_in_share(id: u64, share: Int) -> Int {
   require share >= 0
 
   claim 0 <= result <= share

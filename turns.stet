@@ -453,7 +453,7 @@ pub fn Peer.tied_ids(self) -> List<u64> {
   claim result.has(@id) and result.is_sorted() and result.size <= @neighbors.size + 1
   claim result.all_distinct(id => id)
   claim every id: u64 {
-    result.has(id) == (id == @id or @heard_tie(id) or (@shares_place(id) and not @is_late(id)))
+    result.has(id) == (id == @id or @heard_tie(id) or (@shares_phase(id) and not @is_late(id)))
   }
 
   last = @last_turn else return [@id]

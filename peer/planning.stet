@@ -81,6 +81,6 @@ fn Peer.is_hurrying(self, last: Turn) -> Bool {
   @has_group_changed or (@hurries_until is some(end) and last.start < end)
 }
 
-// Two peers that each see the other's old place behind them would run on together forever. So the
+// Two peers that each see the other's old phase behind them would run on together forever. So the
 // one that has overtaken stays put for a while.
 fn Peer.is_waiting(self, last: Turn) -> Bool { @waits_until is some(end) and last.start < end }

@@ -19,7 +19,7 @@ fn Peer.free_at(self, next: Turn) -> MonotonicTime {
   last.start + max(@settings.min_interval(), last.duration)
 }
 
-// The neighbors' places in the round that began with our last turn.
+// The neighbors' slots in the round that began with our last turn.
 internal fn Peer.slots(self) -> List<Slot> {
   claim result.all(slot => slot.phase < @settings.period)
   claim result.all(slot => @slot(slot.id) == slot)

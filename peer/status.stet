@@ -28,12 +28,12 @@ fn Peer.is_settled(self, spare: Duration) -> Bool {
   evenness.is_even(slots, period, idle, tolerance)
 }
 
-// Whether we're tied, or at the last known place of a neighbor whose news is late.
+// Whether we're tied, or at the last known phase of a neighbor whose news is late.
 fn Peer.may_be_tied(self) -> Bool {
-  claim result == any id in @neighbors.keys() { @heard_tie(id) or @shares_place(id) }
+  claim result == any id in @neighbors.keys() { @heard_tie(id) or @shares_phase(id) }
 
   last = @last_turn else return false
   @neighbors.any(
-    (_, other) => other.has_tie_since(last.start) or other.is_at_our_place(last, @settings)
+    (_, other) => other.has_tie_since(last.start) or other.is_at_our_phase(last, @settings)
   )
 }

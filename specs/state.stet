@@ -23,7 +23,7 @@ spec fn Peer.waits_after(self, own: Turn) -> Bool {
 // Whether a report would still be compared with this turn of ours.
 pub spec fn Peer.remembers(self, own: Turn) -> Bool { @recent_turns.has(own) }
 
-// A neighbor's place in this round, or none if it doesn't count in it.
+// A neighbor's slot in this round, or none if it doesn't count in it.
 internal spec fn Peer.slot(self, id: u64) -> Slot? {
   slot_of(id, try @neighbors.get(id)?.nearest, (try @last_turn).start, @settings.period)
 }
@@ -41,8 +41,8 @@ pub spec fn Peer.heard_tie(self, id: u64) -> Bool {
   @last_turn is some(last) and @neighbors.get(id) is some(other) and other.has_tie_since(last.start)
 }
 
-// Whether a neighbor's place in this round is within the tie window of ours.
-internal spec fn Peer.shares_place(self, id: u64) -> Bool {
+// Whether a neighbor's phase in this round is within the tie window of ours.
+internal spec fn Peer.shares_phase(self, id: u64) -> Bool {
   @slot(id) is some(slot) and min(slot.phase, @settings.period - slot.phase) <= @settings.tie_window
 }
 

@@ -2,7 +2,7 @@ import turns { Peer, Settings }
 import ./helpers { at, hear, interval, minute, started, turn }
 import ./network { Network }
 
-test "a neighbor whose turn was missed keeps its place" {
+test "a neighbor whose turn was missed keeps its phase" {
   var peer = started(1)
   hear(edit peer, 2, 22s)
   peer.record_turn(turn(60s))

@@ -102,7 +102,7 @@ fn Model.take_turn(edit self, own: Heard) {
 // Whether each turn in the round is followed by a quarter of the spacing, and over three windows.
 fn Model.is_spread_out(self) -> Bool {
   own = @own else return false
-  turns = @places(own) + [Heard { ..own, start: 0 }]
+  turns = @slots(own) + [Heard { ..own, start: 0 }]
   turns.all(a => turns.all(b => {
     idle = (if a.id == b.id { 60 } else { (b.start - a.start).floor_mod(60) }) - a.length
     4 * idle * turns.size >= 60 and idle > 3 * @window
@@ -114,7 +114,7 @@ fn Model.turns_after(self, heard: Heard) -> Int {
 }
 
 // Each neighbor's turn that the plan goes by, with its start counted from ours within a period.
-fn Model.places(self, own: Heard) -> List<Heard> {
+fn Model.slots(self, own: Heard) -> List<Heard> {
   @present.keys().sorted().filter_map(id => {
     in_round = @reports.filter(heard => heard.id == id and heard.start < own.start + 60)
     nearest = try in_round.min_by(heard => ((heard.start - own.start).abs(), -heard.start))
@@ -124,12 +124,12 @@ fn Model.places(self, own: Heard) -> List<Heard> {
 
 fn Model.tied(self, own: Heard) -> List<u64> {
   @present.keys().sorted().filter(id => {
-    (@tie_heard.get(id) else -1000) >= own.start or (@is_at_our_place(id, own) and not @late[id])
+    (@tie_heard.get(id) else -1000) >= own.start or (@is_at_our_phase(id, own) and not @late[id])
   })
 }
 
-fn Model.is_at_our_place(self, id: u64, own: Heard) -> Bool {
-  @places(own).any(place => place.id == id and min(place.start, 60 - place.start) <= @window)
+fn Model.is_at_our_phase(self, id: u64, own: Heard) -> Bool {
+  @slots(own).any(slot => slot.id == id and min(slot.start, 60 - slot.start) <= @window)
 }
 
 // The seconds from our last turn to our next, given what they'd be if it weren't put off.
@@ -145,7 +145,7 @@ fn Model.status(self, tolerance_percent: Int) -> Status {
 
   own = @own else return :settling
   if own.start < @listening_since + 60 or not @tied(own).is_empty() { return :settling }
-  if @present.keys().any(id => @is_at_our_place(id, own)) { return :settling }
+  if @present.keys().any(id => @is_at_our_phase(id, own)) { return :settling }
 
   var ring = latest.map(heard => (heard.start.floor_mod(60), heard.length)).sorted()
   ring.push((ring[0].0 + 60, 0))
@@ -210,11 +210,11 @@ test "ties, plans and the status agree with a plain model after any history" (
       continue
     }
 
-    places = model.places(own)
+    slots = model.slots(own)
     tied = model.tied(own)
     expect peer.tied_ids()[0] == 0 and peer.tied_ids()[1..] == tied
 
-    others = places.map(place => (place.start, place.length))
+    others = slots.map(slot => (slot.start, slot.length))
     has_late_news = model.present.keys().any(id => model.late[id])
     may_have_place = tied.is_empty() and own.start >= model.waits_until and not has_late_news
     to_place = if may_have_place { model_shift(others, own.length) } else { none }

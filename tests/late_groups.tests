@@ -90,7 +90,7 @@ test "a peer that has overtaken a late neighbor waits, but not for good if it he
   expect intervals[..3].all(planned => planned == 60s) and intervals[3] > 60s
 }
 
-test "a late neighbor's old place isn't a tie, but isn't settled either" {
+test "a late neighbor's old phase isn't a tie, but isn't settled either" {
   var peer = started(1)
   peer.record_turn(turn(65s))
   peer.observe(2, turn(5s, 59s), at(65s))

@@ -151,14 +151,14 @@ fn Member.record(edit self, turn: Turn, now: MonotonicTime) {
 // The idle time after each member's last turn, in the order that they come around the period. It's
 // negative where turns overlap.
 pub fn Network.idle_times(self, period: Duration = 60s) -> List<Duration> {
-  var places = @members.map(member => {
+  var slots = @members.map(member => {
     last = member.peer.last_turn else panic("every member has taken a turn")
     ((last.start - member.skew - at(0s)) % period, last.duration)
   })
 
-  places.sort()
-  places.push((places[0].0 + period, 0s))
-  List.filled_by(@members.size, i => places[i + 1].0 - places[i].0 - places[i].1)
+  slots.sort()
+  slots.push((slots[0].0 + period, 0s))
+  List.filled_by(@members.size, i => slots[i + 1].0 - slots[i].0 - slots[i].1)
 }
 
 pub fn Network.is_spread(self, idle: Duration, within_error: Duration = 1ms) -> Bool {

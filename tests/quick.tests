@@ -112,8 +112,8 @@ test "it hurries again after an arrival or a departure, as a plain model does" (
   }
 
   peer.forget(99)
-  places = others.map(other => (Int(other.0), Int(other.1)))
-  planned = model_quick_interval(places, 30, is_hurrying: change != :nothing)
+  slots = others.map(other => (Int(other.0), Int(other.1)))
+  planned = model_quick_interval(slots, 30, is_hurrying: change != :nothing)
   expect (interval(peer).float_seconds() - planned).abs() < 0.000_003
 }
 
