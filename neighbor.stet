@@ -213,6 +213,8 @@ pub fn slot_of(id: u64, turn: Turn, origin: MonotonicTime, period: Duration) -> 
   // The turn is only moved by whole periods.
   claim result.id == id and result.duration == turn.duration and result.phase < period
   claim ((turn.start - origin).micros() - result.phase.micros()) % period.micros() == 0
+  claim if 0s <= turn.start - origin < period { result.phase == turn.start - origin }
+  claim if -period <= turn.start - origin < 0s { result.phase == turn.start - origin + period }
 
   Slot { id, phase: phase_of(turn, origin, period), duration: turn.duration }
 }

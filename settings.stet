@@ -98,11 +98,7 @@ pub fn Settings.silence_limit(self, task_time: Duration = 0s) -> Duration {
 
 // How long a peer remembers a turn of its own. That covers a report that's a period and a half
 // late, and the widest tie window.
-internal fn Settings.memory_time(self) -> Duration {
-  claim result == @period * 2  // The claims that limit a peer's memory rely on this.
-
-  @period * 2
-}
+internal fn Settings.memory_time(self) -> Duration { @period * 2 }
 
 // How long a peer waits after it has overtaken a late neighbor. That's three turns: long enough for
 // the neighbor to hear where it is, and for news of the answer to come back.

@@ -10,7 +10,7 @@
 pub module
 
 part peer/planning, peer/round, peer/status
-part specs/planning, specs/state, specs/status
+part specs/changes, specs/planning, specs/state, specs/status
 part proofs/turns
 
 must not panic
@@ -82,7 +82,7 @@ pub type Peer {
   claim if @last_turn is some(last) { last.duration >= 0s and has_time_after(last, @settings) }
   claim if @last_turn is some(last) { @recent_turns.has(last) }
   claim every own in @recent_turns {
-    @last_turn is some(last) and 0s <= last.start - own.start <= @settings.memory_time()
+    @last_turn is some(last) and own.start <= last.start and is_recent(own, last, @settings)
   }
 
   claim not @neighbors.has(@id)
@@ -123,86 +123,21 @@ pub fn Peer.record_turn(edit self, turn: Turn) fails BadTurn {
       or (old @last_turn is some(last) and turn.start <= last.start)
       or not has_time_after(turn, @settings))
   claim if succeeds { @last_turn == turn } else { identical(self, old self) }
-  claim if succeeds { @put_off_until is none and not @has_group_changed }
-  claim if succeeds {
-    every id: u64 {
-      @neighbors.has(id)
-        == ((old self).last_present(id) is some(time)
-          and (old self).latest_turn(id) is some(latest)
-          and turn.start - time <= @settings.silence_limit(latest.duration))
-    }
-  }
+  claim if succeeds { @put_off_until is none and @has_remembered(turn, old self) }
 
-  claim every id: u64 {
-    not @neighbors.has(id)
-      or (@last_present(id) == (old self).last_present(id)
-        and @neighbors.get(id)?.unfinished == (old @neighbors).get(id)?.unfinished)
-  }
+  // Neighbors.
+  claim if succeeds { @has_removed_only_silent(turn, old self) }
+  claim @has_same_news(old self)
+  claim if succeeds { @has_begun_round(turn, old self) }
 
-  // Listening starts again at our first turn, and whenever a neighbor is removed.
-  claim if succeeds {
-    if old @last_turn is none or @neighbors.size != old @neighbors.size {
-      @listening_since == turn.start
-    } else {
-      @listening_since == old @listening_since
-    }
-  }
+  // Ties.
+  claim if succeeds { @has_noticed_reported_ties(turn, old self) }
+  claim if succeeds { @has_no_other_ties(turn, old self) }
 
-  claim if succeeds {
-    if old @has_group_changed or @neighbors.size != old @neighbors.size {
-      @hurries_until == turn.start + @settings.hurrying_time()
-    } else if @settings.is_quick and (old self).is_spread_out() {
-      @hurries_until == turn.start + @settings.recovery_time()
-    } else {
-      @hurries_until == old @hurries_until
-    }
-  }
-
-  // The new round is planned from the nearer of each neighbor's last two turns.
-  claim if succeeds {
-    every id: u64 {
-      if @neighbors.get(id) is some(other) {
-        other.latest == (old self).latest_turn(id)
-          and other.previous == (old self).previous_turn(id)
-          and is_nearest_of(
-            other.nearest, other.previous, other.latest, turn.start, @settings.period,
-          )
-      }
-    }
-  }
-
-  // A tie that has already been reported is noticed now.
-  claim if succeeds {
-    every id: u64 {
-      if (old @neighbors).get(id) is some(other) and other.has_turn_with(turn, @settings) {
-        @heard_tie(id)
-      }
-    }
-  }
-
-  // No other tie counts, unless we heard of it too late to make a full move away.
-  claim if succeeds {
-    every id: u64 {
-      if @neighbors.has(id) and (old @neighbors).get(id) is some(other) {
-        @heard_tie(id) == other.has_tie_after(turn, (old self).free_at(turn), @settings)
-          and (@tie_heard_at(id) == other.tie_heard_at or @tie_heard_at(id) == turn.start)
-      }
-    }
-  }
-
-  claim if succeeds {
-    every own: Turn {
-      @remembers(own)
-        == (own == turn
-          or ((old self).remembers(own) and turn.start - own.start <= @settings.memory_time()))
-    }
-  }
-
-  // Only late news makes us wait.
+  // Listening, hurrying and waiting.
+  claim if succeeds { @has_updated_listening(turn, old self) }
+  claim if succeeds { @has_updated_hurrying(turn, old self) }
   claim @waits_until == old @waits_until or (@waits_after(turn) and @has_late_news())
-  claim every id: u64 {
-    not @neighbors.has(id) or @is_late(id) == (old self).is_late(id)
-  }
 
   if turn.duration < 0s { fail :negative_duration }
   if @last_turn is some(last) and turn.start <= last.start { fail :out_of_order }
@@ -245,74 +180,29 @@ pub fn Peer.observe(edit self, id: u64, turn: Turn, now: MonotonicTime) fails Ba
   claim fails == (turn.duration < 0s or turn.start > now)
   claim if fails { identical(self, old self) }
 
-  // No report removes a neighbor, or turns back the time that it was last present.
-  claim every known: u64 {
-    if (old self).last_present(known) is some(before) {
-      @last_present(known) is some(after) and after >= before
-    }
-  }
-
-  // A report that's in time updates that neighbor, and nothing else. It only shows that the
-  // neighbor was there until that turn ended, and a repeat shows nothing new.
+  // A report that's in time updates that neighbor, and no other.
   spec there_until = min(turn.start + turn.duration, now)
   claim if succeeds and id != @id and now - there_until <= @settings.silence_limit() {
-    @last_present(id)
-        == if (old self).has_heard(id, turn) {
-          (old self).last_present(id)
-        } else {
-          max(there_until, (old self).last_present(id) else there_until)
-        }
-      and @has_heard(id, turn)
-      and @neighbors.get(id) is some(other)
-      and other.has_taken_in(turn, (old @neighbors).get(id), @last_turn, @settings.period)
-      and other.has_looked_for_tie((old self).tie_heard_at(id), turn, now, @recent_turns, @settings)
+    @has_updated_neighbor(id, turn, now, old self)
   } else {
     identical(self, old self)
   }
 
-  claim every known: u64 {
-    known == id or @neighbors.get(known) == (old @neighbors).get(known)
-  }
+  claim @has_changed_nothing_else(id, old self)
 
-  claim identical(self, Peer {
-    ..old self,
-    neighbors: @neighbors,
-    waits_until: @waits_until,
-    replanned_at: @replanned_at,
-    has_group_changed: old @has_group_changed or @neighbors.size != old @neighbors.size,
-  })
+  // Presence and repeats.
+  claim @has_kept_presence(old self)
+  claim @still_knows_repeats(id, turn, old self)
 
-  // A neighbor's news is late if the first report of its latest turn was, whatever is repeated.
-  // Only late news makes us wait.
-  claim @is_late(id)
-    == if @latest_turn(id)?.start == (old self).latest_turn(id)?.start {
-      (old self).is_late(id)
-    } else {
-      now - turn.start > turn.duration and now - turn.start > @settings.period / 4
-    }
-
-  claim @waits_until == old @waits_until
-    or (@last_turn is some(last) and @waits_after(last) and @is_late(id))
-
-  // An earlier report is still known for a repeat, unless this one corrects it.
-  claim every earlier: Turn {
-    if (old self).has_heard(id, earlier) and earlier.start != turn.start { @has_heard(id, earlier) }
-  }
-
+  // Ties.
+  claim if succeeds and id != @id and @is_timely_tie(turn, now) { @heard_tie(id) }
+  claim @has_kept_ties(old self)
   claim @replanned_at == now or @plans_like(old self)
 
-  // A tie that's reported in time is noticed, and no later report hides it.
-  claim if succeeds
-      and id != @id
-      and @last_turn is some(last)
-      and start_together(last, turn, @settings)
-      and now - turn.start <= @settings.silence_limit() {
-    @heard_tie(id)
-  }
-
-  claim every known: u64 {
-    if (old self).heard_tie(known) { @heard_tie(known) }
-  }
+  // Late news.
+  claim @has_updated_lateness(id, turn, now, old self)
+  claim @waits_until == old @waits_until
+    or (@last_turn is some(last) and @waits_after(last) and @is_late(id))
 
   if turn.duration < 0s { fail :negative_duration }
   if turn.start > now { fail :in_the_future }

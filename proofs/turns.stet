@@ -1,20 +1,6 @@
-// Lemmas about a peer's plan, which proved.stet uses.
+// Lemmas about a peer's plan, which `Peer.next_start` and proved.stet use.
 
 part of turns
-
-// Whether two peers have the same things to go by, if they're tied.
-internal spec fn Peer.plans_like(self, other: Peer) -> Bool {
-  @id == other.id
-    and @settings == other.settings
-    and @last_turn == other.last_turn
-    and @replanned_at == other.replanned_at
-    and @put_off_until == other.put_off_until
-    and every id: u64 {
-      @slot(id) == other.slot(id)
-        and @tie_heard_at(id) == other.tie_heard_at(id)
-        and @is_tied_with(id) == other.is_tied_with(id)
-    }
-}
 
 internal proof fn tied_plans_agree(a: Peer, b: Peer) {
   require a.plans_like(b) and a.tied_ids().size > 1

@@ -15,13 +15,13 @@ internal spec fn Peer.has_heard(self, id: u64, turn: Turn) -> Bool {
 
 internal spec fn Peer.is_late(self, id: u64) -> Bool { @neighbors.get(id)?.is_late else false }
 
-// Whether we last began to wait at this turn.
-spec fn Peer.waits_after(self, own: Turn) -> Bool {
-  @waits_until == own.start + @settings.waiting_time()
-}
-
 // Whether a report would still be compared with this turn of ours.
 pub spec fn Peer.remembers(self, own: Turn) -> Bool { @recent_turns.has(own) }
+
+// Whether a turn started at most two periods before our last. This judges `memory_time`.
+spec fn is_recent(own: Turn, last: Turn, settings: Settings) -> Bool {
+  last.start - own.start <= settings.period * 2
+}
 
 // A neighbor's slot in this round, or none if it doesn't count in it.
 internal spec fn Peer.slot(self, id: u64) -> Slot? {
@@ -49,4 +49,18 @@ internal spec fn Peer.shares_phase(self, id: u64) -> Bool {
 // Whether two peers are in the same state, apart from having been put off.
 pub spec fn Peer.is_like(self, other: Peer) -> Bool {
   identical(self, Peer { ..other, put_off_until: @put_off_until })
+}
+
+// Whether two peers have the same things to go by, if they're tied.
+internal spec fn Peer.plans_like(self, other: Peer) -> Bool {
+  @id == other.id
+    and @settings == other.settings
+    and @last_turn == other.last_turn
+    and @replanned_at == other.replanned_at
+    and @put_off_until == other.put_off_until
+    and every id: u64 {
+      @slot(id) == other.slot(id)
+        and @tie_heard_at(id) == other.tie_heard_at(id)
+        and @is_tied_with(id) == other.is_tied_with(id)
+    }
 }
