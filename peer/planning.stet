@@ -25,29 +25,28 @@ fn Peer.interval_after(self, last: Turn, not_before: Duration) -> Duration {
 
   match @tie_to_break(last) {
     some(found) => found.interval(not_before, @settings)
-    none => untied_interval(@step(last), last.duration, not_before, @settings)
+    none => @untied_interval(last, not_before)
   }
 }
 
-// The interval that makes a step, as far as our task, being put off and the range allow.
-fn untied_interval(
-  step: Duration,
-  task_time: Duration,
-  not_before: Duration,
-  settings: Settings,
-) -> Duration {
-  require settings.problem() is none
+// The interval that makes our step, as far as being put off, our own task and the range allow.
+fn Peer.untied_interval(self, last: Turn, not_before: Duration) -> Duration {
+  require last.duration >= 0s
+  proved require @last_turn == last
 
-  wanted = max(settings.period + step, not_before)
+  wanted = max(@settings.period + @step(last), not_before)
 
   // Wait for our own task to end, unless it's so long that we could then never move earlier.
-  free = task_time + 1us
-  possible = if free < settings.period { max(wanted, free) } else { wanted }
-  possible.clamp(settings.min_interval(), settings.max_interval())
+  free = last.duration + 1us
+  possible = if free < @settings.period { max(wanted, free) } else { wanted }
+
+  // Even if our range goes further, the neighbors only allow for a period and a half.
+  possible.clamp(@settings.min_interval(), @settings.max_interval())
 }
 
-// How far we want to move if we aren't tied, which is negative if that's earlier.
-fn Peer.step(self, last: Turn) -> Duration {
+// How far we want to move if we aren't tied, which is negative if that's earlier. It's inline for
+// speed in a small group.
+inline fn Peer.step(self, last: Turn) -> Duration {
   require last.duration >= 0s
   proved require @last_turn == last
 

@@ -33,8 +33,9 @@ internal fn Peer.slots(self) -> List<Slot> {
   @neighbors.filter_map((id, other) => slot_of(id, try other.nearest, last.start, @settings.period))
 }
 
-// The tie that our next move has to break, or none if we aren't tied.
-fn Peer.tie_to_break(self, last: Turn) -> Tie? {
+// The tie that our next move has to break, or none if we aren't tied. It's inline for speed in a
+// small group.
+inline fn Peer.tie_to_break(self, last: Turn) -> Tie? {
   tied = @tied_ids()
   if tied.size == 1 { return none }
 
