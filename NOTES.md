@@ -1,6 +1,8 @@
 # Notes
 
 ## Rules that must always hold
+Each has a section with the same number and name in [proved.stet](proved.stet).
+
 1. **Range.** My next turn is never planned outside my permitted range of the last, whatever I hear, and however long it's put off.
 2. **Misses.** One missed observation never removes a neighbor, even if the other reports are up to a period and a half late.
 3. **Ties.** Peers that took a turn at the same instant never make the same move once they know it, and no report sends them at the same instant if their range has room. If they learn it up to a period and a half late, they don't go on making the same move.

@@ -1,74 +1,99 @@
-// Rules that involve several peers or several calls. This file is only here for its proofs.
+// The proofs of the rules that must always hold, under their numbers and names in NOTES.md. What
+// involves several peers or several calls is proved here. The rest is claimed by the functions that
+// each heading names. This file is only here for its proofs.
 
 import ./place
 import ./spacing { gap_around }
 import ./turns { Peer, Turn, start_together }
 
-// Nothing else has to agree: not their ranges, their durations or their other neighbors.
-pub proof fn tied_peers_move_differently(a: Peer, b: Peer) {
-  require a.id != b.id and a.tied_ids() == b.tied_ids()
-  require a.settings.can_separate(a.tied_ids().size) and b.settings.can_separate(b.tied_ids().size)
-
-  claim if a.last_turn is some(a_last) and b.last_turn is some(b_last) {
-    a.next_start() - a_last.start != b.next_start() - b_last.start
-  }
-}
-
-// A peer may be held up until its own task ends, or hear of the tie only when the other's does. If
-// its plan has passed by then, it goes at once. They still don't make the same move.
-pub proof fn held_up_peers_move_differently(a: Peer, b: Peer, a_held: Duration, b_held: Duration) {
-  require a.id != b.id and a.tied_ids() == b.tied_ids()
-
-  claim if a.last_turn is some(a_last)
-      and b.last_turn is some(b_last)
-      and a.settings.can_separate_after(a_last.duration, a.tied_ids().size)
-      and b.settings.can_separate_after(b_last.duration, b.tied_ids().size)
-      and max(a_held, b_held) <= max(a_last.duration, b_last.duration) {
-    max(a.next_start() - a_last.start, a_held) != max(b.next_start() - b_last.start, b_held)
-  }
-}
-
-// The same rule from the start, for two peers that know of nobody else. Any valid range will do.
-pub fn tie_two(edit a: Peer, edit b: Peer, a_turn: Turn, b_turn: Turn) {
-  proved require a.id != b.id and a_turn.start == b_turn.start
-  proved require a.neighbor_ids().is_empty() and b.neighbor_ids().is_empty()
-
-  claim if succeeds { a.next_start() != b.next_start() }
-
-  a.record_turn(a_turn)
-  b.record_turn(b_turn)
-  a.observe(b.id, b_turn, b_turn.start)
-  b.observe(a.id, a_turn, a_turn.start)
-
-  prove a.neighbor_ids().size == 1 and b.neighbor_ids().size == 1
-  prove a.tied_ids().has(b.id) and b.tied_ids().has(a.id)
-  prove a.tied_ids().size == 2 and b.tied_ids().size == 2
-
-  // So they agree on the tie.
-  proof tied_peers_move_differently(a, b)
-}
-
+// The arguments of a call to `observe`.
 pub data Report { id: u64, turn: Turn, now: MonotonicTime }
 
-// A peer isn't yet overdue when a report comes. If it's tied afterward, the report hasn't made it
-// overdue, so it takes its turn just when it plans to, and no two peers plan the same.
-pub fn report_leaves_tied_peer_on_time(edit peer: Peer, report: Report) {
-  proved require peer.next_start() >= report.now
+// Any call that changes a peer.
+pub type Event = own_turn(Turn) | report(Report) | forget(u64) | put_off(MonotonicTime)
 
-  claim if peer.last_turn is some(last)
-      and peer.tied_ids().size > 1
-      and peer.settings.can_separate_from(report.now - last.start, peer.tied_ids().size) {
-    peer.next_start() >= report.now
-  }
-
-  spec before = peer
-  peer.observe(report.id, report.turn, report.now)
-  prove if peer.plans_like(before) and peer.tied_ids().size > 1 {
-    peer.next_start() == before.next_start()
-  } by {
-    turns.tied_plans_agree(peer, before)
+// The caller carries on after a call that's refused.
+fn apply(edit peer: Peer, event: Event) {
+  match event {
+    :own_turn(turn) => peer.record_turn(turn) catch _ {}
+    :report(report) => peer.observe(report.id, report.turn, report.now) catch _ {}
+    :forget(id) => peer.forget(id)
+    :put_off(until) => peer.put_off(until)
   }
 }
+
+// ---- Rule 1: Range ----
+// This is all claimed by `Peer.next_start`.
+
+// ---- Rule 2: Misses ----
+// `Peer.record_turn` claims which neighbors are removed, and `Settings.silence_limit` how soon.
+
+// We hear one of a neighbor's turns, miss the next, and wait for the one after. The neighbor stays,
+// whatever else happens, unless we forget it. A turn may not be announced until it ends, so we wait
+// for as long as the neighbor could take to start another. From `heard` on, its tasks are reported
+// to take at least task_time, which may be 0s.
+pub fn miss_one_turn(
+  edit peer: Peer,
+  id: u64,
+  heard: Turn,
+  heard_at: MonotonicTime,
+  missed: MonotonicTime,
+  awaited: MonotonicTime,
+  task_time: Duration,
+  events: [Event],
+) {
+  require id != peer.id and 0s <= task_time <= heard.duration and heard.start <= heard_at
+  proved require is_on_time(heard.start + heard.duration, heard_at, peer, 0s)
+  proved require is_on_time(heard.start, missed, peer, task_time)
+  proved require is_on_time(missed, awaited, peer, task_time)
+  proved require if peer.latest_turn(id) is some(turn) and turn.start > heard.start {
+    turn.duration >= task_time
+  }
+
+  proved require every event in events {
+    match event {
+      :own_turn(turn) => is_on_time(awaited, turn.start, peer, task_time)
+      :report(report) => not (report.id == id
+        and report.turn.start >= heard.start
+        and 0s <= report.turn.duration < task_time)
+      :forget(other) => other != id
+      :put_off(_) => true
+    }
+  }
+
+  claim succeeds and peer.neighbor_ids().has(id)
+
+  peer.observe(id, heard, heard_at)
+  for event in events {
+    invariant peer.last_present(id) is some(time) and time >= heard.start
+    invariant peer.latest_turn(id) is some(turn)
+      and turn.start >= heard.start
+      and turn.duration >= task_time
+
+    spec before = peer.latest_turn(id)
+    apply(edit peer, event)
+
+    // The neighbor's latest turn only changes to one that's reported.
+    prove peer.latest_turn(id) == before
+      or (event is :report(report) and report.id == id and peer.latest_turn(id) == report.turn)
+  }
+}
+
+// Whether a neighbor's interval is one that our range permits, that any peer might plan, or that
+// its task forces on it.
+spec fn is_on_time(
+  start: MonotonicTime,
+  next: MonotonicTime,
+  peer: Peer,
+  task_time: Duration,
+) -> Bool {
+  next - start <= max(peer.settings.longest, task_time)
+    or 2 * (next - start).micros() <= 3 * peer.settings.period.micros()
+}
+
+// ---- Rule 3: Ties ----
+// `Peer.observe` and `Peer.record_turn` claim which ties are noticed, `Peer.tied_ids` who's in one,
+// and `Peer.next_start` how a tied peer moves.
 
 // We hear of a tie while our task runs, among other reports, and only then record our turn. The tie
 // is noticed, even if that neighbor has gone again, at `next`.
@@ -151,6 +176,74 @@ spec fn is_still_running(turn: Turn, own: Turn, now: MonotonicTime, period: Dura
   turn.duration + 1us < period and own.start + own.duration < end and now <= end
 }
 
+// Nothing else has to agree: not their ranges, their durations or their other neighbors.
+pub proof fn tied_peers_move_differently(a: Peer, b: Peer) {
+  require a.id != b.id and a.tied_ids() == b.tied_ids()
+  require a.settings.can_separate(a.tied_ids().size) and b.settings.can_separate(b.tied_ids().size)
+
+  claim if a.last_turn is some(a_last) and b.last_turn is some(b_last) {
+    a.next_start() - a_last.start != b.next_start() - b_last.start
+  }
+}
+
+// A peer may be held up until its own task ends, or hear of the tie only when the other's does. If
+// its plan has passed by then, it goes at once. They still don't make the same move.
+pub proof fn held_up_peers_move_differently(a: Peer, b: Peer, a_held: Duration, b_held: Duration) {
+  require a.id != b.id and a.tied_ids() == b.tied_ids()
+
+  claim if a.last_turn is some(a_last)
+      and b.last_turn is some(b_last)
+      and a.settings.can_separate_after(a_last.duration, a.tied_ids().size)
+      and b.settings.can_separate_after(b_last.duration, b.tied_ids().size)
+      and max(a_held, b_held) <= max(a_last.duration, b_last.duration) {
+    max(a.next_start() - a_last.start, a_held) != max(b.next_start() - b_last.start, b_held)
+  }
+}
+
+// The same rule from the start, for two peers that know of nobody else. Any valid range will do.
+pub fn tie_two(edit a: Peer, edit b: Peer, a_turn: Turn, b_turn: Turn) {
+  proved require a.id != b.id and a_turn.start == b_turn.start
+  proved require a.neighbor_ids().is_empty() and b.neighbor_ids().is_empty()
+
+  claim if succeeds { a.next_start() != b.next_start() }
+
+  a.record_turn(a_turn)
+  b.record_turn(b_turn)
+  a.observe(b.id, b_turn, b_turn.start)
+  b.observe(a.id, a_turn, a_turn.start)
+
+  prove a.neighbor_ids().size == 1 and b.neighbor_ids().size == 1
+  prove a.tied_ids().has(b.id) and b.tied_ids().has(a.id)
+  prove a.tied_ids().size == 2 and b.tied_ids().size == 2
+
+  // So they agree on the tie.
+  proof tied_peers_move_differently(a, b)
+}
+
+// A peer isn't yet overdue when a report comes. If it's tied afterward, the report hasn't made it
+// overdue, so it takes its turn just when it plans to, and no two peers plan the same.
+pub fn report_leaves_tied_peer_on_time(edit peer: Peer, report: Report) {
+  proved require peer.next_start() >= report.now
+
+  claim if peer.last_turn is some(last)
+      and peer.tied_ids().size > 1
+      and peer.settings.can_separate_from(report.now - last.start, peer.tied_ids().size) {
+    peer.next_start() >= report.now
+  }
+
+  spec before = peer
+  peer.observe(report.id, report.turn, report.now)
+  prove if peer.plans_like(before) and peer.tied_ids().size > 1 {
+    peer.next_start() == before.next_start()
+  } by {
+    turns.tied_plans_agree(peer, before)
+  }
+}
+
+// ---- Rule 4: Moving ----
+// `Peer.next_start` claims this of every move, `Gap.middle` where the middle is, and `Peer.place`
+// when there's a place.
+
 // The rule for a move, in nothing but a caller's own terms. A peer hears one turn before its own
 // and one after, and the three don't overlap or make a tie. It moves toward the side that has more
 // idle time, and that side doesn't end up with less than the other, apart from a microsecond. A
@@ -217,6 +310,101 @@ pub proof fn quick_peers_never_pass_their_places(peer: Peer, last: Turn, shift: 
   claim min(shift, 0s) <= peer.next_start() - last.start - peer.settings.period <= max(shift, 0s)
 }
 
+// ---- Rule 5: Departures ----
+// `Peer.observe` claims when a neighbor was last present, and `Peer.record_turn` and `Peer.forget`
+// which are removed.
+
+// A neighbor leaves, though its old turns may still be reported. Whatever else happens, it's gone
+// after any turn of ours that's beyond the silence limit. Its tasks took at most task_time.
+pub fn outlast_departure(
+  edit peer: Peer,
+  id: u64,
+  left_at: MonotonicTime,
+  task_time: Duration,
+  events: [Event],
+  last: Turn,
+) {
+  proved require (peer.last_present(id) else left_at) <= left_at
+  proved require (peer.latest_turn(id)?.duration else task_time) <= task_time
+  proved require last.start - left_at > peer.settings.silence_limit(task_time)
+  proved require every event in events {
+    if event is :report(report) and report.id == id {
+      report.turn.start + report.turn.duration <= left_at and report.turn.duration <= task_time
+    }
+  }
+
+  claim if succeeds { not peer.neighbor_ids().has(id) }
+
+  for event in events {
+    invariant (peer.last_present(id) else left_at) <= left_at
+    invariant (peer.latest_turn(id)?.duration else task_time) <= task_time
+
+    apply(edit peer, event)
+  }
+
+  peer.record_turn(last)
+}
+
+// We hear a report, and anything else happens but a different duration for that turn. If the
+// neighbor is still there, a repeat changes neither of the things that its removal goes by: when it
+// was last present, and its latest turn.
+pub fn repeat_a_report(
+  edit peer: Peer,
+  report: Report,
+  events: [Event],
+  again_at: MonotonicTime,
+) -> ProofOnly<Bool> {
+  require report.id != peer.id and report.turn.duration >= 0s
+  require report.now - (report.turn.start + report.turn.duration) <= peer.settings.silence_limit()
+  proved require every event in events {
+    if event is :report(other) and other.id == report.id and other.turn.start == report.turn.start {
+      other.turn == report.turn
+    }
+  }
+
+  claim if succeeds { result }
+
+  peer.observe(report.id, report.turn, report.now)
+  for event in events {
+    invariant peer.has_heard(report.id, report.turn)
+    invariant peer.latest_turn(report.id) is some(latest)
+      and (latest == report.turn or latest.start > report.turn.start)
+
+    apply(edit peer, event)
+    if peer.last_present(report.id) is none { return proof_only(true) }
+  }
+
+  spec before = peer
+  peer.observe(report.id, report.turn, again_at)
+  proof_only(
+    peer.last_present(report.id) == before.last_present(report.id)
+      and peer.latest_turn(report.id) == before.latest_turn(report.id)
+  )
+}
+
+// ---- Rule 6: Status ----
+// `Peer.status` claims exactly when it gives each answer.
+
+// What a caller counts on when it's told that the spacing has settled, by the clock and not by
+// phases: its task and a neighbor's don't run into each other by more than the
+// tolerance.
+pub proof fn settled_turns_stay_apart(peer: Peer, id: u64, own: Turn, other: Turn) {
+  require peer.status() == :settled and peer.last_turn == own and peer.latest_turn(id) == other
+
+  spec lead = (other.start - own.start).micros()
+  spec tolerance = peer.settings.tolerance(peer.neighbor_ids().size + 1).micros()
+  claim if lead > 0 { own.duration.micros() - lead <= tolerance }
+  claim if lead < 0 { other.duration.micros() + lead <= tolerance }
+  claim if lead == 0 { min(own.duration, other.duration).micros() <= tolerance }
+}
+
+// A tied peer is about to move away, however even the gaps look.
+pub proof fn tied_peers_have_not_settled(peer: Peer) {
+  claim if peer.tied_ids().size > 1 { peer.status() != :settled }
+}
+
+// ---- Rule 7: No collisions ----
+
 // Two quick peers go by the same turns, of which none overlap and b's is the next after a's. Then
 // a's planned turn ends by the time that b's starts, unless a's is put off. That's so of each pair
 // around the period, so the whole group keeps its order, whatever each has been through.
@@ -257,164 +445,8 @@ proof fn takes_full_step(peer: Peer, last: Turn) {
   place.place_is_after_own_task(peer.ring(last), peer.settings.period)
 }
 
-// What a caller counts on when it's told that the spacing has settled, by the clock and not by
-// phases: its task and a neighbor's don't run into each other by more than the
-// tolerance.
-pub proof fn settled_turns_stay_apart(peer: Peer, id: u64, own: Turn, other: Turn) {
-  require peer.status() == :settled and peer.last_turn == own and peer.latest_turn(id) == other
-
-  spec lead = (other.start - own.start).micros()
-  spec tolerance = peer.settings.tolerance(peer.neighbor_ids().size + 1).micros()
-  claim if lead > 0 { own.duration.micros() - lead <= tolerance }
-  claim if lead < 0 { other.duration.micros() + lead <= tolerance }
-  claim if lead == 0 { min(own.duration, other.duration).micros() <= tolerance }
-}
-
-// A tied peer is about to move away, however even the gaps look.
-pub proof fn tied_peers_have_not_settled(peer: Peer) {
-  claim if peer.tied_ids().size > 1 { peer.status() != :settled }
-}
-
-// Something that can happen to a peer, short of being told to forget a neighbor.
-pub type Event = own_turn(Turn) | report(u64, Turn, MonotonicTime) | put_off(MonotonicTime)
-
-// The caller carries on after a call that's refused.
-fn apply(edit peer: Peer, event: Event) {
-  match event {
-    :own_turn(turn) => peer.record_turn(turn) catch _ {}
-    :report(id, turn, now) => peer.observe(id, turn, now) catch _ {}
-    :put_off(until) => peer.put_off(until)
-  }
-}
-
-// We hear one of a neighbor's turns, miss the next, and wait for the one after. The neighbor stays,
-// whatever else happens. A turn may not be announced until it ends, so we wait for as long as the
-// neighbor could take to start another. From `heard` on, its tasks are reported to take at least
-// task_time, which may be 0s.
-pub fn miss_one_turn(
-  edit peer: Peer,
-  id: u64,
-  heard: Turn,
-  heard_at: MonotonicTime,
-  missed: MonotonicTime,
-  awaited: MonotonicTime,
-  task_time: Duration,
-  events: [Event],
-) {
-  require id != peer.id and 0s <= task_time <= heard.duration and heard.start <= heard_at
-  proved require is_on_time(heard.start + heard.duration, heard_at, peer, 0s)
-  proved require is_on_time(heard.start, missed, peer, task_time)
-  proved require is_on_time(missed, awaited, peer, task_time)
-  proved require if peer.latest_turn(id) is some(turn) and turn.start > heard.start {
-    turn.duration >= task_time
-  }
-
-  proved require every event in events {
-    match event {
-      :own_turn(turn) => is_on_time(awaited, turn.start, peer, task_time)
-      :report(other, turn, _) =>
-        not (other == id and turn.start >= heard.start and 0s <= turn.duration < task_time)
-      :put_off(_) => true
-    }
-  }
-
-  claim succeeds and peer.neighbor_ids().has(id)
-
-  peer.observe(id, heard, heard_at)
-  for event in events {
-    invariant peer.last_present(id) is some(time) and time >= heard.start
-    invariant peer.latest_turn(id) is some(turn)
-      and turn.start >= heard.start
-      and turn.duration >= task_time
-
-    spec before = peer.latest_turn(id)
-    apply(edit peer, event)
-
-    // The neighbor's latest turn only changes to one that's reported.
-    prove peer.latest_turn(id) == before
-      or (event is :report(other, turn, _) and other == id and peer.latest_turn(id) == turn)
-  }
-}
-
-// Whether a neighbor's interval is one that our range permits, that any peer might plan, or that
-// its task forces on it.
-spec fn is_on_time(
-  start: MonotonicTime,
-  next: MonotonicTime,
-  peer: Peer,
-  task_time: Duration,
-) -> Bool {
-  next - start <= max(peer.settings.longest, task_time)
-    or 2 * (next - start).micros() <= 3 * peer.settings.period.micros()
-}
-
-// A neighbor leaves, though its old turns may still be reported. Whatever else happens, it's gone
-// after any turn of ours that's beyond the silence limit. Its tasks took at most task_time.
-pub fn outlast_departure(
-  edit peer: Peer,
-  id: u64,
-  left_at: MonotonicTime,
-  task_time: Duration,
-  events: [Event],
-  last: Turn,
-) {
-  proved require (peer.last_present(id) else left_at) <= left_at
-  proved require (peer.latest_turn(id)?.duration else task_time) <= task_time
-  proved require last.start - left_at > peer.settings.silence_limit(task_time)
-  proved require every event in events {
-    if event is :report(other, turn, _) and other == id {
-      turn.start + turn.duration <= left_at and turn.duration <= task_time
-    }
-  }
-
-  claim if succeeds { not peer.neighbor_ids().has(id) }
-
-  for event in events {
-    invariant (peer.last_present(id) else left_at) <= left_at
-    invariant (peer.latest_turn(id)?.duration else task_time) <= task_time
-
-    apply(edit peer, event)
-  }
-
-  peer.record_turn(last)
-}
-
-// We hear a report, and anything else happens but a different duration for that turn. If the
-// neighbor is still there, a repeat changes neither of the things that its removal goes by: when it
-// was last present, and its latest turn.
-pub fn repeat_a_report(
-  edit peer: Peer,
-  report: Report,
-  events: [Event],
-  again_at: MonotonicTime,
-) -> ProofOnly<Bool> {
-  require report.id != peer.id and report.turn.duration >= 0s
-  require report.now - (report.turn.start + report.turn.duration) <= peer.settings.silence_limit()
-  proved require every event in events {
-    if event is :report(id, turn, _) and id == report.id and turn.start == report.turn.start {
-      turn == report.turn
-    }
-  }
-
-  claim if succeeds { result }
-
-  peer.observe(report.id, report.turn, report.now)
-  for event in events {
-    invariant peer.has_heard(report.id, report.turn)
-    invariant peer.latest_turn(report.id) is some(latest)
-      and (latest == report.turn or latest.start > report.turn.start)
-
-    apply(edit peer, event)
-    if peer.last_present(report.id) is none { return proof_only(true) }
-  }
-
-  spec before = peer
-  peer.observe(report.id, report.turn, again_at)
-  proof_only(
-    peer.last_present(report.id) == before.last_present(report.id)
-      and peer.latest_turn(report.id) == before.latest_turn(report.id)
-  )
-}
+// ---- Rule 8: Putting off ----
+// `Peer.next_start` claims when a turn that's put off starts.
 
 // Being put off changes no answer but the next start, and never makes that earlier.
 pub proof fn putting_off_only_delays(peer: Peer, plain: Peer) {
@@ -425,29 +457,23 @@ pub proof fn putting_off_only_delays(peer: Peer, plain: Peer) {
   claim peer.neighbor_ids() == plain.neighbor_ids() and peer.tied_ids() == plain.tied_ids()
 }
 
-pub type Call = event(Event) | forget(u64)
-
 // Two peers get the same calls, except that `plain` is never put off. They stay alike, so the rule
 // above applies all along, and once they've recorded a turn there's no telling them apart.
-pub fn putting_off_affects_one_turn(edit peer: Peer, edit plain: Peer, calls: [Call], turn: Turn) {
+pub fn putting_off_affects_one_turn(
+  edit peer: Peer,
+  edit plain: Peer,
+  events: [Event],
+  turn: Turn,
+) {
   proved require identical(peer, plain)
 
   claim if succeeds { identical(peer, plain) }
 
-  for call in calls {
+  for event in events {
     invariant peer.is_like(plain)
 
-    match call {
-      :event(:put_off(until)) => peer.put_off(until)
-      :event(event) => {
-        apply(edit peer, event)
-        apply(edit plain, event)
-      }
-      :forget(id) => {
-        peer.forget(id)
-        plain.forget(id)
-      }
-    }
+    apply(edit peer, event)
+    if event is not :put_off(_) { apply(edit plain, event) }
   }
 
   peer.record_turn(turn)
