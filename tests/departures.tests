@@ -1,5 +1,6 @@
-import turns { Peer, Settings }
+import turns { Peer, Settings, Turn }
 import ./helpers { at, hear, interval, minute, started, turn }
+import ./inputs { Delay, Seconds }
 import ./network { Network }
 
 test "a neighbor whose turn was missed keeps its phase" {
@@ -132,4 +133,52 @@ test "the others close the gap that a peer leaves" {
   network.run(1h)
   expect network.is_spread(15s)
   expect network.members.all(member => member.peer.neighbor_ids().size == 3)
+}
+
+type Id = Int where 1 <= it <= 3
+type Step = wait(Delay) | take_turn(Seconds) | hear(Id, Delay, Seconds) | forget(Id)
+
+test "neighbors and overfullness agree with a plain list of reports" (steps: List<Step>) {
+  var peer = Peer.new(0, minute, at(0s)), now = 0s, own = 0s
+  var reports = List<(u64, Turn, Duration)>()  // The last part is when the peer was last there.
+  for step in steps {
+    match step {
+      :wait(seconds) => now += seconds * 1s
+      :take_turn(seconds) => {
+        now += 1s
+        own = seconds * 1s
+        peer.record_turn(turn(now, own))
+        recent = reports.filter(report => now - report.2 <= 270s).map(report => report.0)
+        reports.retain(report => recent.has(report.0))
+      }
+      :hear(id, ago, seconds) => {
+        start = now - ago * 1s
+        heard = turn(start, seconds * 1s)
+        peer.observe(u64(id), heard, at(now))
+        there = min(start + heard.duration, now)
+        same_turn =
+          reports.last_where(report => report.0 == u64(id) and report.1.start == at(start))
+        is_repeat = same_turn is some(report) and report.1 == heard
+        if now - there <= 270s and not is_repeat { reports.push((u64(id), heard, there)) }
+      }
+      :forget(id) => {
+        peer.forget(u64(id))
+        reports.retain(report => report.0 != u64(id))
+      }
+    }
+
+    var durations = Map<u64, Duration>(), needed = own
+    for (id, heard, _) in reports.sorted_by(report => report.1.start) {
+      durations[id] = heard.duration
+    }
+
+    for _, duration in durations { needed += duration }
+    expect peer.neighbor_ids().sorted() == durations.keys().sorted()
+    for id in durations.keys() {
+      times = reports.filter(report => report.0 == id).map(report => at(report.2))
+      expect peer.last_present(id) == times.max()
+    }
+
+    expect (peer.status() == :overfull) == (needed > 60s)
+  }
 }

@@ -1,5 +1,6 @@
 import turns { Settings }
 import ./helpers { minute }
+import ./inputs { Joiners, Mix }
 import ./network { Conditions, Network }
 
 // Peers whose first turns are 10ms apart.
@@ -113,4 +114,52 @@ test "the others make room for a peer that arrives" {
   network.join(9, each(0s, 7s, 31s))
   network.run(1h)
   expect network.is_spread(12s)
+}
+
+// Few enough starts that many of them tie, and tasks that leave at least a tenth of the period.
+type Start = Int where 0 <= it <= 5
+type Length = Int where 0 <= it <= 9
+type Group = List<(Start, Length)> where 1 <= it.size <= 6
+
+test "any group settles, and then no turns overlap" (
+  group: Group,
+  seed: u64,
+  is_lossy: Bool,
+  reports_at_end: Bool,
+  records_at_end: Bool,
+  choices: u8,
+) {
+  mix = each(Mix.all)
+  loss_percent = if is_lossy { 10 } else { 0 }
+  var network = Network.new(Conditions { loss_percent, reports_at_end, records_at_end }, seed)
+  settings = Settings { ..minute, misses_allowed: 8 }
+  var spare = 60s
+  for i, (start, length) in group {
+    network.join(seed +% u64(i), start * 3s, length * 1s, mix.settings(settings, i, choices))
+    spare -= length * 1s
+  }
+
+  network.run(2h)
+  expect network.members.all(member => member.peer.status() == :settled)
+  expect network.is_spread(spare / group.size)
+}
+
+test "any few peers that fit spread evenly, whatever their ranges and however full the period" (
+  joiners: Joiners,
+  reports_at_end: Bool,
+  records_at_end: Bool,
+  choices: u8,
+) {
+  mix = each(Mix.all)
+  var network = Network.new(Conditions { reports_at_end, records_at_end })
+  var spare = 60s
+  for id, joiner in joiners {
+    duration = min(joiner.length * 1s, spare)
+    network.join(u64(id), joiner.start * 1s, duration, mix.settings(joiner.settings(), id, choices))
+    spare -= duration
+  }
+
+  network.run(4h)
+  expect network.members.all(member => member.peer.status() == :settled)
+  expect network.is_spread(spare / joiners.size)
 }

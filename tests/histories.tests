@@ -3,6 +3,7 @@
 
 import turns { Peer, Settings, Status }
 import ./helpers { at, interval, minute, turn }
+import ./inputs { Tens }
 import ./model { model_interval, model_quick_interval, model_shift }
 
 data Heard { id: u64, start: Int, length: Int }
@@ -158,7 +159,6 @@ fn Model.status(self, tolerance_percent: Int) -> Status {
 }
 
 type Id = u64 where 1 <= it <= 3
-type Tens = Int where 0 <= it <= 9
 type Length = Int where 0 <= it <= 2
 type Percent = Int where 1 <= it <= 100
 

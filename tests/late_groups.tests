@@ -2,6 +2,7 @@
 
 import turns { Peer, Settings, Turn }
 import ./helpers { at, hear, interval, minute, started, turn }
+import ./inputs { Joiner, Lag, Mix, Seconds }
 import ./network { Conditions, Network }
 
 // Peers that start a second apart, with tasks of 2s.
@@ -106,7 +107,6 @@ test "a peer only waits at a late neighbor's phase if its own moves took it ther
   expect peer.tied_ids() == [1] and peer.next_start() == at(planned)
 }
 
-type Seconds = Int where 0 <= it <= 59
 type Id = u64 where 1 <= it <= 3
 type Step = take_turn | hear(Id, Seconds) | tie(Id) | repeat(Size)
 
@@ -134,4 +134,41 @@ test "repeating turns that were reported as they started changes no plan" (steps
 
     expect repeated.next_start() == plain.next_start()
   }
+}
+
+type LateJoiners = List<(Joiner, Lag, Bool)> where 2 <= it.size <= 6
+
+type Kind = own_lags | same_lag | some_read_log | all_read_log
+
+test "any few peers that fit spread evenly, if each turn is reported within a period and a half" (
+  joiners: LateJoiners,
+  kind: Kind,
+  has_short_tasks: Bool,
+  records_at_end: Bool,
+  choices: u8,
+) {
+  set_time_limit(120s)
+  mix = each(Mix.all)
+
+  // A log that's read as a task ends could be later than the limit.
+  has_log = kind is :some_read_log | :all_read_log
+  var network = Network.new(Conditions { records_at_end: records_at_end and not has_log })
+  var spare = 60s
+  for id, (joiner, lag, reads_log) in joiners {
+    duration = min(if has_short_tasks { 2s } else { joiner.length * 1s }, spare)
+    network.join(u64(id), joiner.start * 1s, duration, mix.settings(joiner.settings(), id, choices))
+    spare -= duration
+
+    edit member = network.members[id]
+    match kind {
+      :own_lags => member.delay = lag.time
+      :same_lag => member.delay = joiners[0].1.time
+      :some_read_log => member.reads_log = reads_log
+      :all_read_log => member.reads_log = true
+    }
+  }
+
+  network.run(10h)
+  expect network.members.all(member => member.peer.status() == :settled)
+  expect network.is_spread(spare / joiners.size)
 }

@@ -2,6 +2,7 @@
 
 import turns { Peer, Settings, Turn }
 import ./helpers { at, minute, started, turn }
+import ./inputs { Lateness }
 import ./network { Conditions, Network }
 
 // A peer that took turns at 0s and 65s, and was told at 70s of another's turn at 0s.
@@ -58,14 +59,14 @@ test "a longer task that's reported as it ends needs no more than the one move" 
   expect peer.tied_ids() == [1]
 }
 
-type Seconds = Int where 0 <= it <= 90
+type Length = Int where 0 <= it <= 90
 type Interval = Int where 30 <= it <= 90
 
 test "two peers that are told of a tie within a period and a half plan different moves" (
   ids: (u64, u64),
-  duration: Seconds,
+  duration: Length,
   intervals: List<Interval>,
-  told_at: (Seconds, Seconds),
+  told_at: (Lateness, Lateness),
   has_window: Bool,
 ) {
   if ids.0 == ids.1 { return }
@@ -91,7 +92,7 @@ type Earlier = Int where 1 <= it <= 30
 type Later = Int where 0 <= it <= 30
 
 test "peers that start together come apart, however late they hear of it within the limit" (
-  delay: Seconds,
+  delay: Lateness,
   earlier: Earlier,
   later: Later,
   records_at_end: Bool,

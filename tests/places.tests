@@ -2,6 +2,7 @@
 
 import turns { Peer, Settings, Turn }
 import ./helpers { at, hear, heard_each_other, minute, started, turn }
+import ./inputs { Phase }
 import ./model { model_shift }
 
 test "a bunch of three is shifted outward, whatever their range" {
@@ -64,7 +65,6 @@ test "a shift is exact even if the times add up to more than a Duration holds" {
   expect peer.shift() == step / 1000 * 499 * 999
 }
 
-type Phase = Int where 1 <= it <= 59
 type Length = Int where 0 <= it <= 9
 
 test "a shift agrees with a plain model" (others: List<(Phase, Length, Bool)>, duration: Length) {

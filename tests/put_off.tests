@@ -2,6 +2,8 @@
 
 import turns { Peer, Settings }
 import ./helpers { at, hear, heard_each_other, interval, minute, quick, started, turn }
+import ./inputs { Delay, Joiners, Lag, Mix, Seconds }
+import ./network { Conditions, Network }
 
 test "putting off a turn again replaces the time, and a time that has passed cancels it" {
   var peer = started(1, minute, 2s)
@@ -170,4 +172,41 @@ test "tied peers in a narrow range are never put off to earlier, and differ if t
   }
 
   if delays.size <= room + 2 { expect Set.of(peers.map(interval)).size == peers.size }
+}
+
+// The peers whose bits are set are all put off for the same time. The next comes after three times
+// the wait.
+data Outage { wait: Seconds, peers: u8, length: Delay }
+type Outages = List<Outage> where 1 <= it.size <= 8
+
+test "peers that are put off keep their ranges and their neighbors, and then spread again" (
+  joiners: Joiners,
+  outages: Outages,
+  lag: Lag,
+  choices: u8,
+) {
+  set_time_limit(120s)
+  mix = each(Mix.all)
+  var network = Network.new(Conditions { delay: lag.time })
+  for id, joiner in joiners {
+    network.join(u64(id), joiner.start * 1s, 2s, mix.settings(joiner.settings(), id, choices))
+  }
+
+  // Each peer has been heard by then, and one report of the first's is lost.
+  network.run(3m)
+  network.members[0].loses_next_report = true
+  for outage in outages {
+    for i in 0..joiners.size {
+      if ((outage.peers >> i) & 1) == 1 { network.put_off(i, network.now + outage.length * 1s) }
+    }
+
+    for _ in 0..outage.wait {
+      network.run(3s)
+      expect network.members.all(member => member.peer.neighbor_ids().size == joiners.size - 1)
+    }
+  }
+
+  network.run(10h)
+  expect network.members.all(member => member.peer.status() == :settled)
+  expect network.is_spread(60s / joiners.size - 2s)
 }

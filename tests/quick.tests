@@ -2,6 +2,7 @@
 
 import turns { Peer, Settings }
 import ./helpers { at, hear, heard_each_other, interval, minute, quick, started, turn }
+import ./inputs { Phase }
 import ./model { model_quick_interval }
 
 test "quick peers move toward their places, as far as their ranges allow" {
@@ -88,7 +89,6 @@ test "a group isn't spread out if a gap is under a quarter of the spacing, or th
   expect interval(tangled_after(5400ms, 0, Settings { ..quick, tie_window: 1800ms })) > 59s
 }
 
-type Phase = Int where 1 <= it <= 59
 type Length = Int where 0 <= it <= 3
 type Others = List<(Phase, Length)> where 2 <= it.size <= 10
 type Change = nothing | arrival | silence | forgotten

@@ -2,6 +2,7 @@
 
 import turns { Settings }
 import ./helpers { at, minute, quick }
+import ./inputs { Seconds }
 import ./network { Conditions, Network }
 
 fn run_to(edit network: Network, time: Duration) { network.run(at(time) - network.now) }
@@ -139,7 +140,6 @@ test "ties that are too close together to break come apart from the outside, whi
 }
 
 // Peers whose first turns are evenly staggered. Their tasks are in proportion to 4 ^ power - 1.
-type Seconds = Int where 0 <= it <= 59
 type Power = Int where 0 <= it <= 5
 type Count = Int where 1 <= it <= 8
 

@@ -2,6 +2,7 @@
 
 import turns { Turn }
 import ./helpers { at, hear, minute, quick, started, turn }
+import ./inputs { Tens }
 
 test "a repeat has to give the very same start, or it's a new turn whose news is late" {
   var peer = started(1, quick, 2s)
@@ -15,7 +16,6 @@ test "a repeat has to give the very same start, or it's a new turn whose news is
 }
 
 type Id = u64 where 1 <= it <= 2
-type Tens = Int where 0 <= it <= 9
 
 // A turn started so many tens of seconds ago, and takes so many.
 type Step = take_turn | hear(Id, Tens, Tens) | forget(Id)

@@ -1,5 +1,7 @@
 import turns { Peer, Settings }
 import ./helpers { at, hear, interval, minute, started, turn }
+import ./inputs { Phase, Seconds }
+import ./model { model_interval }
 
 test "a turn moves three quarters of the way to the middle of its nearest neighbors" {
   var peer = started(1)
@@ -154,4 +156,18 @@ test "a report that can't be true is refused" {
   expect peer.observe(2, turn(5s, -1us), at(5s)) fails :negative_duration
   expect peer.observe(2, turn(5s + 1us), at(5s)) fails :in_the_future
   expect peer.neighbor_ids().is_empty()
+}
+
+test "a move agrees with a plain model" (
+  others: List<(Phase, Seconds)>,
+  duration: Seconds,
+  periods_ago: Bool,
+) {
+  var peer = started(0, duration: duration * 1s)
+  for i, (phase, length) in others {
+    hear(edit peer, u64(i + 1), phase * 1s - if periods_ago { 120s } else { 0s }, length * 1s)
+  }
+
+  planned = model_interval(others.map(other => (Int(other.0), Int(other.1))), duration)
+  expect (interval(peer).float_seconds() - planned).abs() < 0.000_003
 }

@@ -2,6 +2,7 @@
 
 import turns { Peer, Settings }
 import ./helpers { at, hear, heard_each_other, minute, started, turn }
+import ./inputs { Lateness, Seconds }
 import ./network { Conditions, Network }
 
 // Peers 1 to count tie at 0s, and the next peer starts a turn at 1s.
@@ -47,8 +48,6 @@ test "a long task that's reported as it ends doesn't make tied peers go at once"
   expect Set.of(starts).size == 4 and starts.all(start => 45s <= start <= 75s)
 }
 
-type Seconds = Int where 0 <= it <= 59
-type Lateness = Int where 0 <= it <= 90
 type Longest = Int where 60 <= it <= 90
 type OtherId = u64 where 10 <= it <= 12
 
