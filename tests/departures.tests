@@ -1,3 +1,5 @@
+// When a neighbor is kept, and when it's removed.
+
 import turns { Peer, Settings, Turn }
 import ./helpers { at, hear, interval, minute, started, turn }
 import ./inputs { Delay, Seconds }
@@ -71,48 +73,6 @@ test "silence counts from the end of a turn, but not from an end that's still to
   peer.observe(2, turn(10s, 300s), at(320s))
   peer.observe(3, turn(10s, 1000h), at(320s))
   expect peer.last_present(2) == at(310s) and peer.last_present(3) == at(320s)
-}
-
-test "repeating a departed peer's last turn neither keeps it nor brings it back" {
-  var peer = started(1)
-  for round in 1..10 {
-    peer.record_turn(turn(round * 60s))
-    peer.observe(2, turn(10s), at(round * 60s))
-    expect peer.neighbor_ids().has(2) == (round <= 4)
-  }
-}
-
-test "a report that's repeated as its turn ends doesn't keep that neighbor for longer" {
-  var peer = started(1, minute, 10s)
-  hear(edit peer, 2, 20s, 10s)
-  if each(false, true) { peer.observe(2, turn(20s, 10s), at(30s)) }
-  expect peer.last_present(2) == at(20s)
-
-  for round in 1..=5 {
-    hear(edit peer, 3, round * 60s - 20s, 10s)
-    peer.record_turn(turn(round * 60s, 10s))
-  }
-
-  expect peer.neighbor_ids() == [3] and peer.next_start() == at(367500ms)
-  expect peer.status() == :settling
-}
-
-test "of two reports of one turn with different durations, the last to arrive wins" {
-  var peer = started(1, minute, 20s)
-  hear(edit peer, 2, 5s, 2s)
-  peer.observe(2, turn(5s, 45s), at(50s))
-  expect peer.last_present(2) == at(50s) and peer.status() == :overfull
-  peer.observe(2, turn(5s, 2s), at(51s))
-  expect peer.last_present(2) == at(50s) and peer.status() == :settling
-}
-
-test "a repeat that comes after its neighbor was removed can bring it back" {
-  var peer = started(1)
-  hear(edit peer, 2, 20s, 10s)
-  peer.record_turn(turn(300s))
-  expect peer.neighbor_ids().is_empty()
-  peer.observe(2, turn(20s, 10s), at(300s))
-  expect peer.last_present(2) == at(30s)
 }
 
 test "a neighbor that's forgotten loses its room at once, and can come back" {

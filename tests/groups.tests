@@ -1,3 +1,5 @@
+// How whole groups spread when their news is prompt.
+
 import turns { Settings }
 import ./helpers { minute }
 import ./inputs { Joiners, Mix }

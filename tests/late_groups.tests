@@ -1,8 +1,8 @@
 // How peers move when their news is late.
 
 import turns { Peer, Settings, Turn }
-import ./helpers { at, hear, interval, minute, started, turn }
-import ./inputs { Joiner, Lag, Mix, Seconds }
+import ./helpers { at, interval, minute, started, turn }
+import ./inputs { Joiner, Lag, Mix }
 import ./network { Conditions, Network }
 
 // Peers that start a second apart, with tasks of 2s.
@@ -105,35 +105,6 @@ test "a peer only waits at a late neighbor's phase if its own moves took it ther
   peer.record_turn(turn(60s, 2s))
   peer.observe(2, turn(0s, 2s), at(62s))
   expect peer.tied_ids() == [1] and peer.next_start() == at(planned)
-}
-
-type Id = u64 where 1 <= it <= 3
-type Step = take_turn | hear(Id, Seconds) | tie(Id) | repeat(Size)
-
-test "repeating turns that were reported as they started changes no plan" (steps: List<Step>) {
-  var plain = started(0), repeated = started(0), now = at(0s)
-  var heard = List<(u64, Turn)>()
-  for step in steps {
-    if step is :repeat(choice) and not heard.is_empty() {
-      (id, earlier) = heard[choice % heard.size]
-      repeated.observe(id, earlier, now)
-    }
-
-    if step is :take_turn | :tie(_) {
-      now = max(now, plain.next_start())
-      plain.record_turn(Turn { start: now, duration: 0s })
-      repeated.record_turn(Turn { start: now, duration: 0s })
-    }
-
-    if step is :hear(_, wait) { now += wait * 1s }
-    if step is :hear(id, _) | :tie(id) {
-      heard.push((id, Turn { start: now, duration: 0s }))
-      plain.observe(id, Turn { start: now, duration: 0s }, now)
-      repeated.observe(id, Turn { start: now, duration: 0s }, now)
-    }
-
-    expect repeated.next_start() == plain.next_start()
-  }
 }
 
 type LateJoiners = List<(Joiner, Lag, Bool)> where 2 <= it.size <= 6

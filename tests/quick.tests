@@ -138,19 +138,6 @@ test "a tangled peer that's close to its neighbor still moves, unless it's about
   expect interval(peer) == 60s + move
 }
 
-type Choices = List<Bool> where 2 <= it.size <= 8
-
-test "tied peers move differently, whichever of them are quick" (are_quick: Choices) {
-  var intervals = List<Duration>()
-  for id, is_quick in are_quick {
-    var peer = started(u64(id), Settings { ..minute, is_quick })
-    for other in 0..are_quick.size { hear(edit peer, u64(other), 0s) }
-    intervals.push(interval(peer))
-  }
-
-  expect Set.of(intervals).size == intervals.size
-}
-
 // The sizes of a task and of the idle time after it. Each is a power of 3, less 1, so that they
 // differ widely and many are 0.
 type Power = Int where 0 <= it <= 9

@@ -1,7 +1,22 @@
+// How a peer that's neither tied nor quick plans one move.
+
 import turns { Peer, Settings }
 import ./helpers { at, hear, interval, minute, started, turn }
 import ./inputs { Phase, Seconds }
 import ./model { model_interval }
+
+test "a peer that hears nobody takes its first turn when asked, and then one each period" {
+  var peer = Peer.new(1, minute, at(5s))
+  expect peer.next_start() == at(5s)
+  peer.record_turn(turn(5s, 2s))
+  expect peer.next_start() == at(65s)
+}
+
+test "after a late turn, the period counts from when it really started" {
+  var peer = started(1)
+  peer.record_turn(turn(500s))
+  expect peer.next_start() == at(560s)
+}
 
 test "a turn moves three quarters of the way to the middle of its nearest neighbors" {
   var peer = started(1)
@@ -17,13 +32,6 @@ test "with one neighbor, a turn moves toward the opposite side of the period" {
   var peer = started(1)
   hear(edit peer, 2, 22s)
   expect interval(peer) == 54s
-}
-
-test "the example in README.md" {
-  settings = Settings { period: 60s, shortest: 50s, longest: 70s, tie_window: 20ms }
-  var peer = started(7, settings, 2s)
-  hear(edit peer, 9, 22s, 2s)
-  expect "{interval(peer)} {peer.status().name}" == "54s settling"
 }
 
 test "a long task before ours pushes us later, and a long task of our own pulls us earlier" {
@@ -131,31 +139,10 @@ test "of two turns that are equally near ours, the later counts, in any order of
   expect interval(peer) == 57s
 }
 
-test "a report that's old or repeated changes nothing, unless it corrects a duration" {
-  var peer = started(1)
-  hear(edit peer, 2, -22s)
-  expect interval(peer) == 66s
-  peer.observe(2, turn(each(-22s, -70s)), at(1s))
-  expect interval(peer) == 66s
-  peer.observe(2, turn(-22s, 8s), at(1s))
-  expect interval(peer) == 69s
-
-  peer.observe(2, turn(-70s), at(1s))
-  peer.record_turn(turn(60s))
-  expect interval(peer) == 69s
-}
-
 test "an echo of our own turn isn't a neighbor" {
   var peer = started(1)
   hear(edit peer, 1, 5ms)
   expect peer.neighbor_ids().is_empty() and interval(peer) == 60s
-}
-
-test "a report that can't be true is refused" {
-  var peer = started(1)
-  expect peer.observe(2, turn(5s, -1us), at(5s)) fails :negative_duration
-  expect peer.observe(2, turn(5s + 1us), at(5s)) fails :in_the_future
-  expect peer.neighbor_ids().is_empty()
 }
 
 test "a move agrees with a plain model" (

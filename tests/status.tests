@@ -1,3 +1,5 @@
+// When the spacing has settled, and when the period is overfull.
+
 import turns { Peer, Settings, Status }
 import ./helpers { at, hear, interval, minute, started, turn }
 import ./network { Network }

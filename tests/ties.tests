@@ -1,3 +1,5 @@
+// How a tie is noticed and broken.
+
 import turns { Peer, Settings }
 import ./helpers { at, hear, interval, minute, started, turn }
 import ./network { Conditions, Network }
@@ -91,6 +93,19 @@ test "peers that missed different parts of a tie still move differently" {
       expect moves.get_or_insert(interval(tied(id, heard)), id) == id
     }
   }
+}
+
+type Choices = List<Bool> where 2 <= it.size <= 8
+
+test "tied peers move differently, whichever of them are quick" (are_quick: Choices) {
+  var intervals = List<Duration>()
+  for id, is_quick in are_quick {
+    var peer = started(u64(id), Settings { ..minute, is_quick })
+    for other in 0..are_quick.size { hear(edit peer, u64(other), 0s) }
+    intervals.push(interval(peer))
+  }
+
+  expect Set.of(intervals).size == intervals.size
 }
 
 test "peers that all start at the same instant spread evenly" {

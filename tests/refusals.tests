@@ -1,18 +1,7 @@
+// Settings, turns and reports that are refused.
+
 import turns { Peer, Settings, Turn }
 import ./helpers { at, minute, started, turn }
-
-test "a peer that hears nobody takes its first turn when asked, and then one each period" {
-  var peer = Peer.new(1, minute, at(5s))
-  expect peer.next_start() == at(5s)
-  peer.record_turn(turn(5s, 2s))
-  expect peer.next_start() == at(65s)
-}
-
-test "after a late turn, the period counts from when it really started" {
-  var peer = started(1)
-  peer.record_turn(turn(500s))
-  expect peer.next_start() == at(560s)
-}
 
 test "settings that can't work are refused" {
   expect Peer.new(1, Settings { ..minute, shortest: 0s }, at(0s)) fails :not_positive
@@ -27,6 +16,13 @@ test "settings that can't work are refused" {
   expect Peer.new(1, Settings { ..minute, misses_allowed: 0 }, at(0s)) fails :no_misses_allowed
   loose = Settings { ..minute, tolerance_percent: each(0, 101) }
   expect Peer.new(1, loose, at(0s)) fails :bad_tolerance
+}
+
+test "settings that are wrong in several ways are refused for the first" {
+  strict = Settings { ..minute, misses_allowed: 0 }
+  expect Peer.new(1, Settings { ..strict, shortest: 0s }, at(0s)) fails :not_positive
+  blurred = Settings { ..strict, tie_window: 30s, tolerance_percent: 0 }
+  expect Peer.new(1, blurred, at(0s)) fails :bad_tie_window
 }
 
 test "a turn that can't have happened is refused, and changes nothing" {
@@ -47,11 +43,11 @@ test "a turn is accepted as long as the clock has room for any interval that cou
   expect peer.next_start() == start + 60s
 }
 
-test "settings that are wrong in several ways are refused for the first" {
-  strict = Settings { ..minute, misses_allowed: 0 }
-  expect Peer.new(1, Settings { ..strict, shortest: 0s }, at(0s)) fails :not_positive
-  blurred = Settings { ..strict, tie_window: 30s, tolerance_percent: 0 }
-  expect Peer.new(1, blurred, at(0s)) fails :bad_tie_window
+test "a report that can't be true is refused" {
+  var peer = started(1)
+  expect peer.observe(2, turn(5s, -1us), at(5s)) fails :negative_duration
+  expect peer.observe(2, turn(5s + 1us), at(5s)) fails :in_the_future
+  expect peer.neighbor_ids().is_empty()
 }
 
 test "a negative duration is refused first, and even an echo of our own turn is checked" {
