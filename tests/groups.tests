@@ -142,7 +142,7 @@ test "any group settles, and then no turns overlap" (
   }
 
   network.run(2h)
-  expect network.members.all(member => member.peer.status() == :settled)
+  expect network.is_settled()
   expect network.is_spread(spare / group.size)
 }
 
@@ -162,6 +162,6 @@ test "any few peers that fit spread evenly, whatever their ranges and however fu
   }
 
   network.run(4h)
-  expect network.members.all(member => member.peer.status() == :settled)
+  expect network.is_settled()
   expect network.is_spread(spare / joiners.size)
 }

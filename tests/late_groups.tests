@@ -13,25 +13,15 @@ fn log_readers(count: Int) -> Network {
   network
 }
 
-fn expect_settled_for(edit network: Network, time: Duration) {
-  for _ in 0..time.seconds() / 10 {
-    expect network.members.all(member => member.peer.status() == :settled)
-    expect network.idle_times().all(idle => idle >= 0s)
-    network.run(10s)
-  }
-}
-
 test "peers that only hear of each other from a log spread and stay settled" {
   var network = log_readers(each(3, 5))
-  network.run(100m)
-  expect_settled_for(edit network, 140m)
+  network.expect_settled(100m, 240m)
 }
 
 test "peers that start together, and hear of each turn a period after it ends, spread" {
   var network = Network.new(Conditions { reports_at_end: true, delay: 60s })
   for id in 0..6 { network.join(u64(id), 0s, 2s) }
-  network.run(100m)
-  expect_settled_for(edit network, 140m)
+  network.expect_settled(100m, 240m)
 }
 
 test "peers that read a log keep a neighbor that they miss once, and drop it when it leaves" {
@@ -46,8 +36,7 @@ test "peers that read a log keep a neighbor that they miss once, and drop it whe
   network.leave(2)
   network.run(10m)
   expect network.members.all(member => not member.peer.neighbor_ids().has(2))
-  network.run(60m)
-  expect_settled_for(edit network, 20m)
+  network.expect_settled(220m, 240m)
 }
 
 test "peers that report their turns as they end settle in eight periods" {
@@ -57,8 +46,7 @@ test "peers that report their turns as they end settle in eight periods" {
   // The first turn after 480s evens the gaps, and the others hear of it as it ends.
   network.run(481s)
   expect network.members.any(member => member.peer.status() == :settled)
-  network.run(2s)
-  expect_settled_for(edit network, 232m)
+  network.expect_settled(483s, 241m)
 }
 
 test "a late neighbor is only approached by an eighth of the way" {
@@ -140,6 +128,6 @@ test "any few peers that fit spread evenly, if each turn is reported within a pe
   }
 
   network.run(10h)
-  expect network.members.all(member => member.peer.status() == :settled)
+  expect network.is_settled()
   expect network.is_spread(spare / joiners.size)
 }

@@ -104,6 +104,9 @@ pub fn Network.run(edit self, time: Duration) {
   @now = end
 }
 
+// Runs until so long after the network began.
+pub fn Network.run_to(edit self, time: Duration) { @run(at(time) - @now) }
+
 fn Member.due(self) -> MonotonicTime {
   time = if @running is some(turn) { turn.start + turn.duration } else { @peer.next_start() }
   time - @skew
@@ -163,4 +166,16 @@ pub fn Network.idle_times(self, period: Duration = 60s) -> List<Duration> {
 
 pub fn Network.is_spread(self, idle: Duration, within_error: Duration = 1ms) -> Bool {
   @idle_times().all(each_idle => (each_idle - idle).abs() <= within_error)
+}
+
+pub fn Network.is_settled(self) -> Bool { @members.all(member => member.peer.status() == :settled) }
+
+// Checks every 10s between two times that all are settled, and that no turns overlap. In a period
+// that's exactly full, settled turns may overlap a little.
+pub fn Network.expect_settled(edit self, from: Duration, to: Duration, may_overlap: Bool = false) {
+  for i in 0..=(to - from) / 10s {
+    @run_to(from + i * 10s)
+    expect @is_settled()
+    expect may_overlap or @idle_times().all(idle => idle >= 0s)
+  }
 }

@@ -207,6 +207,6 @@ test "peers that are put off keep their ranges and their neighbors, and then spr
   }
 
   network.run(10h)
-  expect network.members.all(member => member.peer.status() == :settled)
+  expect network.is_settled()
   expect network.is_spread(60s / joiners.size - 2s)
 }

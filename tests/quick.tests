@@ -46,14 +46,20 @@ test "a quick peer moves by at most half a period, however wide its range" {
   expect peer.shift() == 51400ms and interval(peer) == 90s
 }
 
-// A peer whose task has run into two neighbors' for so many periods. Its place is 9s earlier, and
-// the second neighbor starts 6s earlier.
-fn tangled_for(periods: Int) -> Peer {
-  var peer = Peer.new(1, quick, at(0s))
-  for period in 0..=periods {
-    hear(edit peer, 3, period * 60s - 6s)
-    hear(edit peer, 2, period * 60s - 51s)
-    peer.record_turn(turn(period * 60s, 30s))
+// A peer whose task has run into a neighbor's for so many periods. Its place is 9s earlier, and its
+// other neighbor starts 6s earlier. If idle_before is given, that much idle time followed its task
+// for ten periods before those.
+fn tangled_for(periods: Int, idle_before: Duration? = none, settings: Settings = quick) -> Peer {
+  var durations = List.filled(periods + 1, 30s)
+  if idle_before is some(idle) { durations = List.filled(10, 9s - idle) + durations }
+
+  var peer = Peer.new(1, settings, at(0s))
+  hear(edit peer, 2, -51s)
+  hear(edit peer, 3, -6s)
+  for period, duration in durations {
+    peer.record_turn(turn(period * 60s, duration))
+    hear(edit peer, 2, period * 60s + 9s)
+    hear(edit peer, 3, period * 60s + 54s)
   }
 
   peer
@@ -65,28 +71,15 @@ test "a quick peer stops passing its neighbors once they've been tangled for eig
   expect interval(tangled_for(8)) == 58500ms + 1us
 }
 
-// The same peer, but for ten periods before that, its task was followed by this much idle time.
-fn tangled_after(idle: Duration, periods: Int, settings: Settings = quick) -> Peer {
-  var peer = Peer.new(1, settings, at(0s))
-  for period in -10..=periods {
-    peer.record_turn(turn(period * 60s, if period < 0 { 9s - idle } else { 30s }))
-    hear(edit peer, 2, period * 60s + 9s)
-    hear(edit peer, 3, period * 60s + 54s)
-  }
-
-  peer
-}
-
 test "it passes its neighbors for fifteen periods after the group was last spread out" {
-  expect interval(tangled_after(5s, each(0, 14))) == 53250ms
-  expect interval(tangled_after(5s, 15)) == 58500ms + 1us
+  expect interval(tangled_for(each(0, 14), 5s)) == 53250ms
+  expect interval(tangled_for(15, 5s)) == 58500ms + 1us
 }
 
 test "a group isn't spread out if a gap is under a quarter of the spacing, or three tie windows" {
-  expect interval(tangled_after(5s - 1us, 0)) == 58500ms + 1us
-  expect interval(tangled_after(5400ms + 1us, 0, Settings { ..quick, tie_window: 1800ms }))
-    == 53250ms
-  expect interval(tangled_after(5400ms, 0, Settings { ..quick, tie_window: 1800ms })) > 59s
+  expect interval(tangled_for(0, 5s - 1us)) == 58500ms + 1us
+  expect interval(tangled_for(0, 5400ms + 1us, Settings { ..quick, tie_window: 1800ms })) == 53250ms
+  expect interval(tangled_for(0, 5400ms, Settings { ..quick, tie_window: 1800ms })) > 59s
 }
 
 type Length = Int where 0 <= it <= 3

@@ -5,15 +5,6 @@ import ./helpers { at, minute, quick }
 import ./inputs { Seconds }
 import ./network { Conditions, Network }
 
-fn run_to(edit network: Network, time: Duration) { network.run(at(time) - network.now) }
-
-fn expect_settled(edit network: Network, from: Duration, to: Duration) {
-  for i in 0..=(to - from) / 20s {
-    run_to(edit network, from + i * 20s)
-    expect network.members.all(member => member.peer.status() == :settled)
-  }
-}
-
 fn after_power_cut() -> Network {
   var network = Network.new()
   for id in 0..40 { network.join(u64(id), id * 50ms, 750ms, quick) }
@@ -22,40 +13,40 @@ fn after_power_cut() -> Network {
 
 test "forty quick peers that boot together stop overlapping by period 8, and settle by 15" {
   var network = after_power_cut()
-  expect_settled(edit network, 15m, 61m)
+  network.expect_settled(15m, 61m)
   expect at(0s) < network.last_overlap < at(8m)
 }
 
 test "a hundred quick peers that all tie spread as soon" {
   var network = Network.new(Conditions { reports_at_end: true })
   for id in 0..100 { network.join(u64(id), 0s, 300ms, quick) }
-  expect_settled(edit network, 15m, 21m)
+  network.expect_settled(15m, 21m)
   expect network.last_overlap < at(8m)
 }
 
 test "a quick group spreads as soon after half of it leaves, and after ten peers arrive" {
   var network = after_power_cut()
-  run_to(edit network, 20m)
+  network.run_to(20m)
   for id in 0..20 { network.leave(u64(id)) }
-  expect_settled(edit network, 42m, 45m)
+  network.expect_settled(42m, 45m)
   expect network.last_overlap < at(8m)
 
   for id in 40..50 { network.join(u64(id), 0s, 750ms, quick) }
-  expect_settled(edit network, 60m, 71m)
+  network.expect_settled(60m, 71m)
   expect network.last_overlap < at(53m)
 }
 
 test "a quick peer that's put off past its neighbor takes a new place, with no overlap" {
   var network = Network.new()
   for id in 0..10 { network.join(u64(id), id * 6s, 1s, quick) }
-  run_to(edit network, 258s + 1us)
+  network.run_to(258s + 1us)
   network.put_off(3, at(328s))
-  run_to(edit network, 329s)
+  network.run_to(329s)
   starts =
     network.members.map(member => member.peer.last_turn.map(last => last.start - member.skew))
   expect starts[3] == at(328s) and starts[4] == at(324s)
 
-  expect_settled(edit network, 15m, 61m)
+  network.expect_settled(15m, 61m)
   expect network.last_overlap < at(0s)
 }
 
@@ -66,7 +57,7 @@ fn long_and_short(count: Int, long: Duration) -> Network {
     network.join(u64(id), id * 50ms, if id < count / 2 { long } else { 10ms }, quick)
   }
 
-  run_to(edit network, 20m)
+  network.run_to(20m)
   network
 }
 
@@ -75,7 +66,7 @@ test "a quick group spreads as soon after it's all put off" {
   (count, long) = each((100, 580ms), (40, 1450ms))
   var network = long_and_short(count, long)
   for i in 0..count { network.put_off(i, at(1230s)) }
-  expect_settled(edit network, 2130s, 3010s)
+  network.expect_settled(2130s, 3010s)
   expect network.last_overlap < at(1710s)
 }
 
@@ -84,11 +75,11 @@ test "a quick group spreads as soon after half of it reboots with the same ids" 
   var network = long_and_short(100, 580ms)
   for id in 0..50 { network.leave(u64(id)) }
   for id in 0..50 {
-    run_to(edit network, 1275s + id * 50ms)
+    network.run_to(1275s + id * 50ms)
     network.join(u64(id), 0s, 580ms, quick)
   }
 
-  expect_settled(edit network, 2180s, 3000s)
+  network.expect_settled(2180s, 3000s)
   expect network.last_overlap < at(1760s)
 }
 
@@ -98,7 +89,7 @@ test "a group settles if only every other peer is quick" {
     network.join(u64(id), id * 200ms, 3s, if id % 2 == 0 { quick } else { minute })
   }
 
-  expect_settled(edit network, 60m, 121m)
+  network.expect_settled(60m, 121m)
   expect network.last_overlap < at(60m)
 }
 
@@ -106,7 +97,7 @@ test "quick peers that only hear of each other from a log settle" {
   var network = Network.new()
   for id in 0..5 { network.join(u64(id), id * 1s, 2s, quick) }
   for edit member in network.members { member.reads_log = true }
-  expect_settled(edit network, 100m, 241m)
+  network.expect_settled(100m, 241m)
   expect network.last_overlap < at(100m)
 }
 
@@ -117,7 +108,7 @@ test "a quick peer with a long task doesn't circle forever past peers that move 
   network.join(0, 0s, 29s, quick)
   network.members[0].delay = delay
   for id in 1..8 { network.join(u64(id), id * 7500ms, 50ms, settings) }
-  expect_settled(edit network, 100m, 130m)
+  network.expect_settled(100m, 130m)
   expect network.last_overlap < at(100m)
 }
 
@@ -127,7 +118,7 @@ test "quick peers with instant tasks in a full period don't keep tying" {
     network.join(u64(id), id * 4s, duration, quick)
   }
 
-  expect_settled(edit network, 100m, 200m)
+  network.expect_settled(100m, 200m, may_overlap: true)
 }
 
 // Tied peers have no place, and go at most halfway to the next tie. See the limits in NOTES.md.
@@ -135,7 +126,7 @@ test "ties that are too close together to break come apart from the outside, whi
   (distance, apart_from, settled_from) = each((2us, 8m, 15m), (1us, 19m, 23m))
   var network = Network.new()
   for id in 0..40 { network.join(u64(id), id / 2 * distance, 750ms, quick) }
-  expect_settled(edit network, settled_from, 25m)
+  network.expect_settled(settled_from, 25m)
   expect network.last_overlap < at(apart_from)
 }
 
@@ -169,7 +160,7 @@ test "any quick bunches that fill half the period spread as soon" (
 ) {
   var network = Network.new(Conditions { reports_at_end, records_at_end })
   for id, (start, duration) in layout(bunches) { network.join(u64(id), start, duration, quick) }
-  expect_settled(edit network, 15m, 17m)
+  network.expect_settled(15m, 17m)
   expect network.last_overlap < at(8m)
 }
 
@@ -182,7 +173,7 @@ type Upsets = List<Upset> where 1 <= it.size <= 4
 type Minutes = Int where 0 <= it <= 20
 
 fn run_until_settled(edit network: Network, deadline: MonotonicTime) {
-  while not network.members.all(member => member.peer.status() == :settled) {
+  while not network.is_settled() {
     expect network.now < deadline
     network.run(5s)
   }
@@ -206,7 +197,7 @@ fn upset(edit network: Network, upsets: Upsets) -> Duration {
 
   for (_, id, _) in returns { network.leave(id) }
   for (time, id, duration) in returns.sorted() {
-    run_to(edit network, time)
+    network.run_to(time)
     network.join(id, 0s, duration, quick)
     last = max(last, time)
   }
@@ -231,9 +222,9 @@ test "quick bunches that have settled spread as soon, whichever are put off or r
     network.run(rest * 1m)
     expect network.last_overlap < at(last + 8m)
     last = upset(edit network, upsets)
-    run_to(edit network, last + 75s)
+    network.run_to(last + 75s)
   }
 
-  expect_settled(edit network, last + 15m, last + 17m)
+  network.expect_settled(last + 15m, last + 17m)
   expect network.last_overlap < at(last + 8m)
 }

@@ -114,6 +114,6 @@ test "an overfull group settles when a peer leaves, even if that leaves it exact
 
   network.leave(3)
   network.run(1h)
-  expect network.members.all(member => member.peer.status() == :settled)
+  expect network.is_settled()
   expect network.is_spread(0s)
 }
