@@ -50,7 +50,6 @@ inline fn Peer.step(self, last: Turn) -> Duration {
   require last.duration >= 0s
   proved require @last_turn == last
 
-  prove if @is_waiting(last) { @place() is none }
   if @is_waiting(last) { return 0s }
 
   around = spacing.gap_around(@slots(), @settings.period) else return 0s

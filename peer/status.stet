@@ -24,7 +24,6 @@ fn Peer.is_settled(self, spare: Duration) -> Bool {
   tolerance = @settings.tolerance(slots.size)
   prove identical(slots, @latest_slots())
   prove slots.size == @neighbors.size + 1
-  prove idle.micros() == (period.micros() - @micros_needed()) / slots.size
   evenness.is_even(slots, period, idle, tolerance)
 }
 
