@@ -2,6 +2,7 @@
 // involves several peers or several calls is proved here. The rest is claimed by the functions that
 // each heading names. This file is only here for its proofs.
 
+import ./neighbor { slot_of }
 import ./place
 import ./spacing { gap_around }
 import ./turns { Peer, Turn, start_together }
@@ -274,10 +275,14 @@ pub fn move_between_two(edit peer: Peer, earlier: Report, own: Turn, later: Repo
 
   peer.observe(earlier.id, earlier.turn, earlier.now)
   peer.record_turn(own)
+
+  // Naming the turn behind each slot keeps the proof from a long search.
+  spec period = peer.settings.period
+  prove peer.slot(earlier.id) == slot_of(earlier.id, earlier.turn, own.start, period)
   peer.observe(later.id, later.turn, later.now)
+  prove peer.slot(later.id) == slot_of(later.id, later.turn, own.start, period)
 
   // Those are its only two slots, neither is tied, and so they're the ends of its gap.
-  spec period = peer.settings.period
   prove peer.slot(later.id)?.phase == later.turn.start - own.start
   prove peer.slot(earlier.id)?.phase == earlier.turn.start - own.start + period
   prove peer.slot(earlier.id)?.duration == earlier.turn.duration
