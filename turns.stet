@@ -250,8 +250,8 @@ pub fn Peer.put_off(edit self, until: MonotonicTime) {
   @put_off_until = until
 }
 
-// Returns when this peer's next turn should start. An observation can change the answer, so ask
-// again after each one. If the time has already passed, take the turn at once.
+// Returns when this peer's next turn should start. A report can change the answer, so ask
+// again after each report or batch of them. If the time has already passed, take the turn at once.
 pub fn Peer.next_start(self) -> MonotonicTime {
   claim if @last_turn is some(last) {
     @settings.shortest <= result - last.start <= @settings.longest
